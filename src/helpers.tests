@@ -1,0 +1,31 @@
+// Short ways to write places, pots and kilns in tests.
+import ./kiln { Kiln, Piece }
+import ./layout { Place, places }
+import ./pots { Pot }
+
+pub const cup = Pot { owner: :you, shape: :cup, glaze: :celadon }
+pub const jar = Pot { owner: :mei, shape: :jar, glaze: :ash }
+pub const urn = Pot { owner: :bruno, shape: :urn, glaze: :copper }
+
+pub fn at(label: Str) -> Place {
+  places.first_where(place => place.label() == label) else panic("there's no place {label}")
+}
+
+// Loads a kiln from a list such as "cup A1, shelf A2".
+pub fn loaded(steps: Str) -> Kiln {
+  var kiln = Kiln.new()
+  for step in steps.split(',') {
+    (name, some(label)) = step.trim().cut(' ') else panic("{step} has no place")
+    piece: Piece = match name {
+      "cup" => :pot(cup)
+      "jar" => :pot(jar)
+      "urn" => :pot(urn)
+      "shelf" => :shelf
+      else => panic("{name} isn't a piece")
+    }
+
+    kiln.place(piece, at(label)) catch reason { panic("{step} was refused: {reason}") }
+  }
+
+  kiln
+}

@@ -1,0 +1,83 @@
+// A kiln that's being loaded, and the rules for where a piece may go.
+import ./layout { Bay, Layout, Level, Place, bays, levels }
+import ./pots { Pot }
+
+pub type Piece = pot(Pot) | shelf
+
+pub table Refusal | message: Str {
+  no_room         | "There's no room for it here."
+  unsupported     | "A pot needs the floor or a shelf under it."
+  no_posts        | "Each end needs the floor or a shelf one or two levels below."
+}
+
+// The rules are stated here from the bare grids, so that a slip in Layout's helpers can't hide.
+spec fn is_solid(layout: Layout, bay: Int, level: Int) -> Bool {
+  0 <= bay < bays
+    and 0 <= level < levels
+    and (level == 0 or layout.shelves[bay][level] or (bay > 0 and layout.shelves[bay - 1][level]))
+}
+
+spec fn pot_stands(layout: Layout, bay: Bay, level: Level) -> Bool {
+  pot = layout.pots[bay][level] else return true
+  is_solid(layout, bay, level)
+    and (pot.shape is not :urn
+      or (level + 1 < levels
+        and layout.pots[bay][level + 1] is none
+        and not is_solid(layout, bay, level + 1)))
+}
+
+spec fn shelf_stands(layout: Layout, bay: Bay, level: Level) -> Bool {
+  if not layout.shelves[bay][level] { return true }
+  bay + 1 < bays
+    and not layout.shelves[bay + 1][level]
+    and (is_solid(layout, bay, level - 1) or is_solid(layout, bay, level - 2))
+    and (is_solid(layout, bay + 1, level - 1) or is_solid(layout, bay + 1, level - 2))
+}
+
+pub type Kiln { pub readonly layout: Layout = Layout {} }
+  // Nothing floats, and nothing passes through a pot, a shelf, the roof or the door.
+  claim every bay in 0..bays {
+    every level in 0..levels { pot_stands(@layout, bay, level) }
+  }
+  claim every bay in 0..bays {
+    every level in 0..levels { shelf_stands(@layout, bay, level) }
+  }
+
+pub fn Kiln.new() -> Kiln { Kiln {} }
+
+// Returns why this piece can't go here, or none if it can. A shelf's place is its back end.
+pub fn Kiln.refusal(self, piece: Piece, place: Place) -> Refusal? {
+  match piece {
+    :pot(pot) => pot_refusal(@layout, pot, place)
+    :shelf => shelf_refusal(@layout, place)
+  }
+}
+
+fn pot_refusal(layout: Layout, pot: Pot, place: Place) -> Refusal? {
+  if not layout.has_room(place.bay, place.level, pot.shape.height) { return :no_room }
+  if not layout.has_footing(place.bay, place.level) { return :unsupported }
+  none
+}
+
+fn shelf_refusal(layout: Layout, place: Place) -> Refusal? {
+  (back, level) = (place.bay, place.level)
+  front = Bay.of(back + 1) else return :no_room
+  if layout.has_footing(back, level) or layout.has_footing(front, level) { return :no_room }
+  if not layout.is_gap(back, level) or not layout.is_gap(front, level) { return :no_room }
+  if not layout.can_stand_post(back, level) or not layout.can_stand_post(front, level) {
+    return :no_posts
+  }
+
+  none
+}
+
+pub fn Kiln.place(edit self, piece: Piece, place: Place) {
+  claim fails == ((old self).refusal(piece, place) is not none)
+  claim if fails { self == old self }
+
+  if @refusal(piece, place) is some(reason) { fail reason }
+  match piece {
+    :pot(pot) => @layout.pots[place.bay][place.level] = pot
+    :shelf => @layout.shelves[place.bay][place.level] = true
+  }
+}
