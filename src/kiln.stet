@@ -1,6 +1,7 @@
 // A kiln that's being loaded, and the rules for where a piece may go.
 import ./layout { Bay, Layout, Level, Place, bays, levels }
 import ./pots { Pot }
+import ./reach { Routes, find_routes }
 
 pub type Piece = pot(Pot) | shelf
 
@@ -8,6 +9,7 @@ pub table Refusal | message: Str {
   no_room         | "There's no room for it here."
   unsupported     | "A pot needs the floor or a shelf under it."
   no_posts        | "Each end needs the floor or a shelf one or two levels below."
+  out_of_reach    | "It can't be carried here from the door any more."
 }
 
 // The rules are stated here from the bare grids, so that a slip in Layout's helpers can't hide.
@@ -34,7 +36,9 @@ spec fn shelf_stands(layout: Layout, bay: Bay, level: Level) -> Bool {
     and (is_solid(layout, bay + 1, level - 1) or is_solid(layout, bay + 1, level - 2))
 }
 
-pub type Kiln { pub readonly layout: Layout = Layout {} }
+pub type Kiln { pub readonly layout: Layout, short_routes: Routes, tall_routes: Routes }
+  // The routes are kept because each turn asks about every place. They're never stale.
+  claim @short_routes == find_routes(@layout, 1) and @tall_routes == find_routes(@layout, 2)
   // Nothing floats, and nothing passes through a pot, a shelf, the roof or the door.
   claim every bay in 0..bays {
     every level in 0..levels { pot_stands(@layout, bay, level) }
@@ -43,23 +47,32 @@ pub type Kiln { pub readonly layout: Layout = Layout {} }
     every level in 0..levels { shelf_stands(@layout, bay, level) }
   }
 
-pub fn Kiln.new() -> Kiln { Kiln {} }
+pub fn Kiln.new() -> Kiln {
+  layout = Layout {}
+  Kiln { layout, short_routes: find_routes(layout, 1), tall_routes: find_routes(layout, 2) }
+}
 
 // Returns why this piece can't go here, or none if it can. A shelf's place is its back end.
 pub fn Kiln.refusal(self, piece: Piece, place: Place) -> Refusal? {
   match piece {
-    :pot(pot) => pot_refusal(@layout, pot, place)
-    :shelf => shelf_refusal(@layout, place)
+    :pot(pot) => pot_refusal(
+      @layout,
+      if pot.shape.height == 2 { @tall_routes } else { @short_routes },
+      pot,
+      place,
+    )
+    :shelf => shelf_refusal(@layout, @short_routes, place)
   }
 }
 
-fn pot_refusal(layout: Layout, pot: Pot, place: Place) -> Refusal? {
+fn pot_refusal(layout: Layout, routes: Routes, pot: Pot, place: Place) -> Refusal? {
   if not layout.has_room(place.bay, place.level, pot.shape.height) { return :no_room }
   if not layout.has_footing(place.bay, place.level) { return :unsupported }
+  if not routes.reaches(place.bay, place.level) { return :out_of_reach }
   none
 }
 
-fn shelf_refusal(layout: Layout, place: Place) -> Refusal? {
+fn shelf_refusal(layout: Layout, routes: Routes, place: Place) -> Refusal? {
   (back, level) = (place.bay, place.level)
   front = Bay.of(back + 1) else return :no_room
   if layout.has_footing(back, level) or layout.has_footing(front, level) { return :no_room }
@@ -68,16 +81,28 @@ fn shelf_refusal(layout: Layout, place: Place) -> Refusal? {
     return :no_posts
   }
 
+  if not routes.reaches(back, level) or not routes.reaches(front, level) { return :out_of_reach }
   none
 }
 
 pub fn Kiln.place(edit self, piece: Piece, place: Place) {
   claim fails == ((old self).refusal(piece, place) is not none)
   claim if fails { self == old self }
+  claim if succeeds { can_be_carried(old @layout, piece, place) }
 
   if @refusal(piece, place) is some(reason) { fail reason }
   match piece {
     :pot(pot) => @layout.pots[place.bay][place.level] = pot
     :shelf => @layout.shelves[place.bay][place.level] = true
   }
+
+  @short_routes = find_routes(@layout, 1)
+  @tall_routes = find_routes(@layout, 2)
+}
+
+spec fn can_be_carried(layout: Layout, piece: Piece, place: Place) -> Bool {
+  routes = find_routes(layout, if piece is :pot(pot) and pot.shape is :urn { 2 } else { 1 })
+  routes.reaches(place.bay, place.level)
+    and (piece is not :shelf
+      or (place.bay + 1 < bays and routes.reaches(place.bay + 1, place.level)))
 }

@@ -36,3 +36,26 @@ test "a piece that's refused changes nothing" {
   expect kiln.place(:pot(jar), at("A1")) fails :no_room
   expect kiln.layout == loaded("cup A1").layout
 }
+
+test "a piece can be lifted over a pot, into the gap behind it" {
+  expect loaded("urn B1").refusal(each(:pot(cup), :pot(urn)), at("A1")) is none
+}
+
+test "a gap that's walled in is lost" {
+  kiln = loaded("shelf A3, urn B1")
+  expect kiln.refusal(:pot(cup), at("A1")) == :out_of_reach
+  expect kiln.refusal(:pot(cup), at("A3")) is none
+  expect loaded("shelf A3, shelf C3, urn C1").refusal(:shelf, at("A2")) == :out_of_reach
+}
+
+test "a cup passes through a gap that's too low for an urn" {
+  kiln = loaded("shelf A3, jar B1")
+  expect kiln.refusal(:pot(cup), at("A1")) is none
+  expect kiln.refusal(:pot(urn), at("A1")) == :out_of_reach
+}
+
+test "a route may double back toward the door" {
+  kiln = loaded("shelf B2, jar C1")
+  expect kiln.refusal(:pot(cup), at("B1")) is none
+  expect loaded("shelf B2, jar C1, jar A1").refusal(:pot(cup), at("B1")) == :out_of_reach
+}
