@@ -29,3 +29,13 @@ pub fn loaded(steps: Str) -> Kiln {
 
   kiln
 }
+
+// Loads a kiln from generated attempts, and leaves out those that are refused.
+pub fn loaded_by(attempts: [(Piece, Place)]) -> Kiln {
+  var kiln = Kiln.new()
+  for (piece, place) in attempts {
+    kiln.place(piece, place) catch _ {}
+  }
+
+  kiln
+}

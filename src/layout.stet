@@ -41,6 +41,10 @@ pub fn Layout.foot_level(self, bay: Bay, level: Level) -> Level? {
   none
 }
 
+pub fn Layout.occupant(self, bay: Bay, level: Level) -> Pot? {
+  @pots[bay][try @foot_level(bay, level)]
+}
+
 pub fn Layout.is_gap(self, bay: Bay, level: Level) -> Bool { @foot_level(bay, level) is none }
 
 // Returns whether something this tall would clear the pots, the shelves and the roof.

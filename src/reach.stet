@@ -51,7 +51,6 @@ spec fn none_missed(layout: Layout, height: Height, routes: Routes, first_bay: S
 // Finds every place that a piece of this height can be carried to, and no other.
 pub fn find_routes(layout: Layout, height: Height) -> Routes {
   claim are_real(layout, height, result)
-
   claim none_missed(layout, height, result, 0)
 
   var routes = Routes {}
@@ -65,20 +64,16 @@ pub fn find_routes(layout: Layout, height: Height) -> Routes {
 // Sweeps once from the door to the back, and returns whether that reached anywhere new.
 fn extend(layout: Layout, height: Height, edit routes: Routes) -> Bool {
   proved require are_real(layout, height, routes)
-
   claim are_real(layout, height, routes)
-
   claim result or none_missed(layout, height, routes, 0)
 
   var has_grown = false
   for bay in reverse 0..bays {
     invariant are_real(layout, height, routes)
-
     invariant has_grown or none_missed(layout, height, routes, bay)
 
     for level in 0..levels {
       invariant are_real(layout, height, routes)
-
       invariant has_grown
         or (none_missed(layout, height, routes, bay + 1)
           and every l in 0..level { not is_missed(layout, height, routes, bay, l) })
