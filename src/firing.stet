@@ -1,0 +1,121 @@
+// What a firing does to each pot: its grade, its price, and which other pots are the cause.
+import ./flame { Element, Flow, follow }
+import ./layout { Bay, Layout, Place, places }
+import ./pots { Glaze, Grade, Pot, Potter }
+
+// How many bays ahead of a celadon pot its bigger pot may stand.
+pub const shield_range = 2
+
+// A pot that changes another's heat or ash by less than this isn't named in its result.
+const noticeable = 2
+
+pub data Firing { heat: Flow, ash: Flow }
+
+pub fn fire(layout: Layout) -> Firing uses nothing {
+  Firing { heat: follow(layout, :heat), ash: follow(layout, :ash) }
+}
+
+pub fn Firing.flow(self, element: Element) -> read Flow {
+  if element is :heat { @heat } else { @ash }
+}
+
+// The element that grades a glaze, and the amounts that earn each grade. Celadon has to stay at or
+// under its amounts, and the others have to reach theirs.
+pub data Recipe { element: Element, plain: Int, fine: Int, prize: Int }
+
+pub table recipe(glaze: Glaze) -> Recipe {
+  :copper  => Recipe { element: :heat, plain: 35, fine: 55, prize: 75 }
+  :ash     => Recipe { element: :ash, plain: 12, fine: 24, prize: 36 }
+  :celadon => Recipe { element: :heat, plain: 45, fine: 25, prize: 12 }
+}
+
+pub fn grade_for(glaze: Glaze, amount: Int, has_shield: Bool) -> Grade {
+  marks = recipe(glaze)
+  if glaze is :celadon {
+    if has_shield and amount <= marks.prize { return :prize }
+    if has_shield and amount <= marks.fine { return :fine }
+    return if amount <= marks.plain { :plain } else { :spoiled }
+  }
+
+  if amount >= marks.prize { return :prize }
+  if amount >= marks.fine { return :fine }
+  if amount >= marks.plain { :plain } else { :spoiled }
+}
+
+// Getting more of what its glaze wants never lowers a pot's price.
+pub proof fn more_never_hurts(pot: Pot, less: Size, more: Size, has_shield: Bool) {
+  require less <= more
+  claim if pot.glaze is :celadon {
+    pot.price(grade_for(pot.glaze, less, true)) >= pot.price(grade_for(pot.glaze, more, has_shield))
+  } else {
+    pot.price(grade_for(pot.glaze, more, has_shield))
+      >= pot.price(grade_for(pot.glaze, less, has_shield))
+  }
+}
+
+// Returns what meets a pot. For an urn, that's the stronger of its two levels.
+pub fn exposure(flow: Flow, pot: Pot, place: Place) -> Size {
+  streams = flow.arriving[place.bay]
+  max(streams[place.level], streams[place.level + pot.shape.height - 1])
+}
+
+// Returns the place of the next pot toward the door on this level, if it's near and bigger.
+fn find_shield(layout: Layout, pot: Pot, place: Place) -> Place? {
+  for distance in 1..=shield_range {
+    bay = try Bay.of(place.bay + distance)
+    if layout.occupant(bay, place.level) is some(other) {
+      if other.shape.bulk <= pot.shape.bulk { return none }
+      return Place { bay, level: try layout.foot_level(bay, place.level) }
+    }
+  }
+
+  none
+}
+
+pub data Outcome { place: Place, pot: Pot, amount: Size, shield: Place?, grade: Grade }
+
+pub fn Outcome.price(self) -> Int { @pot.price(@grade) }
+
+// Returns how the pot whose foot is here comes out, or none if there isn't one.
+pub fn Firing.outcome(self, layout: Layout, place: Place) -> Outcome? {
+  pot = try layout.pot_at(place)
+  amount = exposure(@flow(recipe(pot.glaze).element), pot, place)
+  shield = if pot.glaze is :celadon { find_shield(layout, pot, place) } else { none }
+  Outcome { place, pot, amount, shield, grade: grade_for(pot.glaze, amount, shield is not none) }
+}
+
+// Fires the kiln, and returns how each pot comes out, from the back to the door.
+pub fn outcomes(layout: Layout) -> List<Outcome> uses nothing {
+  firing = fire(layout)
+  places.filter_map(place => firing.outcome(layout, place))
+}
+
+pub fn takings(sold: [Outcome], potter: Potter) -> Int {
+  sold.sum(outcome => if outcome.pot.owner == potter { outcome.price() } else { 0 })
+}
+
+// Another pot's part in a result. `change` is how much more heat or ash came because it was there,
+// so it's negative for a pot that gave shelter.
+pub data Cause { place: Place, pot: Pot, change: Int }
+
+// Finds the causes by firing the kiln again without each other pot. The strongest comes first.
+pub fn causes(layout: Layout, outcome: Outcome) -> List<Cause> uses nothing {
+  claim every cause in result { cause_at(layout, outcome, cause.place) == cause }
+  claim every place in places {
+    if cause_at(layout, outcome, place) is some(cause) { result.has(cause) }
+  }
+
+  places
+    .filter_map(place => cause_at(layout, outcome, place))
+    .sorted_by(cause => -cause.change.abs())
+}
+
+fn cause_at(layout: Layout, outcome: Outcome, place: Place) -> Cause? {
+  if place == outcome.place { return none }
+  pot = try layout.pot_at(place)
+  var without = copy layout
+  without.pots[place.bay][place.level] = none
+  flow = follow(without, recipe(outcome.pot.glaze).element)
+  change = outcome.amount - exposure(flow, outcome.pot, outcome.place)
+  if change.abs() >= noticeable { Cause { place, pot, change } } else { none }
+}

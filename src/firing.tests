@@ -1,0 +1,86 @@
+import ./helpers { at, loaded, loaded_by }
+import ./kiln { Kiln, Piece }
+
+fn outcome_in(steps: Str, label: Str) -> Outcome {
+  layout = loaded(steps).layout
+  fire(layout).outcome(layout, at(label)) else panic("there's no pot on {label}")
+}
+
+fn named(steps: Str, label: Str) -> List<Text> {
+  causes(loaded(steps).layout, outcome_in(steps, label))
+    .map(cause => "{cause.place.label()} {cause.change}")
+}
+
+test "each grade begins exactly at its mark" {
+  expect [34, 35, 54, 55, 74, 75].map(heat => grade_for(:copper, heat, false))
+    == [:spoiled, :plain, :plain, :fine, :fine, :prize]
+  expect [11, 12, 23, 24, 35, 36].map(ash => grade_for(:ash, ash, false))
+    == [:spoiled, :plain, :plain, :fine, :fine, :prize]
+  expect [46, 45, 26, 25, 13, 12].map(heat => grade_for(:celadon, heat, true))
+    == [:spoiled, :plain, :plain, :fine, :fine, :prize]
+}
+
+test "celadon is no better than plain unless it's behind a bigger pot" {
+  expect grade_for(:celadon, 0, false) == :plain
+  expect outcome_in("cup A1, jar B1", "A1").shield == at("B1")
+  expect outcome_in("cup A1, urn C1", "A1").shield == at("C1")
+  expect outcome_in("shelf A2, cup A2, urn C1", "A2").shield == at("C1")
+  expect outcome_in(each("cup A1, urn D1", "cup A1, cup B1, urn C1"), "A1").shield is none
+  expect outcome_in("urn H1, cup I1", "I1").shield is none
+}
+
+test "an urn is graded by the stronger of its two levels" {
+  expect outcome_in("urn H1", "H1").amount == 70
+}
+
+test "a result names the pot that sheltered it" {
+  // The urn keeps 11 of 70 and turns 44, and 1 of the other 15 rises. In the open, 65 would come.
+  expect outcome_in("cup H1, urn I1", "H1").amount == 14
+  expect named("cup H1, urn I1", "H1") == ["I1 -51"]
+}
+
+test "a result names the pot that turned flame toward it" {
+  // The urn turns 88 onto level 3, and 12 of that 148 rises as 1 comes up from below.
+  expect outcome_in("shelf G3, urn H3, urn I1", "H3").amount == 137
+  expect named("shelf G3, urn H3, urn I1", "H3") == ["I1 77"]
+}
+
+test "the strongest cause is named first" {
+  expect named("cup F1, cup G1, urn H1", "F1").map(name => name.first_bytes(2)) == ["H1", "G1"]
+}
+
+test "only a pot nearer the fire is ever a cause" (attempts: List<(Piece, Place)>) {
+  layout = loaded_by(attempts).layout
+  for outcome in outcomes(layout) {
+    expect causes(layout, outcome).all(cause => cause.place.bay > outcome.place.bay)
+  }
+}
+
+test "takings add up each potter's own pots" {
+  sold = outcomes(loaded("cup H1, urn I1").layout)
+  expect Potter.all.map(potter => takings(sold, potter)) == [18, 0, 30]
+  expect takings(outcomes(Layout {}), :you) == 0
+}
+
+test "a pot is named exactly when leaving it out of the load makes a difference" (
+  attempts: List<(Piece, Place)>,
+) {
+  var steps = List<(Piece, Place)>(), kiln = Kiln.new()
+  for (piece, place) in attempts {
+    kiln.place(piece, place) catch _ { continue }
+    steps.push((piece, place))
+  }
+
+  for outcome in outcomes(kiln.layout) {
+    found = causes(kiln.layout, outcome)
+    for (piece, place) in steps {
+      if piece is :shelf or place == outcome.place { continue }
+      other_load = outcomes(loaded_by(steps.filter(step => step != (piece, place))).layout)
+      without =
+        other_load.first_where(other => other.place == outcome.place) else panic("it's gone")
+      change = outcome.amount - without.amount
+      expect found.filter(cause => cause.place == place).map(cause => cause.change)
+        == if change.abs() >= 2 { [change] } else { [] }
+    }
+  }
+}
