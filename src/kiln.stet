@@ -10,6 +10,8 @@ pub table Refusal | message: Str {
   unsupported     | "A pot needs the floor or a shelf under it."
   no_posts        | "Each end needs the floor or a shelf one or two levels below."
   out_of_reach    | "It can't be carried here from the door any more."
+  not_open        | "That bay isn't open yet. One more opens each round."
+  not_in_hand     | "That piece isn't in your hand."
 }
 
 // The rules are stated here from the bare grids, so that a slip in Layout's helpers can't hide.
