@@ -24,9 +24,9 @@ pub fn Firing.flow(self, element: Element) -> read Flow {
 pub data Recipe { element: Element, plain: Int, fine: Int, prize: Int }
 
 pub table recipe(glaze: Glaze) -> Recipe {
-  :copper  => Recipe { element: :heat, plain: 35, fine: 55, prize: 75 }
+  :copper  => Recipe { element: :heat, plain: 35, fine: 60, prize: 90 }
   :ash     => Recipe { element: :ash, plain: 12, fine: 24, prize: 36 }
-  :celadon => Recipe { element: :heat, plain: 45, fine: 25, prize: 12 }
+  :celadon => Recipe { element: :heat, plain: 40, fine: 20, prize: 8 }
 }
 
 pub fn grade_for(glaze: Glaze, amount: Int, has_shield: Bool) -> Grade {

@@ -12,11 +12,11 @@ fn named(steps: Str, label: Str) -> List<Text> {
 }
 
 test "each grade begins exactly at its mark" {
-  expect [34, 35, 54, 55, 74, 75].map(heat => grade_for(:copper, heat, false))
+  expect [34, 35, 59, 60, 89, 90].map(heat => grade_for(:copper, heat, false))
     == [:spoiled, :plain, :plain, :fine, :fine, :prize]
   expect [11, 12, 23, 24, 35, 36].map(ash => grade_for(:ash, ash, false))
     == [:spoiled, :plain, :plain, :fine, :fine, :prize]
-  expect [46, 45, 26, 25, 13, 12].map(heat => grade_for(:celadon, heat, true))
+  expect [41, 40, 21, 20, 9, 8].map(heat => grade_for(:celadon, heat, true))
     == [:spoiled, :plain, :plain, :fine, :fine, :prize]
 }
 
