@@ -1,0 +1,147 @@
+// The kiln from the side, with the back wall on the left and the door on the right. A place is
+// eight cells wide and three tall, and its last line is for the shelf or the floor under it.
+import ./flame { Element, Flow }
+import ./layout { Layout, Level, Place, bays, levels, places }
+import ./pots { Glaze, Pot, Potter, Shape }
+import ./sheet { Rgb, Sheet, chalk, faint, night, rgb }
+
+const bay_width = 8
+const level_height = 3
+const inside_left = 3
+const inside_right = inside_left + bays * bay_width
+const roof_line = 1
+const floor_line = roof_line + levels * level_height
+
+// The first line below the picture.
+pub const panel_line = floor_line + 1
+
+const brick = rgb(128, 66, 48)
+const mortar = rgb(70, 42, 34)
+pub const shelf_color = rgb(205, 195, 178)
+
+pub table potter_color(potter: Potter) -> Rgb {
+  :you   => rgb(245, 232, 200)
+  :mei   => rgb(130, 185, 240)
+  :bruno => rgb(205, 150, 225)
+}
+
+pub table glaze_mark(glaze: Glaze) -> Str {
+  :copper  => "▲"
+  :ash     => "∴"
+  :celadon => "○"
+}
+
+// From the rim down. The potter's initial and the glaze's mark go where the @@ is.
+table outline(shape: Shape) -> List<Str> {
+  :cup => [" ▜@@▛ "]
+  :jar => [" ▄██▄ ", "▜█@@█▛"]
+  :urn => [" ▀██▀ ", "▗████▖", "██@@██", "▜████▛", " ▜██▛ "]
+}
+
+pub fn left_of(place: Place) -> Int { inside_left + place.bay * bay_width }
+
+// The line that the shelf or the floor under a level is drawn on.
+pub fn line_under(level: Level) -> Int { floor_line - level * level_height }
+
+pub fn draw_walls(edit sheet: Sheet, open_bays: Int) {
+  for x in 1..inside_right + 2 {
+    sheet.fill(x, roof_line, brick)
+    sheet.fill(x, floor_line, brick)
+  }
+
+  for y in roof_line + 1..floor_line {
+    is_flue = (floor_line - y) % level_height == 2
+    for x in 1..inside_left {
+      sheet.fill(x, y, if is_flue { mortar } else { brick })
+    }
+
+    sheet.ink(1, y, if is_flue { "‹‹" } else { " ▕" }, if is_flue { faint } else { mortar })
+  }
+
+  for level in 0..levels { sheet.ink(0, line_under(level) - 1, "{level + 1}", faint) }
+  for bay in 0..bays {
+    place = Place { bay, level: 0 }
+    sheet.ink(left_of(place), floor_line, "▔".repeat(bay_width), mortar)
+    if bay < open_bays {
+      sheet.ink(left_of(place) + 3, roof_line, place.label().first_bytes(1), chalk)
+    } else {
+      sheet.ink(left_of(place), roof_line, "░".repeat(bay_width), mortar)
+    }
+  }
+}
+
+// Returns the heat or ash at a cell, blended between places so that streams have soft edges.
+fn strength_at(layout: Layout, flow: Flow, x: Int, y: Int) -> Int {
+  (bay, across) = ((x - inside_left) / bay_width, (x - inside_left) % bay_width)
+  (level, up) = ((floor_line - y) / level_height, (floor_line - y) % level_height)
+  leaving = if bay == 0 { flow.chimney } else { flow.arriving[bay - 1] }
+  here = (flow.arriving[bay][level] * across + leaving[level] * (bay_width - across)) / bay_width
+  if up > 0 { return here }
+
+  below =
+    (flow.arriving[bay][level - 1] * across + leaving[level - 1] * (bay_width - across)) / bay_width
+  if layout.has_footing(bay, level) { below } else { (here + below) / 2 }
+}
+
+// Tints the inside by the heat or ash that would pass, and writes the amount in each gap.
+pub fn draw_draft(edit sheet: Sheet, layout: Layout, flow: Flow, element: Element) {
+  (tint, full) = if element is :heat { (rgb(150, 58, 14), 130) } else { (rgb(84, 98, 84), 55) }
+  for y in roof_line + 1..floor_line {
+    for x in inside_left..inside_right {
+      sheet.fill(x, y, night.toward(tint, strength_at(layout, flow, x, y) * 100 / full))
+    }
+  }
+
+  for place in places {
+    if not layout.is_gap(place.bay, place.level) { continue }
+    amount = flow.arriving[place.bay][place.level]
+    ink = rgb(95, 85, 80).toward(tint.toward(chalk, 60), amount * 100 / full)
+    sheet.ink(left_of(place) + 2, line_under(place.level) - 2, "{amount}".pad_start(3), ink)
+  }
+}
+
+// Draws the shelves, and each pot in its potter's color.
+pub fn draw_load(edit sheet: Sheet, layout: Layout) {
+  for place in places {
+    if layout.shelves[place.bay][place.level] { draw_shelf(edit sheet, layout, place, shelf_color) }
+  }
+
+  for place in places {
+    pot = layout.pot_at(place) else continue
+    draw_pot(edit sheet, pot, place, potter_color(pot.owner), potter_color(pot.owner))
+  }
+}
+
+pub fn draw_shelf(edit sheet: Sheet, layout: Layout, place: Place, color: Rgb) {
+  sheet.ink(left_of(place), line_under(place.level), "▀".repeat(2 * bay_width), color)
+  for (bay, x, post) in [
+    (place.bay, left_of(place), "▌"),
+    (place.bay + 1, left_of(place) + 2 * bay_width - 1, "▐"),
+  ] {
+    drop = if layout.has_footing(bay, place.level - 1) { 1 } else { 2 }
+    sheet.ink(x, line_under(place.level), if bay == place.bay { "▛" } else { "▜" }, color)
+    for y in line_under(place.level) + 1..line_under(place.level - drop) {
+      sheet.ink(x, y, post, color.toward(night, 35))
+    }
+  }
+}
+
+// Draws a pot whose color runs from its rim to its foot.
+pub fn draw_pot(edit sheet: Sheet, pot: Pot, place: Place, rim: Rgb, foot: Rgb) {
+  lines = outline(pot.shape)
+  for from_rim, line in lines {
+    (x, y) = (left_of(place) + 1, line_under(place.level) - lines.size + from_rim)
+    color = rim.toward(foot, (2 * from_rim + 1) * 50 / lines.size)
+    sheet.ink(x, y, line, color)
+    if line.contains("@") {
+      sheet.stamp(x + 2, y, pot.owner.title.first_bytes(1) + glaze_mark(pot.glaze), color)
+    }
+  }
+}
+
+// Brackets one or more bays on a level.
+pub fn draw_cursor(edit sheet: Sheet, place: Place, width: Int, color: Rgb) {
+  y = line_under(place.level) - 1
+  sheet.ink(left_of(place), y, "▶", color)
+  sheet.ink(min(left_of(place) + width * bay_width, inside_right) - 1, y, "◀", color)
+}
