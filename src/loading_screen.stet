@@ -1,0 +1,131 @@
+// What's shown while the kiln is being loaded.
+import extra/tui { Run }
+import ./app { App }
+import ./firing { recipe }
+import ./flame { follow }
+import ./kiln { Piece }
+import ./picture { glaze_mark, left_of, line_under, panel_line, potter_color }
+import ./pots { Glaze, Potter }
+import ./sheet { Sheet, bad, chalk, faint, gold, good, run }
+
+pub fn draw(edit sheet: Sheet, app: App) {
+  sheet.line(1, 0, heading(app))
+  draw_kiln(edit sheet, app)
+  sheet.line(1, panel_line, your_hand(app))
+  if app.proposal() is some(move) {
+    sheet.line(1, panel_line + 1, [run(advice(move.piece), faint)])
+    if app.game.refusal(move) is some(reason) {
+      sheet.line(1, panel_line + 2, [run("{move.place.label()}: {reason.message}", bad)])
+    }
+  }
+
+  sheet.line(1, panel_line + 4, rival_line(app, :mei))
+  sheet.line(1, panel_line + 5, rival_line(app, :bruno))
+}
+
+fn heading(app: App) -> List<Run> {
+  if app.game.is_over { return [run("The kiln is loaded.", gold)] }
+  mover = app.game.mover()
+  turn = if mover is :you { "Your turn" } else { "{mover.title} is choosing" }
+  [
+    run("Round {app.game.round()}".pad_end(10), faint),
+    run(turn.pad_end(20), potter_color(mover)),
+    run("Numbers show {app.shown.name} flowing from the door ‹‹‹".pad_start(46), faint),
+  ]
+}
+
+// The draft is drawn as it would be with your piece in place.
+fn draw_kiln(edit sheet: Sheet, app: App) {
+  layout = app.game.kiln.layout
+  preview = app.preview()
+  drafted = preview else layout
+  picture.draw_walls(edit sheet, app.game.open_bays())
+  picture.draw_draft(edit sheet, drafted, follow(drafted, app.shown), app.shown)
+  for place in app.free_places() {
+    sheet.ink(left_of(place) + 3, line_under(place.level) - 1, "··", good)
+  }
+
+  picture.draw_load(edit sheet, layout)
+
+  move = app.proposal() else return
+  if preview is not none {
+    match move.piece {
+      :pot(pot) => picture.draw_pot(edit sheet, pot, move.place, good, good)
+      :shelf => picture.draw_shelf(edit sheet, layout, move.place, good)
+    }
+  }
+
+  picture.draw_cursor(
+    edit sheet,
+    move.place,
+    if move.piece is :shelf { 2 } else { 1 },
+    if preview is none { bad } else { good },
+  )
+}
+
+fn piece_name(piece: Piece) -> Text {
+  match piece {
+    :pot(pot) => "{glaze_mark(pot.glaze)}{pot.shape.name}"
+    :shelf => "shelf"
+  }
+}
+
+fn counted_name(hand: [Piece], piece: Piece) -> Text {
+  count = hand.count(other => other == piece)
+  piece_name(piece) + if count > 1 { "×{count}" } else { "" }
+}
+
+fn your_hand(app: App) -> List<Run> {
+  var runs: List<Run> = [run("You".pad_end(6), potter_color(:you))]
+  for at, piece in app.choices() {
+    is_held = app.is_your_turn() and at == app.choice
+    runs.push(
+      run(
+        " {at + 1} {counted_name(app.game.hand(:you), piece)} ",
+        if is_held { good } else { chalk },
+        is_held,
+      )
+    )
+    runs.push(run(" "))
+  }
+
+  if app.choices().is_empty() { runs.push(run(" have nothing left to place.", faint)) }
+  runs
+}
+
+fn rival_line(app: App, rival: Potter) -> List<Run> {
+  hand = app.game.hand(rival)
+  var pieces = copy hand
+  pieces.dedup()
+  held = if hand.is_empty() {
+    "nothing"
+  } else {
+    pieces.map(piece => counted_name(hand, piece)).join(" ")
+  }
+
+  last = if app.last_moves[Int(rival)] is some(move) {
+    "put {piece_name(move.piece)} on {move.place.label()},"
+  } else {
+    ""
+  }
+
+  [
+    run("{rival.title.pad_end(7)}{last.pad_end(17)}", potter_color(rival)),
+    run("holds {held}", faint),
+  ]
+}
+
+fn advice(piece: Piece) -> Text {
+  :pot(pot) =
+    piece else return "A shelf makes two places, and stops heat rising and ash sinking across it."
+  "{glaze_mark(pot.glaze)} {pot.glaze.name} wants {pot.glaze.wants}: {grade_marks(pot.glaze)}"
+}
+
+pub fn grade_marks(glaze: Glaze) -> Text {
+  marks = recipe(glaze)
+  if glaze is :celadon {
+    "plain ≤{marks.plain} heat; if shielded, fine ≤{marks.fine}, prize ≤{marks.prize}"
+  } else {
+    "plain {marks.plain}+, fine {marks.fine}+, prize {marks.prize}+"
+  }
+}
