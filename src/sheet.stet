@@ -64,7 +64,10 @@ pub fn Sheet.stamp(edit self, x: Int, y: Int, text: Str, block: Rgb) {
   @frame.put(x, y, text, Style { color: block.color(), background: letters.color(), reverse: true })
 }
 
-pub fn Sheet.line(edit self, x: Int, y: Int, runs: [Run]) { @frame.put_row(x, y, runs) }
+// Frame.put_row isn't used, since it drops the spaces at the end, and their background with them.
+pub fn Sheet.line(edit self, x: Int, y: Int, runs: [Run]) {
+  for at, part in runs { @frame.put(x + width(runs[..at]), y, part.text, part.style) }
+}
 
 pub fn Sheet.center(edit self, y: Int, runs: [Run]) { @line((columns - width(runs)) / 2, y, runs) }
 

@@ -35,7 +35,7 @@ fn paint(app: App) -> Sheet {
   var page = Sheet.new()
   loading_screen.draw(edit page, app)
   page.center(sheet.rows - 1, [
-    run("Tab piece  arrows move  Space next ··  Enter place  f heat/ash  q quit", faint),
+    run("Tab piece  arrows move  Space next spot  Enter place  f heat/ash  q quit", faint),
   ])
   page
 }
