@@ -1,10 +1,11 @@
 // What's shown while the kiln is being loaded.
 import extra/tui { Run }
 import ./app { App }
-import ./firing { recipe }
+import ./firing { fire, outcomes, recipe }
 import ./flame { follow }
 import ./kiln { Piece }
-import ./picture { glaze_mark, left_of, line_under, panel_line, potter_color }
+import ./layout { Layout, Place }
+import ./picture { glaze_mark, grade_color, left_of, line_under, panel_line, potter_color }
 import ./pots { Glaze, Potter }
 import ./sheet { Sheet, bad, chalk, faint, gold, good, run }
 
@@ -16,6 +17,11 @@ pub fn draw(edit sheet: Sheet, app: App) {
     sheet.line(1, panel_line + 1, [run(advice(move.piece), faint)])
     if app.game.refusal(move) is some(reason) {
       sheet.line(1, panel_line + 2, [run("{move.place.label()}: {reason.message}", bad)])
+    }
+
+    if app.preview() is some(preview) {
+      sheet.line(1, panel_line + 2, forecast(preview, move.place))
+      sheet.line(1, panel_line + 3, side_effects(app.game.kiln.layout, preview))
     }
   }
 
@@ -61,6 +67,40 @@ fn draw_kiln(edit sheet: Sheet, app: App) {
     if move.piece is :shelf { 2 } else { 1 },
     if preview is none { bad } else { good },
   )
+}
+
+// How a pot would come out if nothing more were loaded. Its color and price wait for the opening.
+fn forecast(preview: Layout, place: Place) -> List<Run> {
+  outcome =
+    fire(preview).outcome(preview, place) else return [run("{place.label()}: The shelf fits.")]
+  element = recipe(outcome.pot.glaze).element
+  shelter = match outcome.shield {
+    some(shield) => ", shielded by {shield.label()}"
+    none if outcome.pot.glaze is :celadon => ", no bigger pot in front yet"
+    none => ""
+  }
+
+  [
+    run("{place.label()} as things stand: {outcome.amount} {element.name}{shelter}: "),
+    run(outcome.grade.name, grade_color(outcome.grade)),
+  ]
+}
+
+// Lists the pots that would go up or down a grade, each in its potter's color.
+fn side_effects(layout: Layout, preview: Layout) -> List<Run> {
+  firing = fire(preview)
+  var helped = List<Run>(), hurt = List<Run>()
+  for before in outcomes(layout) {
+    after = firing.outcome(preview, before.place) else panic("placing a piece removed a pot")
+    name = run(" {before.place.label()}", potter_color(before.pot.owner))
+    if after.price() > before.price() { helped.push(name) }
+    if after.price() < before.price() { hurt.push(name) }
+  }
+
+  var runs = List<Run>()
+  if not helped.is_empty() { runs += [run("Would help", good)] + helped + [run("   ")] }
+  if not hurt.is_empty() { runs += [run("Would hurt", bad)] + hurt }
+  runs
 }
 
 fn piece_name(piece: Piece) -> Text {

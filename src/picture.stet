@@ -2,8 +2,8 @@
 // eight cells wide and three tall, and its last line is for the shelf or the floor under it.
 import ./flame { Element, Flow }
 import ./layout { Layout, Level, Place, bays, levels, places }
-import ./pots { Glaze, Pot, Potter, Shape }
-import ./sheet { Rgb, Sheet, chalk, faint, night, rgb }
+import ./pots { Glaze, Grade, Pot, Potter, Shape }
+import ./sheet { Rgb, Sheet, bad, chalk, faint, gold, good, night, rgb }
 
 const bay_width = 8
 const level_height = 3
@@ -23,6 +23,13 @@ pub table potter_color(potter: Potter) -> Rgb {
   :you   => rgb(245, 232, 200)
   :mei   => rgb(130, 185, 240)
   :bruno => rgb(205, 150, 225)
+}
+
+pub table grade_color(grade: Grade) -> Rgb {
+  :spoiled => bad
+  :plain   => faint
+  :fine    => good
+  :prize   => gold
 }
 
 pub table glaze_mark(glaze: Glaze) -> Str {

@@ -24,6 +24,8 @@ pub table Glaze | wants: Str {
 
 pub data Pot { owner: Potter, shape: Shape, glaze: Glaze }
 
+pub fn Pot.title(self) -> Text { "{@owner.possessive} {@shape.name}" }
+
 pub table Grade | price_factor: Int {
   spoiled       | 1
   plain         | 3
