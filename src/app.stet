@@ -5,9 +5,13 @@ import ./flame { Element }
 import ./game { Game, Move }
 import ./kiln { Piece }
 import ./layout { Bay, Layout, Level, Place, places }
+import ./opening { Opening }
 import ./rivals { Skill }
 
+pub type Stage = loading | opening(Opening)
+
 pub data App {
+  stage: Stage = :loading,
   game: Game,
   rng: Rng,
   skill: Skill = :apprentice,
@@ -115,4 +119,25 @@ fn App.prepare_turn(edit self) {
   if not @is_your_turn() { return }
   piece = @game.legal_moves()[0].piece
   @pick(@choices().find(piece) else panic("a legal piece isn't in your hand"))
+}
+
+pub fn App.brick_up(edit self) {
+  if @stage is :loading and @game.is_over { @stage = :opening(Opening.new(@game.kiln.layout)) }
+}
+
+// Takes down a row, and points at the best pot behind it.
+pub fn App.take_down_row(edit self) {
+  if edit @stage is :opening(door) {
+    door.take_down_row()
+    best = door.revealed().max_by(outcome => (-outcome.place.level, outcome.price()))
+    if best is some(outcome) { @cursor = outcome.place }
+  }
+}
+
+// Steps through the pots that are in view, level by level from the top.
+pub fn App.inspect_next(edit self, step: Int) {
+  :opening(door) = @stage else return
+  in_view = door.revealed().map(outcome => outcome.place).sorted_by(place => -place.level)
+  at = in_view.find(@cursor) else return
+  @cursor = in_view[(at + step).floor_mod(in_view.size)]
 }

@@ -32,6 +32,22 @@ pub table grade_color(grade: Grade) -> Rgb {
   :prize   => gold
 }
 
+// The color of a fired pot at its rim and at its foot.
+pub table fired_colors(glaze: Glaze, grade: Grade) -> (Rgb, Rgb) {
+  :copper  | :spoiled => (rgb(125, 118, 108), rgb(98, 90, 82))
+  :copper  | :plain   => (rgb(150, 92, 70), rgb(112, 66, 52))
+  :copper  | :fine    => (rgb(250, 185, 150), rgb(228, 112, 108))
+  :copper  | :prize   => (rgb(250, 60, 55), rgb(150, 8, 32))
+  :ash     | :spoiled => (rgb(160, 135, 112), rgb(135, 110, 90))
+  :ash     | :plain   => (rgb(222, 190, 112), rgb(182, 135, 70))
+  :ash     | :fine    => (rgb(128, 158, 58), rgb(165, 135, 62))
+  :ash     | :prize   => (rgb(110, 240, 175), rgb(16, 145, 100))
+  :celadon | :spoiled => (rgb(62, 56, 56), rgb(84, 72, 66))
+  :celadon | :plain   => (rgb(140, 150, 152), rgb(112, 120, 126))
+  :celadon | :fine    => (rgb(240, 246, 250), rgb(200, 216, 228))
+  :celadon | :prize   => (rgb(160, 238, 248), rgb(70, 185, 225))
+}
+
 pub table glaze_mark(glaze: Glaze) -> Str {
   :copper  => "▲"
   :ash     => "∴"
@@ -107,15 +123,16 @@ pub fn draw_draft(edit sheet: Sheet, layout: Layout, flow: Flow, element: Elemen
   }
 }
 
-// Draws the shelves, and each pot in its potter's color.
-pub fn draw_load(edit sheet: Sheet, layout: Layout) {
+// Draws the shelves, and each pot in its potter's color, darkened by `shade` percent.
+pub fn draw_load(edit sheet: Sheet, layout: Layout, shade: Int = 0) {
   for place in places {
     if layout.shelves[place.bay][place.level] { draw_shelf(edit sheet, layout, place, shelf_color) }
   }
 
   for place in places {
     pot = layout.pot_at(place) else continue
-    draw_pot(edit sheet, pot, place, potter_color(pot.owner), potter_color(pot.owner))
+    color = potter_color(pot.owner).toward(night, shade)
+    draw_pot(edit sheet, pot, place, color, color)
   }
 }
 
@@ -151,4 +168,15 @@ pub fn draw_cursor(edit sheet: Sheet, place: Place, width: Int, color: Rgb) {
   y = line_under(place.level) - 1
   sheet.ink(left_of(place), y, "▶", color)
   sheet.ink(min(left_of(place) + width * bay_width, inside_right) - 1, y, "◀", color)
+}
+
+// Covers this many levels, from the floor up.
+pub fn draw_bricks(edit sheet: Sheet, covered: Int) {
+  for y in max(floor_line - covered * level_height + 1, roof_line + 1)..floor_line {
+    for x in inside_left..inside_right + 2 {
+      along = x + y % 2 * 4
+      sheet.fill(x, y, brick.toward(mortar, (along / 8 * 37 + y * 53) % 45))
+      sheet.ink(x, y, if along % 8 == 0 { "▏" } else { "▁" }, mortar.toward(night, 40))
+    }
+  }
 }

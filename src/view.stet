@@ -1,16 +1,21 @@
 // Which screen is shown, and what each key does.
 import extra/term_ui as ui
-import extra/tui { Style }
+import extra/tui { Run, Style }
 import ./app { App }
 import ./loading_screen
-import ./sheet { Sheet, faint, night, run }
+import ./opening_screen
+import ./sheet { Sheet, faint, gold, night, run }
 
 // Long enough to see where each rival's piece lands.
 const rival_pause = 700ms
 
 // This runs again after every key or timer, so the state changes only inside a handler.
 pub fn show(edit app: App) {
-  loading_keys(edit app)
+  match app.stage {
+    :loading => loading_keys(edit app)
+    :opening(_) => opening_keys(edit app)
+  }
+
   if ui.is_pressed(:char('q')) { ui.quit() }
 
   ui.canvas((edit frame) => {
@@ -33,11 +38,30 @@ pub fn show(edit app: App) {
 
 fn paint(app: App) -> Sheet {
   var page = Sheet.new()
-  loading_screen.draw(edit page, app)
-  page.center(sheet.rows - 1, [
-    run("Tab piece  arrows move  Space next spot  Enter place  f heat/ash  q quit", faint),
-  ])
+  match app.stage {
+    :loading => loading_screen.draw(edit page, app)
+    :opening(door) => opening_screen.draw(edit page, app.game.kiln.layout, door, app.cursor)
+  }
+
+  page.center(sheet.rows - 1, key_hints(app))
   page
+}
+
+fn key_hints(app: App) -> List<Run> {
+  hints: List<(Str, Str)> = match app.stage {
+    :loading if app.game.is_over => [("Enter", "brick up the door"), ("f", "heat/ash")]
+    :loading => [
+      ("Tab", "piece"),
+      ("←↑↓→", "move"),
+      ("Space", "next spot"),
+      ("Enter", "place"),
+      ("f", "heat/ash"),
+    ]
+    :opening(door) if door.is_done() => [("←→", "pots")]
+    :opening(_) => [("Enter", "take down a row"), ("←→", "pots")]
+  }
+
+  (hints + [("q", "quit")]).flat_map(((key, action)) => [run(key, gold), run(" {action}  ", faint)])
 }
 
 fn loading_keys(edit app: App) {
@@ -53,5 +77,13 @@ fn loading_keys(edit app: App) {
   }
 
   if ui.is_pressed(:char('f')) { app.flip_shown() }
-  if ui.is_pressed(:enter) { app.place_piece() }
+  if ui.is_pressed(:enter) {
+    if app.game.is_over { app.brick_up() } else { app.place_piece() }
+  }
+}
+
+fn opening_keys(edit app: App) {
+  if ui.is_pressed(:left) or ui.is_pressed(:up) { app.inspect_next(-1) }
+  if ui.is_pressed(:right) or ui.is_pressed(:down) { app.inspect_next(1) }
+  if ui.is_pressed(:enter) { app.take_down_row() }
 }

@@ -1,5 +1,7 @@
 // A Session runs the view with no terminal.
+import ./firing { outcomes }
 import ./helpers { at }
+import ./pots { Potter }
 
 const up = "\x1b[A"
 const right = "\x1b[C"
@@ -79,4 +81,40 @@ test "a terminal that's too small says so" {
   var player = first_player()
   player.session.resize(each((79, 24), (80, 23)))
   expect player.press("").contains("Enlarge to 80×24.")
+}
+
+// Loads the whole kiln, by taking each place that's offered.
+fn Player.load_kiln(edit self) {
+  while not @app.game.is_over {
+    _ = @wait_for_rivals()
+    if @app.is_your_turn() { _ = @press("\r") }
+  }
+}
+
+test "each Enter takes down a row, and shows that level's prices and no others" {
+  var player = first_player()
+  player.load_kiln()
+  sold = outcomes(player.app.game.kiln.layout)
+  for rows_down in 0..=5 {
+    screen = player.press("\r")
+    in_view = sold.filter(outcome => outcome.place.level >= 5 - rows_down)
+    expect screen.lines()[1..17].join("").count("$") == in_view.size
+    for potter in Potter.all {
+      total = in_view.filter(outcome => outcome.pot.owner == potter).sum(outcome => outcome.price())
+      expect (screen.lines()[0] + " ").contains("{potter.title} ${total} ")
+    }
+  }
+}
+
+test "the arrows go through every pot's result" {
+  var player = first_player()
+  player.load_kiln()
+  _ = player.press("\r".repeat(6))
+  sold = outcomes(player.app.game.kiln.layout)
+  key = each(left, right)
+  var screens = ""
+  for _ in sold { screens += player.press(key) }
+  for outcome in sold {
+    expect screens.contains("{outcome.place.label()}, {outcome.pot.title()}: ")
+  }
 }

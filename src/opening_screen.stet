@@ -1,0 +1,111 @@
+// What's shown while the door comes down: the colors and prices so far, and one pot's story.
+import extra/tui { Run }
+import ./firing { Cause, Outcome, causes, recipe, takings }
+import ./layout { Layout, Place, bays, levels }
+import ./opening { Opening }
+import ./picture { fired_colors, grade_color, left_of, line_under, panel_line, potter_color }
+import ./pots { Potter, color_name }
+import ./sheet { Sheet, faint, gold, run }
+
+// The lines between a pot's result and the keys.
+const lines_for_causes = 4
+
+pub fn draw(edit sheet: Sheet, layout: Layout, opening: Opening, cursor: Place) {
+  revealed = opening.revealed()
+  title = if opening.is_done() {
+    "The door is down."
+  } else {
+    "The door comes down: {opening.rows_down} of {levels} rows"
+  }
+
+  sheet.line(1, 0, [run(title, gold)])
+  for seat, potter in Potter.all {
+    sheet.line(42 + 12 * seat, 0, [
+      run("{potter.title} ${takings(revealed, potter)}", potter_color(potter)),
+    ])
+  }
+
+  // The neck of an urn shows a row before its foot, and stays in shadow till then.
+  picture.draw_walls(edit sheet, bays)
+  picture.draw_load(edit sheet, layout, shade: 75)
+  for outcome in revealed {
+    (rim, foot) = fired_colors(outcome.pot.glaze, outcome.grade)
+    picture.draw_pot(edit sheet, outcome.pot, outcome.place, rim, foot)
+    sheet.stamp(
+      left_of(outcome.place) + 2,
+      line_under(outcome.place.level),
+      "${outcome.price()}".pad_end(3).pad_start(4),
+      potter_color(outcome.pot.owner),
+    )
+  }
+
+  picture.draw_bricks(edit sheet, levels - opening.rows_down)
+  if revealed.first_where(outcome => outcome.place == cursor) is some(outcome) {
+    picture.draw_cursor(edit sheet, cursor, 1, gold)
+    for at, line in story(layout, outcome) { sheet.line(1, panel_line + at, line) }
+  } else {
+    waiting = if opening.rows_down == 0 {
+      "The kiln has cooled. The bricks tick quietly."
+    } else {
+      "There are no pots this high up."
+    }
+
+    sheet.center(panel_line + 2, [run(waiting, faint)])
+  }
+}
+
+fn story(layout: Layout, outcome: Outcome) -> List<List<Run>> {
+  pot = outcome.pot
+  element = recipe(pot.glaze).element
+  shelter = match outcome.shield {
+    some(shield) => ", shielded by {shield.label()}"
+    none if pot.glaze is :celadon => ", behind no bigger pot"
+    none => ""
+  }
+
+  lines: List<List<Run>> = [
+    [
+      run("{outcome.place.label()}, {pot.title()}: ", potter_color(pot.owner)),
+      run("{color_name(pot.glaze, outcome.grade)}, "),
+      run("{outcome.grade.name}, ${outcome.price()}", grade_color(outcome.grade)),
+    ],
+    [
+      run(
+        "Its {pot.glaze.name} glaze wanted {pot.glaze.wants}. It got {outcome.amount} {element.name}{shelter}.",
+        faint,
+      ),
+    ],
+  ]
+
+  found = causes(layout, outcome)
+  in_full = cause_lines(found, true)
+  lines + if in_full.size <= lines_for_causes { in_full } else { cause_lines(found, false) }
+}
+
+// A crowd of causes is named by place alone, so that none is left out.
+fn cause_lines(found: [Cause], has_titles: Bool) -> List<List<Run>> {
+  if found.is_empty() {
+    return [[run("No other pot sheltered it or turned flame toward it.")]]
+  }
+
+  var lines = List<List<Run>>()
+  for (heading, sign) in [("Sheltered by:", -1), ("Flame turned by:", 1)] {
+    var line: List<Run> = [run(heading.pad_end(16))]
+    for cause in found.filter(cause => cause.change.sign() == sign) {
+      title = if has_titles { "{cause.pot.title()} " } else { "" }
+      name = run(
+        " {title}{cause.place.label()} {if sign > 0 { "+" } else { "" }}{cause.change} ",
+        potter_color(cause.pot.owner),
+      )
+      if sheet.width(line) + sheet.width([name]) >= sheet.columns {
+        lines.push(replace(edit line, [run(" ".repeat(16))]))
+      }
+
+      line.push(name)
+    }
+
+    if line.size > 1 { lines.push(line) }
+  }
+
+  lines
+}
