@@ -8,7 +8,10 @@ import ./layout { Bay, Layout, Level, Place, places }
 import ./opening { Opening }
 import ./rivals { Skill }
 
-pub type Stage = loading | opening(Opening)
+// How many seeds a new game is drawn from.
+pub const seeds = 1 << 48
+
+pub type Stage = loading | opening(Opening) | ledger(Opening)
 
 pub data App {
   stage: Stage = :loading,
@@ -141,3 +144,14 @@ pub fn App.inspect_next(edit self, step: Int) {
   at = in_view.find(@cursor) else return
   @cursor = in_view[(at + step).floor_mod(in_view.size)]
 }
+
+// Once the door is down, switches between the kiln and the ledger.
+pub fn App.flip_ledger(edit self) {
+  @stage = match @stage {
+    :opening(door) if door.is_done() => :ledger(door)
+    :ledger(door) => :opening(door)
+    else => return
+  }
+}
+
+pub fn App.start_again(edit self) { self = App { ..App.new(@rng.below(seeds)), skill: @skill } }

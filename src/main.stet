@@ -6,7 +6,7 @@ import io
 import screen_io { ScreenIo }
 import terminal
 import extra/term_ui as ui
-import ./app { App }
+import ./app { App, seeds }
 import ./view
 
 // Load a wood-fired kiln against two computer potters.
@@ -36,7 +36,7 @@ fn run_on_screen(edit app: App) -> ui.Ending {
 
 fn main() -> u8 {
   options = cli.read<Options>("kiln") catch e { return cli.report(e) }
-  var app = App.new(options.seed else Random.below(1 << 48))
+  var app = App.new(options.seed else Random.below(seeds))
   ending = run_on_screen(edit app) catch e {
     return io.report(1, "kiln: can't use the terminal: {e}")
   }

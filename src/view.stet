@@ -2,6 +2,7 @@
 import extra/term_ui as ui
 import extra/tui { Run, Style }
 import ./app { App }
+import ./ledger_screen
 import ./loading_screen
 import ./opening_screen
 import ./sheet { Sheet, faint, gold, night, run }
@@ -14,6 +15,7 @@ pub fn show(edit app: App) {
   match app.stage {
     :loading => loading_keys(edit app)
     :opening(_) => opening_keys(edit app)
+    :ledger(_) => ledger_keys(edit app)
   }
 
   if ui.is_pressed(:char('q')) { ui.quit() }
@@ -41,6 +43,7 @@ fn paint(app: App) -> Sheet {
   match app.stage {
     :loading => loading_screen.draw(edit page, app)
     :opening(door) => opening_screen.draw(edit page, app.game.kiln.layout, door, app.cursor)
+    :ledger(door) => ledger_screen.draw(edit page, app.game, door.revealed())
   }
 
   page.center(sheet.rows - 1, key_hints(app))
@@ -57,8 +60,9 @@ fn key_hints(app: App) -> List<Run> {
       ("Enter", "place"),
       ("f", "heat/ash"),
     ]
-    :opening(door) if door.is_done() => [("←→", "pots")]
+    :opening(door) if door.is_done() => [("Enter", "see the takings"), ("←→", "pots")]
     :opening(_) => [("Enter", "take down a row"), ("←→", "pots")]
+    :ledger(_) => [("Enter", "back to the kiln"), ("n", "new firing")]
   }
 
   (hints + [("q", "quit")]).flat_map(((key, action)) => [run(key, gold), run(" {action}  ", faint)])
@@ -85,5 +89,16 @@ fn loading_keys(edit app: App) {
 fn opening_keys(edit app: App) {
   if ui.is_pressed(:left) or ui.is_pressed(:up) { app.inspect_next(-1) }
   if ui.is_pressed(:right) or ui.is_pressed(:down) { app.inspect_next(1) }
-  if ui.is_pressed(:enter) { app.take_down_row() }
+  if ui.is_pressed(:enter) {
+    if app.stage is :opening(door) and door.is_done() {
+      app.flip_ledger()
+    } else {
+      app.take_down_row()
+    }
+  }
+}
+
+fn ledger_keys(edit app: App) {
+  if ui.is_pressed(:enter) { app.flip_ledger() }
+  if ui.is_pressed(:char('n')) { app.start_again() }
 }

@@ -118,3 +118,12 @@ test "the arrows go through every pot's result" {
     expect screens.contains("{outcome.place.label()}, {outcome.pot.title()}: ")
   }
 }
+
+test "the ledger comes after the last row, and n starts another firing" {
+  var player = first_player()
+  player.load_kiln()
+  expect player.press("\r".repeat(6)).contains("The door is down.")
+  expect player.press("\r").count("Takings") == 3
+  expect player.press("\r").contains("The door is down.")
+  expect player.press("\rn").contains("Round 1") and player.app.game.turns_taken == 0
+}

@@ -1,0 +1,70 @@
+// The sale at the end: what each potter's pots fetched, and who did best.
+import ./firing { Outcome, takings }
+import ./game { Game }
+import ./picture { fired_colors, glaze_mark, grade_color, potter_color }
+import ./pots { Potter, color_name }
+import ./sheet { Sheet, bad, faint, gold, run }
+
+const column_width = 26
+const total_line = 19
+
+pub fn draw(edit sheet: Sheet, game: Game, sold: [Outcome]) {
+  sheet.center(1, [run(verdict(sold), gold)])
+  for seat, potter in Potter.all {
+    x = 2 + seat * column_width
+    rule = "─".repeat(column_width - 3)
+    sheet.line(x, 4, [run(potter.title, potter_color(potter))])
+    sheet.line(x, 5, [run(rule, faint)])
+
+    var y = 6
+    for outcome in sold
+        .filter(outcome => outcome.pot.owner == potter)
+        .sorted_by(outcome => -outcome.price()) {
+      draw_sale(edit sheet, x, y, outcome)
+      y += 2
+    }
+
+    for piece in game.hand(potter) {
+      :pot(pot) = piece else continue
+      sheet.line(x, y, [run("   {glaze_mark(pot.glaze)}{pot.shape.name}".pad_end(20) + " $0")])
+      sheet.line(x, y + 1, [run("   found no place", bad)])
+      y += 2
+    }
+
+    sheet.line(x, total_line - 1, [run(rule, faint)])
+    sheet.line(x, total_line, [
+      run("Takings" + "${takings(sold, potter)}".pad_start(16), potter_color(potter)),
+    ])
+  }
+}
+
+fn draw_sale(edit sheet: Sheet, x: Int, y: Int, outcome: Outcome) {
+  pot = outcome.pot
+  (rim, foot) = fired_colors(pot.glaze, outcome.grade)
+  sheet.line(x, y, [
+    run("▄▄ ", rim),
+    run("{glaze_mark(pot.glaze)}{pot.shape.name} {outcome.place.label()} "),
+    run(outcome.grade.name.pad_end(8), grade_color(outcome.grade)),
+    run("${outcome.price()}".pad_start(4)),
+  ])
+  sheet.line(x, y + 1, [run("▜▛ ", foot), run(color_name(pot.glaze, outcome.grade), faint)])
+}
+
+// Potters who tie share the win.
+fn winners(sold: [Outcome]) -> List<Potter> {
+  Potter.all.filter(
+    potter => Potter.all.all(other => takings(sold, potter) >= takings(sold, other))
+  )
+}
+
+fn verdict(sold: [Outcome]) -> Text {
+  best = winners(sold)
+  amount = takings(sold, best[0])
+  match best {
+    [:you] => "You win the firing with ${amount}!"
+    [rival] =>
+      "{rival.title} wins the firing with ${amount}, ${amount - takings(sold, :you)} more than you."
+    [one, other] => "{one.title} and {other.title} share the firing, with ${amount} each."
+    else => "All three share the firing, with ${amount} each."
+  }
+}
