@@ -11,7 +11,10 @@ import ./rivals { Skill }
 // How many seeds a new game is drawn from.
 pub const seeds = 1 << 48
 
-pub type Stage = loading | opening(Opening) | ledger(Opening)
+// How many frames the fire is shown for.
+const firing_ticks = 70
+
+pub type Stage = loading | firing(tick: Size) | opening(Opening) | ledger(Opening)
 
 pub data App {
   stage: Stage = :loading,
@@ -124,8 +127,17 @@ fn App.prepare_turn(edit self) {
   @pick(@choices().find(piece) else panic("a legal piece isn't in your hand"))
 }
 
-pub fn App.brick_up(edit self) {
-  if @stage is :loading and @game.is_over { @stage = :opening(Opening.new(@game.kiln.layout)) }
+pub fn App.light_fire(edit self) {
+  if @stage is :loading and @game.is_over { @stage = :firing(0) }
+}
+
+pub fn App.stoke(edit self) {
+  :firing(tick) = @stage else return
+  if tick < firing_ticks { @stage = :firing(tick + 1) } else { @let_cool() }
+}
+
+pub fn App.let_cool(edit self) {
+  if @stage is :firing(_) { @stage = :opening(Opening.new(@game.kiln.layout)) }
 }
 
 // Takes down a row, and points at the best pot behind it.

@@ -1,5 +1,6 @@
 // The kiln from the side, with the back wall on the left and the door on the right. A place is
 // eight cells wide and three tall, and its last line is for the shelf or the floor under it.
+import ./firing { Firing }
 import ./flame { Element, Flow }
 import ./layout { Layout, Level, Place, bays, levels, places }
 import ./pots { Glaze, Grade, Pot, Potter, Shape }
@@ -121,6 +122,38 @@ pub fn draw_draft(edit sheet: Sheet, layout: Layout, flow: Flow, element: Elemen
     ink = rgb(95, 85, 80).toward(tint.toward(chalk, 60), amount * 100 / full)
     sheet.ink(left_of(place) + 2, line_under(place.level) - 2, "{amount}".pad_start(3), ink)
   }
+}
+
+// Draws one frame of the fire, which advances from the door and then roars. It's only a picture of
+// the draft, and its flicker has no effect on the pots.
+pub fn draw_fire(edit sheet: Sheet, layout: Layout, firing: Firing, tick: Size) {
+  front = inside_right - 3 * tick
+  for y in roof_line + 1..floor_line {
+    for x in max(front, inside_left)..inside_right {
+      // Moving the pattern left with each tick makes the tongues of flame run toward the chimney.
+      along = x + 2 * tick + y * y * 5
+      tongue = (along % 14 - 7).abs() * 5 + (along % 9 - 4).abs() * 5
+      heat = strength_at(layout, firing.heat, x, y) * (70 + tongue) * min(x - front, 12) / 1200
+      sheet.fill(x, y, flame_color(heat))
+      speck = (x + tick) * (x + tick + 3 * y) * 7919 % 809
+      if speck < strength_at(layout, firing.ash, x, y) { sheet.ink(x, y, "·", chalk) }
+      if heat > 60 and along % 14 == 0 { sheet.ink(x, y, "‹", flame_color(heat + 40)) }
+    }
+  }
+
+  for y in roof_line + 1..floor_line {
+    for x in inside_right..inside_right + 2 {
+      is_stoke_hole = (floor_line - y) % level_height == 2
+      sheet.fill(x, y, if is_stoke_hole { flame_color(90 + (tick + y) * 17 % 50) } else { brick })
+    }
+  }
+}
+
+fn flame_color(heat: Int) -> Rgb {
+  night
+    .toward(rgb(165, 30, 10), heat * 100 / 40)
+    .toward(rgb(250, 135, 20), (heat - 40) * 100 / 45)
+    .toward(rgb(255, 240, 170), (heat - 85) * 100 / 70)
 }
 
 // Draws the shelves, and each pot in its potter's color, darkened by `shade` percent.

@@ -2,18 +2,23 @@
 import extra/term_ui as ui
 import extra/tui { Run, Style }
 import ./app { App }
+import ./firing { fire }
+import ./layout { Layout, bays }
 import ./ledger_screen
 import ./loading_screen
 import ./opening_screen
+import ./picture
 import ./sheet { Sheet, faint, gold, night, run }
 
 // Long enough to see where each rival's piece lands.
 const rival_pause = 700ms
+const fire_frame = 80ms
 
 // This runs again after every key or timer, so the state changes only inside a handler.
 pub fn show(edit app: App) {
   match app.stage {
     :loading => loading_keys(edit app)
+    :firing(_) => firing_keys(edit app)
     :opening(_) => opening_keys(edit app)
     :ledger(_) => ledger_keys(edit app)
   }
@@ -42,6 +47,7 @@ fn paint(app: App) -> Sheet {
   var page = Sheet.new()
   match app.stage {
     :loading => loading_screen.draw(edit page, app)
+    :firing(tick) => draw_firing(edit page, app.game.kiln.layout, tick)
     :opening(door) => opening_screen.draw(edit page, app.game.kiln.layout, door, app.cursor)
     :ledger(door) => ledger_screen.draw(edit page, app.game, door.revealed())
   }
@@ -50,9 +56,22 @@ fn paint(app: App) -> Sheet {
   page
 }
 
+fn draw_firing(edit page: Sheet, layout: Layout, tick: Size) {
+  page.line(1, 0, [run("The door is bricked up, and the fire is lit.", gold)])
+  picture.draw_walls(edit page, bays)
+  picture.draw_fire(edit page, layout, fire(layout), tick)
+  picture.draw_load(edit page, layout, shade: 30)
+  page.center(picture.panel_line + 2, [
+    run("The flame divides through whatever gaps remain.", faint),
+  ])
+}
+
 fn key_hints(app: App) -> List<Run> {
   hints: List<(Str, Str)> = match app.stage {
-    :loading if app.game.is_over => [("Enter", "brick up the door"), ("f", "heat/ash")]
+    :loading if app.game.is_over => [
+      ("Enter", "brick up the door and light the fire"),
+      ("f", "heat/ash"),
+    ]
     :loading => [
       ("Tab", "piece"),
       ("←↑↓→", "move"),
@@ -60,6 +79,7 @@ fn key_hints(app: App) -> List<Run> {
       ("Enter", "place"),
       ("f", "heat/ash"),
     ]
+    :firing(_) => [("Enter", "let it cool")]
     :opening(door) if door.is_done() => [("Enter", "see the takings"), ("←→", "pots")]
     :opening(_) => [("Enter", "take down a row"), ("←→", "pots")]
     :ledger(_) => [("Enter", "back to the kiln"), ("n", "new firing")]
@@ -82,8 +102,13 @@ fn loading_keys(edit app: App) {
 
   if ui.is_pressed(:char('f')) { app.flip_shown() }
   if ui.is_pressed(:enter) {
-    if app.game.is_over { app.brick_up() } else { app.place_piece() }
+    if app.game.is_over { app.light_fire() } else { app.place_piece() }
   }
+}
+
+fn firing_keys(edit app: App) {
+  if ui.every("fire", fire_frame) { app.stoke() }
+  if ui.is_pressed(:enter) { app.let_cool() }
 }
 
 fn opening_keys(edit app: App) {

@@ -91,9 +91,23 @@ fn Player.load_kiln(edit self) {
   }
 }
 
-test "each Enter takes down a row, and shows that level's prices and no others" {
+test "the fire burns for a few seconds, and then the kiln is cool" {
   var player = first_player()
   player.load_kiln()
+  expect player.press("\r").contains("the fire is lit")
+  for _ in 0..70 { expect not player.wait(fire_frame).contains("$") }
+  expect player.wait(fire_frame).contains("0 of 5 rows")
+}
+
+// Loads the kiln and lights it, so that the next Enter begins the opening.
+fn Player.fire_kiln(edit self) {
+  @load_kiln()
+  _ = @press("\r")
+}
+
+test "each Enter takes down a row, and shows that level's prices and no others" {
+  var player = first_player()
+  player.fire_kiln()
   sold = outcomes(player.app.game.kiln.layout)
   for rows_down in 0..=5 {
     screen = player.press("\r")
@@ -108,7 +122,7 @@ test "each Enter takes down a row, and shows that level's prices and no others" 
 
 test "the arrows go through every pot's result" {
   var player = first_player()
-  player.load_kiln()
+  player.fire_kiln()
   _ = player.press("\r".repeat(6))
   sold = outcomes(player.app.game.kiln.layout)
   key = each(left, right)
@@ -121,7 +135,7 @@ test "the arrows go through every pot's result" {
 
 test "the ledger comes after the last row, and n starts another firing" {
   var player = first_player()
-  player.load_kiln()
+  player.fire_kiln()
   expect player.press("\r".repeat(6)).contains("The door is down.")
   expect player.press("\r").count("Takings") == 3
   expect player.press("\r").contains("The door is down.")
