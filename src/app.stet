@@ -18,6 +18,8 @@ pub type Stage = loading | firing(tick: Size) | opening(Opening) | ledger(Openin
 
 pub data App {
   stage: Stage = :loading,
+  // The game waits while the rules cover it.
+  is_showing_rules: Bool = true,
   game: Game,
   rng: Rng,
   skill: Skill = :apprentice,
@@ -100,6 +102,8 @@ pub fn App.jump_to_free_place(edit self) {
 fn next_after(among: [Place], from: Place) -> Place? {
   among.first_where(place => (place.bay, place.level) > (from.bay, from.level)) else among.first()
 }
+
+pub fn App.next_skill(edit self) { @skill = Skill.all[(Int(@skill) + 1) % Skill.all.size] }
 
 pub fn App.flip_shown(edit self) {
   @shown = if @shown is :heat { :ash } else { :heat }

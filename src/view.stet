@@ -8,6 +8,7 @@ import ./ledger_screen
 import ./loading_screen
 import ./opening_screen
 import ./picture
+import ./rules_screen
 import ./sheet { Sheet, faint, gold, night, run }
 
 // Long enough to see where each rival's piece lands.
@@ -17,12 +18,14 @@ const fire_frame = 80ms
 // This runs again after every key or timer, so the state changes only inside a handler.
 pub fn show(edit app: App) {
   match app.stage {
+    _ if app.is_showing_rules => rules_keys(edit app)
     :loading => loading_keys(edit app)
     :firing(_) => firing_keys(edit app)
     :opening(_) => opening_keys(edit app)
     :ledger(_) => ledger_keys(edit app)
   }
 
+  if ui.is_pressed(:char('?')) { app.is_showing_rules = not app.is_showing_rules }
   if ui.is_pressed(:char('q')) { ui.quit() }
 
   ui.canvas((edit frame) => {
@@ -46,6 +49,7 @@ pub fn show(edit app: App) {
 fn paint(app: App) -> Sheet {
   var page = Sheet.new()
   match app.stage {
+    _ if app.is_showing_rules => rules_screen.draw(edit page, app.skill)
     :loading => loading_screen.draw(edit page, app)
     :firing(tick) => draw_firing(edit page, app.game.kiln.layout, tick)
     :opening(door) => opening_screen.draw(edit page, app.game.kiln.layout, door, app.cursor)
@@ -68,6 +72,7 @@ fn draw_firing(edit page: Sheet, layout: Layout, tick: Size) {
 
 fn key_hints(app: App) -> List<Run> {
   hints: List<(Str, Str)> = match app.stage {
+    _ if app.is_showing_rules => [("Enter", "play"), ("Tab", "change their skill")]
     :loading if app.game.is_over => [
       ("Enter", "brick up the door and light the fire"),
       ("f", "heat/ash"),
@@ -75,7 +80,7 @@ fn key_hints(app: App) -> List<Run> {
     :loading => [
       ("Tab", "piece"),
       ("←↑↓→", "move"),
-      ("Space", "next spot"),
+      ("Space", "jump"),
       ("Enter", "place"),
       ("f", "heat/ash"),
     ]
@@ -85,7 +90,15 @@ fn key_hints(app: App) -> List<Run> {
     :ledger(_) => [("Enter", "back to the kiln"), ("n", "new firing")]
   }
 
-  (hints + [("q", "quit")]).flat_map(((key, action)) => [run(key, gold), run(" {action}  ", faint)])
+  (hints + [("?", "rules"), ("q", "quit")]).flat_map(((key, action)) => [
+    run(key, gold),
+    run(" {action}  ", faint),
+  ])
+}
+
+fn rules_keys(edit app: App) {
+  if ui.is_pressed(:tab) { app.next_skill() }
+  if ui.is_pressed(:enter) or ui.is_pressed(:escape) { app.is_showing_rules = false }
 }
 
 fn loading_keys(edit app: App) {

@@ -30,7 +30,7 @@ fn first_player() -> Player {
   var seed = 0
   while not App.new(seed).is_your_turn() { seed += 1 }
   var player = Player { app: App.new(seed), session: ui.Session.new((80, 24)) }
-  _ = player.press("")
+  _ = player.press("\r")
   player
 }
 
@@ -139,5 +139,13 @@ test "the ledger comes after the last row, and n starts another firing" {
   expect player.press("\r".repeat(6)).contains("The door is down.")
   expect player.press("\r").count("Takings") == 3
   expect player.press("\r").contains("The door is down.")
-  expect player.press("\rn").contains("Round 1") and player.app.game.turns_taken == 0
+  expect player.press("\rn\r").contains("Round 1") and player.app.game.turns_taken == 0
+}
+
+test "the rules pause the game, and Tab there changes the rivals' skill" {
+  var player = first_player()
+  expect player.press("\r?\t").contains("S H A R E D")
+  _ = player.wait(10s)
+  expect player.app.game.turns_taken == 1 and player.app.skill == :journeyman
+  expect player.press(each("\r", "?")).contains("Mei is choosing")
 }
