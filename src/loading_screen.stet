@@ -25,12 +25,25 @@ pub fn draw(edit sheet: Sheet, app: App) {
     }
   }
 
+  if not app.choices().is_empty() and not app.game.can_place(:you) {
+    fate = if app.game.is_over {
+      "Unfired pots earn nothing."
+    } else {
+      "You'll be skipped until one has."
+    }
+
+    sheet.line(1, panel_line + 2, [run("None of your pieces has anywhere to go. {fate}", bad)])
+  }
+
   sheet.line(1, panel_line + 4, rival_line(app, :mei))
   sheet.line(1, panel_line + 5, rival_line(app, :bruno))
 }
 
 fn heading(app: App) -> List<Run> {
-  if app.game.is_over { return [run("The kiln is loaded.", gold)] }
+  if app.game.is_over {
+    return [run("The kiln is loaded: nobody can place anything more.", gold)]
+  }
+
   mover = app.game.mover()
   turn = if mover is :you { "Your turn" } else { "{mover.title} is choosing" }
   [

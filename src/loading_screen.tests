@@ -16,3 +16,22 @@ test "the pots whose grades would change are listed" {
     == "Would help H1   Would hurt G2"
   expect side_effects(loaded(before).layout, loaded("{before}, urn A1").layout).is_empty()
 }
+
+test "you're told when your pieces have nowhere to go" {
+  // Your shelves are used up first, and everyone takes the place nearest the door.
+  var was_stuck = false
+  for seed in 0..20 {
+    var app = App.new(seed)
+    while not app.game.is_over {
+      app.game.play(app.game.legal_moves().last() else panic("no move"))
+    }
+
+    var page = Sheet.new()
+    draw(edit page, app)
+    is_stuck = not app.game.hand(:you).is_empty()
+    expect page.frame.text().contains("None of your pieces has anywhere to go.") == is_stuck
+    was_stuck = was_stuck or is_stuck
+  }
+
+  expect was_stuck
+}

@@ -149,3 +149,15 @@ test "the rules pause the game, and Tab there changes the rivals' skill" {
   expect player.app.game.turns_taken == 1 and player.app.skill == :journeyman
   expect player.press(each("\r", "?")).contains("Mei is choosing")
 }
+
+test "no keys at any time break a screen" (seed: Int, choices: List<u8>) {
+  set_time_limit(120s)
+  var player = Player { app: App.new(seed), session: ui.Session.new((80, 24)) }
+  _ = player.press("\r")
+  if seed % 2 == 0 { player.load_kiln() }
+  for choice in choices {
+    events = player.session.active_events()
+    player.session.send_event(events[choice % events.size])
+    expect player.wait(10ms * Int(choice)).contains("q quit")
+  }
+}
