@@ -1,6 +1,4 @@
-// Types into the built program, PROGRAM, on a terminal of its own, and checks what it draws.
-//
-// Keep this to starting, a key or two and quitting. Test whole screens with a ui.Session.
+// Plays a whole game against the strongest rivals, in the built program on a terminal of its own.
 import exec
 import net
 import settings
@@ -8,8 +6,10 @@ import tasks
 import extra/tui
 
 // Plays the program's output on `screen`, which is a terminal emulator, until that shows `text`.
-fn wait_for(terminal: net.Conn, edit screen: tui.Pane, text: Str) {
+// Meanwhile it answers each piece of output with `keys`.
+fn wait_for(terminal: net.Conn, edit screen: tui.Pane, text: Str, keys: Str = "") {
   while not screen.frame(0).text().contains(text) {
+    if not keys.is_empty() { terminal.add(keys.bytes) }
     output = tasks.limit_waits(10s, () => terminal.next()) catch _ { none }
     _ = screen.push(output else panic("it didn't show {text}, but {screen.frame(0).text()}"))
   }
@@ -29,10 +29,11 @@ fn main() {
   terminal = Exec.stream(child, :input) else panic("it has no terminal")
   var screen = tui.Pane.new(80, 24, 0)
   wait_for(terminal, edit screen, "Your rivals' skill")
-  terminal.add("\r".bytes)
+  terminal.add("\t\t\r".bytes)
   wait_for(terminal, edit screen, "Your turn")
   terminal.add("\r".bytes)
   wait_for(terminal, edit screen, "Round 2")
+  wait_for(terminal, edit screen, "Takings", keys: "\r")
   terminal.add("q".bytes)
 
   // Read to the end, since it can't end while the terminal's buffer is full.
