@@ -29,6 +29,10 @@ spec fn leaving(flow: Flow, bay: Bay) -> Streams {
   if bay == 0 { flow.chimney } else { flow.arriving[bay - 1] }
 }
 
+spec fn has_a_pot(layout: Layout, bay: Bay) -> Bool {
+  any level in 0..levels { layout.pots[bay][level] is not none }
+}
+
 // Follows the heat or the ash through the kiln.
 pub fn follow(layout: Layout, element: Element) -> Flow uses nothing {
   // Nothing is made or lost: what comes into a bay is kept by its pots or goes on.
@@ -36,6 +40,8 @@ pub fn follow(layout: Layout, element: Element) -> Flow uses nothing {
   claim every bay in 0..bays {
     total(result.arriving[bay]) == result.kept[bay] + total(leaving(result, bay))
   }
+
+  claim every bay in 0..bays { result.kept[bay] == 0 or has_a_pot(layout, bay) }
 
   var flow = Flow {}, streams = element.from_firebox
   for bay in reverse 0..bays {
@@ -49,6 +55,8 @@ pub fn follow(layout: Layout, element: Element) -> Flow uses nothing {
       total(flow.arriving[done])
         == flow.kept[done] + total(if done == bay { streams } else { flow.arriving[done - 1] })
     }
+
+    invariant every done in 0..bays { flow.kept[done] == 0 or has_a_pot(layout, done) }
 
     flow.arriving[bay] = streams
     (passed, kept) = meet_pots(layout, element, bay, streams)
@@ -65,10 +73,12 @@ pub fn follow(layout: Layout, element: Element) -> Flow uses nothing {
 // Turned flame curls round a shelf's edge. If the bay has no gap, it all has to slip by.
 fn meet_pots(layout: Layout, element: Element, bay: Bay, arriving: Streams) -> (Streams, Size) {
   claim total(result.0) + result.1 == total(arriving)
+  claim result.1 == 0 or has_a_pot(layout, bay)
 
   var passed: Streams = [0; levels], kept: Size = 0
   for level in 0..levels {
     invariant total(passed) + kept == arriving[..level].sum()
+    invariant kept == 0 or has_a_pot(layout, bay)
 
     var left = arriving[level]
     if layout.occupant(bay, level) is some(pot) {
