@@ -3,7 +3,7 @@
 ## Open questions
 - **What is a "row" of the door?** It's taken to be a row of bricks. The kiln is drawn from the side, so the bricks come off from the top, and each row uncovers one level of pots.
 - **How strictly does the kiln fill from the back?** If only reach limited it, the first potter would take the best place by the fire. So one more bay opens each round, and gaps further back stay open for as long as they can be reached.
-- **Which pots does a result name?** Almost every pot nearer the fire makes some tiny difference, so a result names those that made a noticeable one.
+- **Which pots does a result name?** Almost every pot nearer the fire makes some tiny difference, so a pot is named if firing the kiln without it would change the result's heat by 2 or more (its ash, for an ash glaze).
 
 ## Rules that must always hold
 1. Nothing floats, and no two things share a place: each pot stands on the floor or a shelf, and each shelf on posts.
@@ -13,3 +13,18 @@
 5. A pot that a result names really did shelter that pot, or turn flame toward it.
 6. We all start with the same pieces and take turns, and the door is bricked up only when nobody can place anything.
 7. No color or price is given away before its row of the door is down, and my takings are the sum of my pots' prices.
+
+## Other rules
+- The kiln is 9 bays long and 5 levels high. Two bays are open in the first round. The seed decides who goes first.
+- Everyone gets three shelves and the same six pots: two of each glaze and two of each shape. An urn is two levels tall, and never has celadon.
+- A shelf is two bays long. Each end needs the floor or a shelf one or two levels below. Posts take no room.
+- A piece is carried through gaps, sideways or up and down, and never through a shelf. An urn needs a passage two levels high.
+- Nobody may pass. A potter with nowhere to put a piece is skipped, and a pot that's never placed earns nothing.
+- The fire is the same in every game. A pot keeps 1/6 of the heat and 1/3 of the ash that meet it. Of the rest, a cup turns 1/4, a jar 1/2 and an urn 3/4, in equal halves, to the nearest gaps above and below in its bay. If only one side has a gap, that gets both halves, and if neither has, it all slips by.
+- Turned flame passes shelves and other pots on its way to a gap. Shelves stop only the drift, by which 1/12 of the heat rises a level in each bay and 1/5 of the ash sinks.
+- Every share is rounded down, and the remainder stays in its stream.
+- An urn is graded by the stronger of its two levels. Celadon is shielded only if the very next pot toward the door on its level is bigger, and within two bays.
+- While loading, you see the grade that your held pot would get as things stand, and which pots it would move up or down a grade. Rivals' hands are open.
+- An urn's color and price show when its foot is uncovered. Potters who tie share the win.
+- Mei plays for her own takings, and Bruno also likes to spoil other people's. Their skill can be changed at any time, and carries over to the next firing.
+- Nothing is saved, and q quits at once.
