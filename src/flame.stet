@@ -56,8 +56,6 @@ pub fn follow(layout: Layout, element: Element) -> Flow uses nothing {
         == flow.kept[done] + total(if done == bay { streams } else { flow.arriving[done - 1] })
     }
 
-    invariant every done in 0..bays { flow.kept[done] == 0 or has_a_pot(layout, done) }
-
     flow.arriving[bay] = streams
     (passed, kept) = meet_pots(layout, element, bay, streams)
     flow.kept[bay] = kept

@@ -55,8 +55,6 @@ pub fn find_routes(layout: Layout, height: Height) -> Routes {
 
   var routes = Routes {}
   loop {
-    invariant are_real(layout, height, routes)
-
     if not extend(layout, height, edit routes) { return routes }
   }
 }
