@@ -150,11 +150,18 @@ test "the rules pause the game, and Tab there changes the rivals' skill" {
   expect player.press(each("\r", "?")).contains("Mei is choosing")
 }
 
-test "no keys at any time break a screen" (seed: Int, choices: List<u8>) {
+type Choices = List<u8> where it.size <= 24
+
+test "no keys at any time break a screen" (seed: Int, choices: Choices) {
   set_time_limit(120s)
   var player = Player { app: App.new(seed), session: ui.Session.new((80, 24)) }
+
+  // Starting partway through, or at the end, lets a few keys reach every screen.
+  for _ in 0..seed.floor_mod(40) {
+    if player.app.is_your_turn() { player.app.place_piece() } else { player.app.play_rival() }
+  }
+
   _ = player.press("\r")
-  if seed % 2 == 0 { player.load_kiln() }
   for choice in choices {
     events = player.session.active_events()
     player.session.send_event(events[choice % events.size])
