@@ -15,10 +15,11 @@ pub fn at(label: Str) -> Place {
 pub fn loaded(steps: Str) -> Kiln {
   var kiln = Kiln.new()
   for step in steps.split(',') {
-    (name, some(label)) = step.trim().cut(' ') else panic("{step} has no place")
+    (name, some(label)) = step.trim().cut_last(' ') else panic("{step} has no place")
     piece: Piece = match name {
       "cup" => :pot(cup)
       "jar" => :pot(jar)
+      "copper jar" => :pot(Pot { ..jar, glaze: :copper })
       "urn" => :pot(urn)
       "shelf" => :shelf
       else => panic("{name} isn't a piece")

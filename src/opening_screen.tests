@@ -28,6 +28,43 @@ test "a result gives the color and price, and names the pots behind them" {
   expect story_of("jar I1", "I1")[2] == "No other pot sheltered it or turned flame toward it."
 }
 
+test "pots that only shelter it together are named, the strongest first" {
+  // As the only other pot, they'd take 29, 28, 27 and 27 of its 38.
+  expect story_of("cup A1, urn B1, urn C1, urn D1, urn E1", "A1")[1..] == [
+    "Its celadon glaze wanted shelter. It got 2 heat, shielded by B1.",
+    "Sheltered together (-36) by: Bruno's urn B1  Bruno's urn D1  Bruno's urn C1",
+    "                 Bruno's urn E1",
+  ]
+}
+
+test "a result that names a pot singly doesn't speak of pots together" {
+  expect story_of("cup A1, urn B1, urn C1, urn D1", "A1")[1..] == [
+    "Its celadon glaze wanted shelter. It got 1 heat, shielded by B1.",
+    "Sheltered by:    Bruno's urn D1 -3  Bruno's urn B1 -2  Bruno's urn C1 -2",
+  ]
+}
+
+test "pots that only turn flame toward it together are named" {
+  expect story_of("urn C1, cup G1, jar I1", "C1")[1..] == [
+    "Its copper glaze wanted fierce heat. It got 69 heat.",
+    "Flame turned together (+3) by: your cup G1  Mei's jar I1",
+  ]
+}
+
+test "a change that no pot would make as the only other one is given without names" {
+  expect story_of("shelf B3, shelf E3, copper jar C3, jar F1, cup G1", "C3")[1..] == [
+    "Its copper glaze wanted fierce heat. It got 55 heat.",
+    "Other pots together changed it by +2.",
+  ]
+}
+
+test "a pot that's within 1 of its amount alone names nobody" {
+  expect story_of("urn D1, cup H1", "D1")[1..] == [
+    "Its copper glaze wanted fierce heat. It got 69 heat.",
+    "No other pot sheltered it or turned flame toward it.",
+  ]
+}
+
 test "all seventeen other pots can be named at once" {
   sheltering = each(0..=17)
   found = List.filled_by(17, i => Cause {

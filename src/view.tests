@@ -1,7 +1,8 @@
 // A Session runs the view with no terminal.
 import ./firing { outcomes }
 import ./helpers { at }
-import ./pots { Potter }
+import ./kiln { Piece }
+import ./pots { Glaze, Pot, Potter, Shape }
 
 const up = "\x1b[A"
 const right = "\x1b[C"
@@ -131,6 +132,41 @@ test "the arrows go through every pot's result" {
   for outcome in sold {
     expect screens.contains("{outcome.place.label()}, {outcome.pot.title()}: ")
   }
+}
+
+fn your(glaze: Glaze, shape: Shape) -> Piece { :pot(Pot { owner: :you, shape, glaze }) }
+
+test "a jar behind six pots is told that they sheltered it together" {
+  var player = Player { app: App.new(133), session: ui.Session.new((80, 24)) }
+  _ = player.press("\r")
+  moves: List<(Piece, Str)> = [
+    (your(:ash, :urn), "B1"),
+    (your(:copper, :urn), "A3"),
+    (your(:copper, :jar), "A5"),
+    (:shelf, "D3"),
+    (your(:ash, :cup), "D3"),
+    (:shelf, "F3"),
+    (your(:celadon, :jar), "F3"),
+    (:shelf, "F5"),
+    (your(:celadon, :cup), "G5"),
+  ]
+  for (piece, label) in moves {
+    _ = player.wait_for_rivals()
+    player.app.pick(player.app.choices().find(piece) else panic("it isn't in your hand"))
+    player.app.cursor = at(label)
+    _ = player.press("\r")
+  }
+
+  _ = player.wait_for_rivals()
+  _ = player.press("\r".repeat(7))
+  player.app.cursor = at("A1")
+  panel = player.press("").lines()[picture.panel_line..][..4].map(line => "{line.trim()}")
+  expect panel == [
+    "A1, Mei's jar: sky after rain, prize, $40",
+    "Its celadon glaze wanted shelter. It got 2 heat, shielded by B1.",
+    "Sheltered together (-49) by: your urn B1  Mei's urn C1  Bruno's jar D1",
+    "Mei's cup E1  Bruno's cup G1  Bruno's cup H1",
+  ]
 }
 
 test "the ledger comes after the last row, and n starts another firing" {
