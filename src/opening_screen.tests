@@ -1,5 +1,8 @@
-import ./firing { fire }
-import ./helpers { at, loaded, urn }
+import random
+import ./firing { fire, outcomes }
+import ./game { Game }
+import ./helpers { at, loaded, loaded_by, urn }
+import ./kiln { Piece }
 import ./layout { places }
 import ./sheet { columns, width }
 
@@ -63,6 +66,69 @@ test "a pot that's within 1 of its amount alone names nobody" {
     "Its copper glaze wanted fierce heat. It got 69 heat.",
     "No other pot sheltered it or turned flame toward it.",
   ]
+}
+
+// Plays a whole game at random, and returns its placements.
+fn random_load(seed: Int) -> List<(Piece, Place)> {
+  var rng = random.new(seed), steps = List<(Piece, Place)>()
+  var game = Game.new(edit rng)
+  while rng.choice(game.legal_moves()) is some(move) {
+    game.play(move) catch reason { panic("a legal move was refused: {reason}") }
+    steps.push((move.piece, move.place))
+  }
+
+  steps
+}
+
+// Loads a new kiln with the same shelves, this pot and its company, and returns the pot's amount.
+fn amount_with(steps: [(Piece, Place)], place: Place, company: [Place]) -> Int {
+  kept = steps.filter(((piece, put)) => piece is :shelf or put == place or company.has(put))
+  layout = loaded_by(kept).layout
+  (fire(layout).outcome(layout, place) else panic("it's gone")).amount
+}
+
+// A slow model of what a result should say if no pot is a cause singly, without the pots' titles.
+fn joint_credit(steps: [(Piece, Place)], outcome: Outcome) -> Text {
+  alone = amount_with(steps, outcome.place, [])
+  change = outcome.amount - alone
+  if -1 <= change <= 1 {
+    return "No other pot sheltered it or turned flame toward it."
+  }
+
+  var named = List<(Int, Place)>()
+  for (piece, place) in steps {
+    if piece is :shelf or place == outcome.place { continue }
+    paired = amount_with(steps, outcome.place, [place])
+    strength = if change < 0 { alone - paired } else { paired - alone }
+    if strength >= 2 { named.push((strength, place)) }
+  }
+
+  named.sort_by(((strength, place)) => (-strength, place.bay, place.level))
+  labels = named.map(((_, place)) => place.label()).join(" ")
+  match (change < 0, named.is_empty()) {
+    (true, true) => "Other pots together changed it by {change}."
+    (false, true) => "Other pots together changed it by +{change}."
+    (true, false) => "Sheltered together ({change}) by: {labels}"
+    (false, false) => "Flame turned together (+{change}) by: {labels}"
+  }
+}
+
+test "a result with no single cause says what the other pots did together" (seed: Int) {
+  set_time_limit(120s)
+  whole = random_load(seed)
+
+  // The last pieces stand nearest the fire, so leaving them out gives quite different kilns.
+  for count in 3..=whole.size by 3 {
+    steps = whole[..count]
+    layout = loaded_by(steps).layout
+    sold = outcomes(layout)
+    for outcome in sold {
+      if not causes(layout, outcome).is_empty() { continue }
+      var said = words(story(layout, outcome))[2..].join(" ").words().list().join(" ")
+      for other in sold { said = said.replace("{other.pot.title()} ", "") }
+      expect said == joint_credit(steps, outcome)
+    }
+  }
 }
 
 test "all seventeen other pots can be named at once" {
