@@ -1,21 +1,20 @@
 # Notes
 
 ## Open questions
-- **What is a "row" of the door?** It's taken to be a row of bricks. The kiln is drawn from the side, so the bricks come off from the top, and each row uncovers one level of pots.
-- **How strictly does the kiln fill from the back?** If only reach limited it, the first potter would take the best place by the fire. So one more bay opens each round, and gaps further back stay open for as long as they can be reached.
-- **Which pots does a result name?** Almost every pot nearer the fire makes some tiny difference, so a pot is named if firing the kiln without it would change the result's heat by 2 or more (its ash, for an ash glaze).
+None.
 
 ## Rules that must always hold
 1. Nothing floats, and no two things share a place: each pot stands on the floor or a shelf, and each shelf on posts.
 2. A piece goes only where it can still be carried from the door, and my rivals obey the same rules as I do.
 3. Heat and ash divide in whole units, and none is made or lost on the way to the chimney.
 4. Only the final layout decides a firing. Who owns a pot, the order of loading and luck play no part.
-5. A pot that a result names really did shelter that pot, or turn flame toward it.
+5. A pot that a result names really did shelter that pot or turn flame toward it, singly or together with others.
 6. We all start with the same pieces and take turns, and the door is bricked up only when nobody can place anything.
 7. No color or price is given away before its row of the door is down, and my takings are the sum of my pots' prices.
+8. A result never says that no other pot sheltered it or turned flame toward it when the others changed its amount by 2 or more.
 
 ## Other rules
-- The kiln is 9 bays long and 5 levels high. Two bays are open in the first round. The seed decides who goes first.
+- The kiln is 9 bays long and 5 levels high. Two bays are open in the first round, and one more opens each round. Gaps further back stay open for as long as they can be reached. The seed decides who goes first.
 - Everyone gets three shelves and the same six pots: two of each glaze and two of each shape. An urn is two levels tall, and never has celadon.
 - A shelf is two bays long. Each end needs the floor or a shelf one or two levels below. Posts take no room.
 - A piece is carried through gaps, sideways or up and down, and never through a shelf. An urn needs a passage two levels high.
@@ -25,6 +24,8 @@
 - Every share is rounded down, and the remainder stays in its stream.
 - An urn is graded by the stronger of its two levels. Celadon is shielded only if the very next pot toward the door on its level is bigger, and within two bays.
 - While loading, you see the grade that your held pot would get as things stand, and which pots it would move up or down a grade. Rivals' hands are open.
+- A row of the door is a row of bricks. They come off from the top, and each row uncovers one level of pots.
+- A result names the strongest pot first. Ties go to the pot nearer the back, and then to the lower. Each is given by owner, shape and place, or all by place alone if those wouldn't fit.
 - An urn's color and price show when its foot is uncovered. Potters who tie share the win.
 - Mei plays for her own takings, and Bruno also likes to spoil other people's. Their skill can be changed at any time, and carries over to the next firing.
 - Nothing is saved, and q quits at once.

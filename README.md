@@ -20,6 +20,14 @@ It needs a terminal of at least 80 by 24. The first page gives the rules and the
 
 A tip: the fire is at the door, so whatever is loaded later stands between your pot and the flame. Place celadon early, and watch which urns your rivals still hold.
 
+## Which pots a result names
+A pot's amount is its heat, or its ash for an ash glaze. Other pots are named in one of two ways.
+
+- **Singly.** "Sheltered by:" and "Flame turned by:" name each pot that changes the amount by 2 or more, compared with firing the kiln without that one pot. Its figure is the change.
+- **Together.** Pots in a row cover for each other, so there may be no such pot. Then the amount is compared with what the pot would get alone, with the same shelves. If they differ by 2 or more, "Sheltered together (-N) by:" or "Flame turned together (+N) by:" gives the difference, and names each pot that would move the amount that way by 2 or more as the only other pot. If none would, the result says only "Other pots together changed it by -N." or "+N."
+
+Otherwise it says that no other pot sheltered it or turned flame toward it. Credit can't be shared exactly, so the figures needn't add up to the difference that all the other pots made.
+
 ## What's proved
 - Every pot stands on the floor or a shelf, and every shelf has something to stand its posts on. No pot overlaps another pot, a shelf or the roof, and no shelves overlap.
 - A piece is placed only where there's a route for it from the door, and the search for routes misses none. What counts as room to pass is only tested.

@@ -6,7 +6,7 @@ import ./pots { Glaze, Grade, Pot, Potter }
 // How many bays ahead of a celadon pot its bigger pot may stand.
 pub const shield_range = 2
 
-// A pot that changes another's heat or ash by less than this isn't named in its result.
+// A result says nothing of a change in heat or ash that's less than this.
 const noticeable = 2
 
 pub data Firing { heat: Flow, ash: Flow }
@@ -98,6 +98,32 @@ pub fn takings(sold: [Outcome], potter: Potter) -> Int {
 // so it's negative for a pot that gave shelter.
 pub data Cause { place: Place, pot: Pot, change: Int }
 
+// What a result says of the other pots.
+pub type Credit =
+  // Each of these would be missed if it were the only one left out.
+  | singly(List<Cause>)
+  // None would, but `change` came of them all. Each cause is measured as the only other pot.
+  | together(change: Int, List<Cause>)
+  | nobody
+
+// Pots in a row cover for each other, so leaving out one at a time can miss a great deal of
+// shelter. If that finds no cause, the pot is compared with itself alone in the kiln.
+pub fn credit(layout: Layout, outcome: Outcome) -> Credit uses nothing {
+  found = causes(layout, outcome)
+  if not found.is_empty() { return :singly(found) }
+
+  alone = amount_in(keeping_only(layout, [outcome.place]), outcome)
+  change = outcome.amount - alone
+  if change.abs() < noticeable { return :nobody }
+
+  // The sort is stable, so ties stay in the order of `places`.
+  joint = places
+    .filter_map(place => paired_cause_at(layout, outcome, alone, place))
+    .filter(cause => cause.change.sign() == change.sign())
+    .sorted_by(cause => -cause.change.abs())
+  :together(change, joint)
+}
+
 // Finds the causes by firing the kiln again without each other pot. The strongest comes first.
 pub fn causes(layout: Layout, outcome: Outcome) -> List<Cause> uses nothing {
   claim every cause in result { cause_at(layout, outcome, cause.place) == cause }
@@ -115,7 +141,26 @@ fn cause_at(layout: Layout, outcome: Outcome, place: Place) -> Cause? {
   pot = try layout.pot_at(place)
   var without = copy layout
   without.pots[place.bay][place.level] = none
-  flow = follow(without, recipe(outcome.pot.glaze).element)
-  change = outcome.amount - exposure(flow, outcome.pot, outcome.place)
+  change = outcome.amount - amount_in(without, outcome)
   if change.abs() >= noticeable { Cause { place, pot, change } } else { none }
+}
+
+// Returns what the pot in this place would do as the only other pot.
+fn paired_cause_at(layout: Layout, outcome: Outcome, alone: Size, place: Place) -> Cause? {
+  if place == outcome.place { return none }
+  pot = try layout.pot_at(place)
+  change = amount_in(keeping_only(layout, [outcome.place, place]), outcome) - alone
+  if change.abs() >= noticeable { Cause { place, pot, change } } else { none }
+}
+
+// Returns the heat or ash that this outcome's pot would get in another layout.
+fn amount_in(layout: Layout, outcome: Outcome) -> Size {
+  exposure(follow(layout, recipe(outcome.pot.glaze).element), outcome.pot, outcome.place)
+}
+
+// Returns the same shelves, with only the pots in these places.
+fn keeping_only(layout: Layout, kept: [Place]) -> Layout {
+  var sparse = Layout { shelves: layout.shelves }
+  for place in kept { sparse.pots[place.bay][place.level] = layout.pot_at(place) }
+  sparse
 }

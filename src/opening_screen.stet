@@ -1,6 +1,6 @@
 // What's shown while the door comes down: the colors and prices so far, and one pot's story.
 import extra/tui { Run }
-import ./firing { Cause, Outcome, causes, recipe, takings }
+import ./firing { Cause, Credit, Outcome, credit, recipe, takings }
 import ./layout { Layout, Place, bays, levels }
 import ./opening { Opening }
 import ./picture { fired_colors, grade_color, left_of, line_under, panel_line, potter_color }
@@ -9,6 +9,9 @@ import ./sheet { Sheet, faint, gold, run }
 
 // The lines between a pot's result and the keys.
 const lines_for_causes = 4
+
+// How far in the names begin, unless a longer heading is in the way.
+const names_indent = 16
 
 pub fn draw(edit sheet: Sheet, layout: Layout, opening: Opening, cursor: Place) {
   revealed = opening.revealed()
@@ -77,35 +80,56 @@ fn story(layout: Layout, outcome: Outcome) -> List<List<Run>> {
     ],
   ]
 
-  found = causes(layout, outcome)
-  in_full = cause_lines(found, true)
-  lines + if in_full.size <= lines_for_causes { in_full } else { cause_lines(found, false) }
+  lines + fitted_lines(credit(layout, outcome))
 }
 
 // A crowd of causes is named by place alone, so that none is left out.
-fn cause_lines(found: [Cause], has_titles: Bool) -> List<List<Run>> {
-  if found.is_empty() {
-    return [[run("No other pot sheltered it or turned flame toward it.")]]
+fn fitted_lines(given: Credit) -> List<List<Run>> {
+  in_full = credit_lines(given, true)
+  if in_full.size <= lines_for_causes { in_full } else { credit_lines(given, false) }
+}
+
+fn credit_lines(given: Credit, has_titles: Bool) -> List<List<Run>> {
+  match given {
+    :singly(found) => {
+      sheltering = found.filter(cause => cause.change < 0)
+      turning = found.filter(cause => cause.change > 0)
+      cause_lines("Sheltered by:", sheltering, has_titles, has_figures: true)
+        + cause_lines("Flame turned by:", turning, has_titles, has_figures: true)
+    }
+    :together(change, []) => [[run("Other pots together changed it by {signed(change)}.")]]
+    :together(change, found) => {
+      deed = if change < 0 { "Sheltered" } else { "Flame turned" }
+      cause_lines("{deed} together ({signed(change)}) by:", found, has_titles, has_figures: false)
+    }
+    :nobody => [[run("No other pot sheltered it or turned flame toward it.")]]
   }
+}
 
+// Lists these causes after a heading. If there are none, the heading is left out too.
+fn cause_lines(
+  heading: Str,
+  found: [Cause],
+  has_titles: Bool,
+  has_figures: Bool,
+) -> List<List<Run>> {
   var lines = List<List<Run>>()
-  for (heading, sign) in [("Sheltered by:", -1), ("Flame turned by:", 1)] {
-    var line: List<Run> = [run(heading.pad_end(16))]
-    for cause in found.filter(cause => cause.change.sign() == sign) {
-      title = if has_titles { "{cause.pot.title()} " } else { "" }
-      name = run(
-        " {title}{cause.place.label()} {if sign > 0 { "+" } else { "" }}{cause.change} ",
-        potter_color(cause.pot.owner),
-      )
-      if sheet.width(line) + sheet.width([name]) >= sheet.columns {
-        lines.push(replace(edit line, [run(" ".repeat(16))]))
-      }
-
-      line.push(name)
+  var line: List<Run> = [run(heading.pad_end(names_indent))]
+  for cause in found {
+    title = if has_titles { "{cause.pot.title()} " } else { "" }
+    figure = if has_figures { " {signed(cause.change)}" } else { "" }
+    name = run(" {title}{cause.place.label()}{figure} ", potter_color(cause.pot.owner))
+    if sheet.width(line) + sheet.width([name]) >= sheet.columns {
+      lines.push(replace(edit line, [run(" ".repeat(names_indent))]))
     }
 
-    if line.size > 1 { lines.push(line) }
+    line.push(name)
   }
 
+  if line.size > 1 { lines.push(line) }
   lines
+}
+
+fn signed(change: Int) -> Text {
+  if change > 0 { "+{change}" } else { "{change}" }
 }

@@ -1,5 +1,5 @@
 import random
-import ./firing { fire, outcomes }
+import ./firing { causes, fire, outcomes }
 import ./game { Game }
 import ./helpers { at, loaded, loaded_by, urn }
 import ./kiln { Piece }
@@ -9,6 +9,9 @@ import ./sheet { columns, width }
 fn words(lines: [List<Run>]) -> List<Text> {
   lines.map(line => line.map(part => part.text).join("").trim_end())
 }
+
+// Returns these lines as one, with single spaces.
+fn run_together(lines: [List<Run>]) -> Text { words(lines).join(" ").words().list().join(" ") }
 
 fn story_of(steps: Str, label: Str) -> List<Text> {
   layout = loaded(steps).layout
@@ -58,6 +61,21 @@ test "a change that no pot would make as the only other one is given without nam
   expect story_of("shelf B3, shelf E3, copper jar C3, jar F1, cup G1", "C3")[1..] == [
     "Its copper glaze wanted fierce heat. It got 55 heat.",
     "Other pots together changed it by +2.",
+  ]
+  expect words(fitted_lines(:together(-2, []))) == ["Other pots together changed it by -2."]
+}
+
+test "an ash pot's shelter is measured in ash, and a tie within a bay goes to the lower pot" {
+  load =
+    "shelf A2, jar B1, shelf A4, urn C1, jar D1, shelf D2, shelf A5, jar E2, shelf D3, jar E1, "
+      + "urn F1, shelf F3, shelf F5, urn G1, urn G3, jar F5, shelf H2, jar I2, urn H2, cup I1, "
+      + "shelf H4, urn H4"
+
+  // As the only other pot, D1 and E1 would each take 11, and I1 and I2 would each take 3.
+  expect story_of(load, "B1")[1..] == [
+    "Its ash glaze wanted drifting ash. It got 2 ash.",
+    "Sheltered together (-22) by: Bruno's urn F1  Bruno's urn C1  Bruno's urn G1",
+    "                 Mei's jar D1  Mei's jar E1  your cup I1  Mei's jar I2",
   ]
 }
 
@@ -124,7 +142,7 @@ test "a result with no single cause says what the other pots did together" (seed
     sold = outcomes(layout)
     for outcome in sold {
       if not causes(layout, outcome).is_empty() { continue }
-      var said = words(story(layout, outcome))[2..].join(" ").words().list().join(" ")
+      var said = run_together(story(layout, outcome)[2..])
       for other in sold { said = said.replace("{other.pot.title()} ", "") }
       expect said == joint_credit(steps, outcome)
     }
@@ -139,9 +157,28 @@ test "all seventeen other pots can be named at once" {
     change: if i < sheltering { -100 } else { 100 },
   })
 
-  lines = cause_lines(found, false)
+  lines = credit_lines(:singly(found), false)
   expect lines.size <= lines_for_causes and lines.all(line => width(line) < columns)
   expect found.all(cause => words(lines).join("").contains(cause.place.label()))
+}
+
+test "pots that are named together lose their titles only when those wouldn't fit" {
+  count = each(1..=17)
+  change = each(-100, 100)
+  found = List.filled_by(count, i => Cause { place: places[i], pot: urn, change })
+  lines = fitted_lines(:together(change, found))
+  expect lines.size <= lines_for_causes and lines.all(line => width(line) < columns)
+
+  // Three of the longest titles fit on a line, but only two beside the longer heading.
+  (heading, most) = if change < 0 {
+    ("Sheltered together (-100) by:", 12)
+  } else {
+    ("Flame turned together (+100) by:", 11)
+  }
+
+  title = if count <= most { "Bruno's urn " } else { "" }
+  expect run_together(lines)
+    == ([heading] + found.map(cause => title + cause.place.label())).join(" ")
 }
 
 test "a pot behind the bricks gives nothing away" {
