@@ -33,11 +33,13 @@ Otherwise it says that no other pot sheltered it or turned flame toward it. Cred
 - A piece is placed only where there's a route for it from the door, and the search for routes misses none. What counts as room to pass is only tested.
 - No heat or ash is made or lost: all that enters a bay is kept by its pots or goes on. A firing is given nothing but the layout, and can't use the clock or luck.
 - More heat never lowers a copper pot's price or raises a celadon pot's, and more ash never lowers an ash pot's.
+- The other pots are found to have done nothing to a pot only if its amount is within 1 of what it would get alone, with the same shelves. A figure for pots together is exactly that difference, and each pot named with it would move the amount that way by 2 or more as the only other pot. Reading a pot's amount from a firing, and putting the result into words, are only tested.
 - A turn takes one piece from the mover's hand and none from anyone else's, and a refused move changes nothing. Loading ends only when every bay is open and nobody has a move that the rules accept.
 - The results that the opening hands to the screen are exactly those of the levels that have been uncovered.
 
 ## What's only tested
 - That the rules accept the placements that they should, the deal, the order of turns, and that a game ends.
 - How much each pot keeps and turns, and that owners, glazes and the order of loading don't change it.
-- The grades, prices and takings, and that a result names the right pots.
+- The grades, prices and takings.
+- That the right pots are named singly, that none is missing from those named together, and their order.
 - The rivals, the screens and the keys. A rival's move goes through the same check as yours, on every turn.

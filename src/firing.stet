@@ -109,6 +109,27 @@ pub type Credit =
 // Pots in a row cover for each other, so leaving out one at a time can miss a great deal of
 // shelter. If that finds no cause, the pot is compared with itself alone in the kiln.
 pub fn credit(layout: Layout, outcome: Outcome) -> Credit uses nothing {
+  spec by_itself = amount_in(keeping_only(layout, [outcome.place]), outcome)
+
+  claim (result is :singly(_)) == not causes(layout, outcome).is_empty()
+  claim if result is :singly(named) { named == causes(layout, outcome) }
+
+  // The other pots are never denied a change that they made.
+  claim if result is :nobody { -1 <= outcome.amount - by_itself <= 1 }
+  claim if result is :together(change, _) {
+    change == outcome.amount - by_itself and change.abs() >= 2
+  }
+
+  // A pot is named with others only if it's there, and would move the amount that way by itself.
+  claim if result is :together(change, named) {
+    every cause in named {
+      paired = amount_in(keeping_only(layout, [outcome.place, cause.place]), outcome)
+      cause.place != outcome.place
+        and layout.pot_at(cause.place) == cause.pot
+        and if change < 0 { paired <= by_itself - 2 } else { paired >= by_itself + 2 }
+    }
+  }
+
   found = causes(layout, outcome)
   if not found.is_empty() { return :singly(found) }
 
@@ -160,6 +181,11 @@ fn amount_in(layout: Layout, outcome: Outcome) -> Size {
 
 // Returns the same shelves, with only the pots in these places.
 fn keeping_only(layout: Layout, kept: [Place]) -> Layout {
+  claim result.shelves == layout.shelves
+  claim every place: Place {
+    result.pot_at(place) == if kept.has(place) { layout.pot_at(place) } else { none }
+  }
+
   var sparse = Layout { shelves: layout.shelves }
   for place in kept { sparse.pots[place.bay][place.level] = layout.pot_at(place) }
   sparse
