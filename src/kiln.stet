@@ -1,7 +1,8 @@
 // A kiln that's being loaded, and the rules for where a piece may go.
+import ./grid { is_solid }
 import ./layout { Bay, Layout, Level, Place, bays, levels }
 import ./pots { Pot }
-import ./reach { Routes, find_routes }
+import ./reach { Routes, are_exact, can_reach, find_routes }
 
 pub type Piece = pot(Pot) | shelf
 
@@ -12,13 +13,6 @@ pub table Refusal | message: Str {
   out_of_reach    | "It can't be carried here from the door any more."
   not_open        | "That bay isn't open yet. One more opens each round."
   not_in_hand     | "That piece isn't in your hand."
-}
-
-// The rules are stated here from the bare grids, so that a slip in Layout's helpers can't hide.
-spec fn is_solid(layout: Layout, bay: Int, level: Int) -> Bool {
-  0 <= bay < bays
-    and 0 <= level < levels
-    and (level == 0 or layout.shelves[bay][level] or (bay > 0 and layout.shelves[bay - 1][level]))
 }
 
 spec fn pot_stands(layout: Layout, bay: Bay, level: Level) -> Bool {
@@ -40,7 +34,7 @@ spec fn shelf_stands(layout: Layout, bay: Bay, level: Level) -> Bool {
 
 pub type Kiln { pub readonly layout: Layout, short_routes: Routes, tall_routes: Routes }
   // The routes are kept because each turn asks about every place. They're never stale.
-  claim @short_routes == find_routes(@layout, 1) and @tall_routes == find_routes(@layout, 2)
+  claim are_exact(@layout, 1, @short_routes) and are_exact(@layout, 2, @tall_routes)
   // Nothing floats, and nothing passes through a pot, a shelf, the roof or the door.
   claim every bay in 0..bays {
     every level in 0..levels { pot_stands(@layout, bay, level) }
@@ -102,9 +96,12 @@ pub fn Kiln.place(edit self, piece: Piece, place: Place) {
   @tall_routes = find_routes(@layout, 2)
 }
 
+// A shelf is carried in like a cup, and both its ends have to be within reach.
 spec fn can_be_carried(layout: Layout, piece: Piece, place: Place) -> Bool {
-  routes = find_routes(layout, if piece is :pot(pot) and pot.shape is :urn { 2 } else { 1 })
-  routes.reaches(place.bay, place.level)
-    and (piece is not :shelf
-      or (place.bay + 1 < bays and routes.reaches(place.bay + 1, place.level)))
+  match piece {
+    :pot(pot) => can_reach(layout, if pot.shape is :urn { 2 } else { 1 }, place)
+    :shelf => place.bay + 1 < bays
+      and can_reach(layout, 1, place)
+      and can_reach(layout, 1, Place { ..place, bay: place.bay + 1 })
+  }
 }
