@@ -1,5 +1,5 @@
 // A kiln that's being loaded, and the rules for where a piece may go.
-import ./grid { is_solid }
+import ./grid { fits, is_empty, is_solid }
 import ./layout { Bay, Layout, Level, Place, bays, levels }
 import ./pots { Pot }
 import ./reach { Routes, are_exact, can_reach, find_routes }
@@ -43,13 +43,89 @@ pub type Kiln { pub readonly layout: Layout, short_routes: Routes, tall_routes: 
     every level in 0..levels { shelf_stands(@layout, bay, level) }
   }
 
+// A shelf is carried in like a cup, and both its ends have to be within reach.
+spec fn can_be_carried(layout: Layout, piece: Piece, place: Place) -> Bool {
+  match piece {
+    :pot(pot) => can_reach(layout, if pot.shape is :urn { 2 } else { 1 }, place)
+    :shelf => place.bay + 1 < bays
+      and can_reach(layout, 1, place)
+      and can_reach(layout, 1, Place { ..place, bay: place.bay + 1 })
+  }
+}
+
+spec fn has_room_for(layout: Layout, piece: Piece, place: Place) -> Bool {
+  (bay, level) = (place.bay, place.level)
+  match piece {
+    :pot(pot) => fits(layout, bay, level, if pot.shape is :urn { 2 } else { 1 })
+    :shelf => every end in bay..=bay + 1 {
+      is_empty(layout, end, level) and not is_solid(layout, end, level)
+    }
+  }
+}
+
+spec fn is_held_up(layout: Layout, piece: Piece, place: Place) -> Bool {
+  (bay, level) = (place.bay, place.level)
+  match piece {
+    :pot(_) => is_solid(layout, bay, level)
+    :shelf => every end in bay..=bay + 1 {
+      is_solid(layout, end, level - 1) or is_solid(layout, end, level - 2)
+    }
+  }
+}
+
+pub spec fn may_go(layout: Layout, piece: Piece, place: Place) -> Bool {
+  has_room_for(layout, piece, place)
+    and is_held_up(layout, piece, place)
+    and can_be_carried(layout, piece, place)
+}
+
+// Whether the only difference is this piece, in a place that had none.
+pub spec fn is_added(before: Layout, after: Layout, piece: Piece, place: Place) -> Bool {
+  every bay in 0..bays {
+    every level in 0..levels {
+      is_here = bay == place.bay and level == place.level
+      had_pot = before.pots[bay][level]
+      had_shelf = before.shelves[bay][level]
+      (has_pot, has_shelf) = (after.pots[bay][level], after.shelves[bay][level])
+      match piece {
+        _ if not is_here => has_pot == had_pot and has_shelf == had_shelf
+        :pot(pot) => had_pot is none and has_pot == pot and has_shelf == had_shelf
+        :shelf => not had_shelf and has_shelf and has_pot == had_pot
+      }
+    }
+  }
+}
+
+pub spec fn is_bare(layout: Layout) -> Bool {
+  every bay in 0..bays {
+    every level in 0..levels {
+      layout.pots[bay][level] is none and not layout.shelves[bay][level]
+    }
+  }
+}
+
 pub fn Kiln.new() -> Kiln {
+  claim is_bare(result.layout)
+
   layout = Layout {}
   Kiln { layout, short_routes: find_routes(layout, 1), tall_routes: find_routes(layout, 2) }
 }
 
 // Returns why this piece can't go here, or none if it can. A shelf's place is its back end.
 pub fn Kiln.refusal(self, piece: Piece, place: Place) -> Refusal? {
+  claim (result is none) == may_go(@layout, piece, place)
+
+  // The reason that the player is given is true.
+  claim if result is some(reason) {
+    match reason {
+      :no_room => not has_room_for(@layout, piece, place)
+      :unsupported => piece is :pot(_) and not is_held_up(@layout, piece, place)
+      :no_posts => piece is :shelf and not is_held_up(@layout, piece, place)
+      :out_of_reach => not can_be_carried(@layout, piece, place)
+      :not_open | :not_in_hand => false
+    }
+  }
+
   match piece {
     :pot(pot) => pot_refusal(
       @layout,
@@ -82,9 +158,9 @@ fn shelf_refusal(layout: Layout, routes: Routes, place: Place) -> Refusal? {
 }
 
 pub fn Kiln.place(edit self, piece: Piece, place: Place) {
-  claim fails == ((old self).refusal(piece, place) is not none)
+  claim succeeds == may_go(old @layout, piece, place)
   claim if fails { self == old self }
-  claim if succeeds { can_be_carried(old @layout, piece, place) }
+  claim if succeeds { is_added(old @layout, @layout, piece, place) }
 
   if @refusal(piece, place) is some(reason) { fail reason }
   match piece {
@@ -94,14 +170,4 @@ pub fn Kiln.place(edit self, piece: Piece, place: Place) {
 
   @short_routes = find_routes(@layout, 1)
   @tall_routes = find_routes(@layout, 2)
-}
-
-// A shelf is carried in like a cup, and both its ends have to be within reach.
-spec fn can_be_carried(layout: Layout, piece: Piece, place: Place) -> Bool {
-  match piece {
-    :pot(pot) => can_reach(layout, if pot.shape is :urn { 2 } else { 1 }, place)
-    :shelf => place.bay + 1 < bays
-      and can_reach(layout, 1, place)
-      and can_reach(layout, 1, Place { ..place, bay: place.bay + 1 })
-  }
 }
