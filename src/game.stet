@@ -1,13 +1,29 @@
 // The loading of one kiln: the potters' hands, whose turn it is, and when the door is bricked up.
 import random { Rng }
-import ./kiln { Kiln, Piece, Refusal }
-import ./layout { Place, bays, places }
+import ./kiln { Kiln, Piece, Refusal, is_added, may_go }
+import ./layout { Layout, Place, bays, every_place_is_listed, places }
 import ./pots { Glaze, Pot, Potter, Shape }
 
 const shelves_each = 3
 const bays_open_at_first = 2
 
 pub data Move { piece: Piece, place: Place }
+
+// Two bays are open in the first round of three turns, and one more in each round after it.
+spec fn is_open(turns_taken: Int, move: Move) -> Bool {
+  move.place.bay + (if move.piece is :shelf { 1 } else { 0 }) < 2 + turns_taken / 3
+}
+
+spec fn is_allowed(layout: Layout, turns_taken: Int, move: Move) -> Bool {
+  opaque
+  is_open(turns_taken, move) and may_go(layout, move.piece, move.place)
+}
+
+// Whether this is a move that the potter whose turn it is may make.
+pub spec fn is_legal(game: Game, move: Move) -> Bool {
+  game.hands[(Int(game.first) + game.turns_taken) % 3].has(move.piece)
+    and is_allowed(game.kiln.layout, game.turns_taken, move)
+}
 
 pub type Game {
   pub readonly kiln: Kiln,
@@ -56,6 +72,9 @@ pub fn Game.open_bays(self) -> Int { min(bays_open_at_first + @round() - 1, bays
 
 // Returns why the piece can't go there in this round, or none if it can.
 pub fn Game.refusal(self, move: Move) -> Refusal? {
+  claim (result is none) == is_allowed(@kiln.layout, @turns_taken, move)
+  claim if result is :not_open { not is_open(@turns_taken, move) }
+
   bays_needed = move.place.bay + if move.piece is :shelf { 2 } else { 1 }
   if @open_bays() < min(bays_needed, bays) { return :not_open }
   @kiln.refusal(move.piece, move.place)
@@ -66,11 +85,25 @@ pub fn Game.can_place(self, potter: Potter) -> Bool {
 }
 
 pub fn Game.legal_moves(self) -> List<Move> {
+  claim every move: Move { result.has(move) == is_legal(self, move) }
+
+  proof every_place_is_listed()
   var moves = List<Move>()
   hand = @hand(@mover())
   for at, piece in hand {
+    invariant every move: Move {
+      moves.has(move) == (hand[..at].has(move.piece) and is_legal(self, move))
+    }
+
     if hand[..at].has(piece) { continue }
-    for place in places {
+    for done, place in places {
+      invariant every move: Move {
+        moves.has(move)
+          == (is_legal(self, move)
+            and (hand[..at].has(move.piece)
+              or (move.piece == piece and places[..done].has(move.place))))
+      }
+
       if @refusal(Move { piece, place }) is none { moves.push(Move { piece, place }) }
     }
   }
@@ -80,11 +113,23 @@ pub fn Game.legal_moves(self) -> List<Move> {
 
 // Plays the mover's turn, and then skips anyone who has nowhere to put a piece.
 pub fn Game.play(edit self, move: Move) {
-  spec mover = (old self).mover()
-  claim succeeds == ((old self).hand(mover).has(move.piece) and (old self).refusal(move) is none)
+  spec mover = (Int(old @first) + old @turns_taken) % 3
+  claim succeeds == is_legal(old self, move)
   claim if fails { self == old self }
-  claim if succeeds { @hand(mover).size == (old self).hand(mover).size - 1 }
-  claim every other: Potter { other == mover or @hand(other) == (old self).hand(other) }
+
+  // That piece goes from the mover's hand to that place, and no other piece moves.
+  claim if succeeds {
+    is_added(old @kiln.layout, @kiln.layout, move.piece, move.place)
+  }
+
+  claim if succeeds {
+    any at, piece in old @hands[mover] {
+      piece == move.piece and @hands[mover] == (old @hands[mover]).without(at)
+    }
+  }
+
+  claim every other in 0..3 { other == mover or @hands[other] == (old @hands)[other] }
+
   claim if succeeds { @is_over or @can_place(@mover()) }
   claim if succeeds and @is_over {
     @open_bays() == bays and every potter: Potter { not @can_place(potter) }

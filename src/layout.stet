@@ -14,6 +14,12 @@ pub data Place { bay: Bay, level: Level }
 pub const places: List<Place> =
   List.filled_by(bays * levels, i => Place { bay: i / levels, level: i % levels })
 
+pub proof fn every_place_is_listed() {
+  claim every place: Place { places.has(place) }
+
+  prove every place: Place { places[place.bay * levels + place.level] == place }
+}
+
 // The name that a player sees, from A1 to I5.
 pub fn Place.label(self) -> Text { "{Char(u8(65 + @bay))}{@level + 1}" }
 
