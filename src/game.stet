@@ -1,6 +1,6 @@
 // The loading of one kiln: the potters' hands, whose turn it is, and when the door is bricked up.
 import random { Rng }
-import ./kiln { Kiln, Piece, Refusal, is_added, may_go }
+import ./kiln { Kiln, Piece, Refusal, is_added, is_bare, may_go }
 import ./layout { Layout, Place, bays, every_place_is_listed, places }
 import ./pots { Glaze, Pot, Potter, Shape }
 
@@ -19,9 +19,23 @@ spec fn is_allowed(layout: Layout, turns_taken: Int, move: Move) -> Bool {
   is_open(turns_taken, move) and may_go(layout, move.piece, move.place)
 }
 
+spec fn has_a_move(layout: Layout, turns_taken: Int, hand: [Piece]) -> Bool {
+  any piece in hand {
+    any place: Place { is_allowed(layout, turns_taken, Move { piece, place }) }
+  }
+}
+
+// Whose turn it is after this many. The turns go round the seats in order.
+spec fn seat_after(first: Potter, turns_taken: Int) -> Int { (Int(first) + turns_taken) % 3 }
+
+// Whether the potter whose turn that is has somewhere to put a piece, as the kiln stands now.
+spec fn can_take_turn(game: Game, turns_taken: Size) -> Bool {
+  has_a_move(game.kiln.layout, turns_taken, game.hands[seat_after(game.first, turns_taken)])
+}
+
 // Whether this is a move that the potter whose turn it is may make.
 pub spec fn is_legal(game: Game, move: Move) -> Bool {
-  game.hands[(Int(game.first) + game.turns_taken) % 3].has(move.piece)
+  game.hands[seat_after(game.first, game.turns_taken)].has(move.piece)
     and is_allowed(game.kiln.layout, game.turns_taken, move)
 }
 
@@ -36,6 +50,17 @@ pub type Game {
 
 // Everyone gets the same pieces, and the seed decides who goes first.
 pub fn Game.new(edit rng: Rng) -> Game {
+  claim is_bare(result.kiln.layout) and result.turns_taken == 0 and not result.is_over
+  claim every potter: Potter {
+    hand = result.hands[Int(potter)]
+    hand.size == 9 and every at, piece in hand {
+      match result.hands[0][at] {
+        :pot(yours) => at < 6 and piece == :pot(Pot { ..yours, owner: potter })
+        :shelf => at >= 6 and piece is :shelf
+      }
+    }
+  }
+
   wares = deal(edit rng)
   Game {
     kiln: Kiln.new(),
@@ -63,7 +88,11 @@ fn hand_of(owner: Potter, wares: [(Glaze, Shape)]) -> List<Piece> {
 
 pub fn Game.hand(self, potter: Potter) -> [Piece] { @hands[Int(potter)] }
 
-pub fn Game.mover(self) -> Potter { Potter.all[(Int(@first) + @turns_taken) % 3] }
+pub fn Game.mover(self) -> Potter {
+  claim Int(result) == seat_after(@first, @turns_taken)
+
+  Potter.all[(Int(@first) + @turns_taken) % 3]
+}
 
 pub fn Game.round(self) -> Int { @turns_taken / 3 + 1 }
 
@@ -81,6 +110,9 @@ pub fn Game.refusal(self, move: Move) -> Refusal? {
 }
 
 pub fn Game.can_place(self, potter: Potter) -> Bool {
+  claim result == has_a_move(@kiln.layout, @turns_taken, @hands[Int(potter)])
+
+  proof every_place_is_listed()
   @hand(potter).any(piece => places.any(place => @refusal(Move { piece, place }) is none))
 }
 
@@ -113,7 +145,7 @@ pub fn Game.legal_moves(self) -> List<Move> {
 
 // Plays the mover's turn, and then skips anyone who has nowhere to put a piece.
 pub fn Game.play(edit self, move: Move) {
-  spec mover = (Int(old @first) + old @turns_taken) % 3
+  spec mover = seat_after(old @first, old @turns_taken)
   claim succeeds == is_legal(old self, move)
   claim if fails { self == old self }
 
@@ -130,9 +162,20 @@ pub fn Game.play(edit self, move: Move) {
 
   claim every other in 0..3 { other == mover or @hands[other] == (old @hands)[other] }
 
-  claim if succeeds { @is_over or @can_place(@mover()) }
-  claim if succeeds and @is_over {
-    @open_bays() == bays and every potter: Potter { not @can_place(potter) }
+  // The turn passes on, and only a potter with no move is skipped.
+  claim @first == old @first
+  claim if succeeds {
+    @turns_taken > old @turns_taken
+      and every skipped in old @turns_taken + 1..@turns_taken { not can_take_turn(self, skipped) }
+  }
+
+  claim if succeeds { @is_over or can_take_turn(self, @turns_taken) }
+
+  // Loading ends exactly when every bay is open and nobody has a move.
+  claim if succeeds {
+    @is_over
+      == (2 + @turns_taken / 3 >= bays
+        and every hand in @hands { not has_a_move(@kiln.layout, @turns_taken, hand) })
   }
 
   seat = Int(@mover())
@@ -141,6 +184,11 @@ pub fn Game.play(edit self, move: Move) {
   @kiln.place(move.piece, move.place)
   _ = @hands[seat].remove(at)
   loop {
+    invariant @turns_taken >= old @turns_taken
+    invariant every skipped in old @turns_taken + 1..=@turns_taken {
+      not can_take_turn(self, skipped)
+    }
+
     @turns_taken += 1
     @is_over =
       @open_bays() == bays and not (@can_place(:you) or @can_place(:mei) or @can_place(:bruno))
