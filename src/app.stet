@@ -2,8 +2,8 @@
 import random { Rng }
 import ./firing { recipe }
 import ./flame { Element }
-import ./game { Game, Move }
-import ./kiln { Piece }
+import ./game { Game, Move, is_legal }
+import ./kiln { Piece, is_added }
 import ./layout { Bay, Layout, Level, Place, places }
 import ./opening { Opening }
 import ./rivals { Skill }
@@ -111,10 +111,23 @@ pub fn App.flip_shown(edit self) {
 
 // A move that isn't allowed does nothing, since the screen is already saying why.
 pub fn App.place_piece(edit self) {
+  // The piece that you hold goes to the cursor, if it's your turn and the rules allow that.
+  claim if (old self).proposal() is some(move) and is_legal(old @game, move) {
+    is_added(old @game.kiln.layout, @game.kiln.layout, move.piece, old @cursor)
+  } else {
+    @game == old @game
+  }
+
+  // You never play from a rival's hand.
+  claim @game.hand(:mei) == (old @game).hand(:mei)
+    and @game.hand(:bruno) == (old @game).hand(:bruno)
+
   if @proposal() is some(move) and @game.refusal(move) is none { @play(move) }
 }
 
 pub fn App.play_rival(edit self) {
+  claim @game.hand(:you) == (old @game).hand(:you)
+
   if @is_rivals_turn() { @play(rivals.choose(@game, @skill, edit @rng)) }
 }
 

@@ -2,7 +2,7 @@
 // several times, fire those kilns, and keep the move that did best.
 import random { Rng }
 import ./firing { outcomes, takings }
-import ./game { Game, Move }
+import ./game { Game, Move, is_legal }
 import ./pots { Potter }
 
 // A rival notices only so many of its moves, and imagines about `loadings` loadings each time that
@@ -23,12 +23,18 @@ table spite(potter: Potter) -> Int {
 type Candidate { move: Move, score: Int = 0 }
 
 pub fn choose(game: Game, skill: Skill, edit rng: Rng) -> Move {
+  claim is_legal(game, result)
+
   var candidates = game.legal_moves().map(move => Candidate { move })
   rng.shuffle(edit candidates)
   if skill.moves_noticed is some(most) { candidates.truncate(most) }
   while candidates.size > 1 {
+    invariant every candidate in candidates { is_legal(game, candidate.move) }
+
     tries = skill.loadings.ceil_div(candidates.size)
     for edit candidate in candidates {
+      invariant every other in candidates { is_legal(game, other.move) }
+
       for _ in 0..tries { candidate.score += imagine(game, candidate.move, edit rng) }
     }
 
