@@ -1,6 +1,7 @@
-import ./helpers { loaded, loaded_by }
+import ./helpers { crammed_load, full_loads, loaded, loaded_by }
 import ./kiln { Piece }
 import ./layout { Place, places }
+import ./model { Model }
 import ./pots { Pot }
 
 const by_door = bays - 1
@@ -48,4 +49,18 @@ test "owners and glazes play no part" (attempts: List<(Piece, Place)>, element: 
   }
 
   expect follow(plain, element) == follow(layout, element)
+}
+
+test "every stream in a full kiln is the plain model's" (seed: Int, element: Element) {
+  for steps in full_loads(seed) {
+    (flow, model) = (follow(loaded_by(steps).layout, element), Model(steps))
+    for bay in 0..bays { expect flow.arriving[bay][..] == model.streams(element, bay) }
+    expect flow.chimney[..] == model.streams(element, -1)
+  }
+}
+
+test "crammed kilns have bays with each number of gaps that a pot can leave" {
+  models = List.filled_by(20, seed => Model(crammed_load(seed)))
+  count = each(0..levels)
+  expect models.any(model => places.any(place => model.gaps(place.bay).size == count))
 }

@@ -1,7 +1,9 @@
 // Short ways to write places, pots and kilns in tests.
+import random
+import ./game { Game }
 import ./kiln { Kiln, Piece }
 import ./layout { Place, places }
-import ./pots { Pot }
+import ./pots { Glaze, Pot, Potter, Shape }
 
 pub const cup = Pot { owner: :you, shape: :cup, glaze: :celadon }
 pub const jar = Pot { owner: :mei, shape: :jar, glaze: :ash }
@@ -39,4 +41,40 @@ pub fn loaded_by(attempts: [(Piece, Place)]) -> Kiln {
   }
 
   kiln
+}
+
+// Plays a whole game at random, and returns its placements.
+pub fn random_load(seed: Int) -> List<(Piece, Place)> {
+  var rng = random.new(seed), steps = List<(Piece, Place)>()
+  var game = Game.new(edit rng)
+  while rng.choice(game.legal_moves()) is some(move) {
+    game.play(move) catch reason { panic("a legal move was refused: {reason}") }
+    steps.push((move.piece, move.place))
+  }
+
+  steps
+}
+
+// Packs a kiln from the back with more pieces than a game has, so that some bays have no gap.
+pub fn crammed_load(seed: Int) -> List<(Piece, Place)> {
+  var rng = random.new(seed), steps = List<(Piece, Place)>(), kiln = Kiln.new()
+  for place in places {
+    pot = Pot {
+      owner: Potter.all[rng.below(3)],
+      shape: Shape.all[rng.below(3)],
+      glaze: Glaze.all[rng.below(3)],
+    }
+
+    for piece in [Piece.shelf, :pot(pot)] {
+      if rng.below(8) == 0 { continue }
+      kiln.place(piece, place) catch _ { continue }
+      steps.push((piece, place))
+    }
+  }
+
+  steps
+}
+
+pub fn full_loads(seed: Int) -> List<List<(Piece, Place)>> {
+  [random_load(seed), crammed_load(seed)]
 }

@@ -1,7 +1,5 @@
-import random
 import ./firing { causes, fire, outcomes }
-import ./game { Game }
-import ./helpers { at, loaded, loaded_by, urn }
+import ./helpers { at, loaded, loaded_by, random_load, urn }
 import ./kiln { Piece }
 import ./layout { places }
 import ./sheet { columns, width }
@@ -84,18 +82,6 @@ test "a pot that's within 1 of its amount alone names nobody" {
     "Its copper glaze wanted fierce heat. It got 69 heat.",
     "No other pot sheltered it or turned flame toward it.",
   ]
-}
-
-// Plays a whole game at random, and returns its placements.
-fn random_load(seed: Int) -> List<(Piece, Place)> {
-  var rng = random.new(seed), steps = List<(Piece, Place)>()
-  var game = Game.new(edit rng)
-  while rng.choice(game.legal_moves()) is some(move) {
-    game.play(move) catch reason { panic("a legal move was refused: {reason}") }
-    steps.push((move.piece, move.place))
-  }
-
-  steps
 }
 
 // Loads a new kiln with the same shelves, this pot and its company, and returns the pot's amount.

@@ -1,0 +1,84 @@
+// A slow, plain firing, written from NOTES.md. It starts from a list of placements, and shares no
+// function, table or number with the code that it checks.
+import ./flame { Element }
+import ./kiln { Piece }
+import ./layout { Place }
+import ./pots { Pot }
+
+pub type Model {
+  // The pot in each bay and level that isn't a gap, and the level of its foot.
+  filled: Map<(Int, Int), (Pot, Int)> = Map(),
+  // The bays and levels that have a shelf directly under them.
+  shelved: Set<(Int, Int)> = Set(),
+}
+
+pub fn Model.new(steps: [(Piece, Place)]) -> Model {
+  var model = Model {}
+  for (piece, place) in steps {
+    (bay, level): (Int, Int) = (place.bay, place.level)
+    match piece {
+      :shelf => model.shelved.extend([(bay, level), (bay + 1, level)])
+      :pot(pot) => {
+        model.filled[(bay, level)] = (pot, level)
+        if pot.shape is :urn { model.filled[(bay, level + 1)] = (pot, level) }
+      }
+    }
+  }
+
+  model
+}
+
+pub fn Model.gaps(self, bay: Int) -> List<Int> {
+  [0, 1, 2, 3, 4].filter(level => not @filled.has((bay, level)))
+}
+
+// Returns what comes into this bay on each level. Bay -1 is the chimney.
+pub fn Model.streams(self, element: Element, bay: Int) -> List<Int> {
+  var streams: List<Int> = if element is :heat {
+    [70, 70, 60, 50, 40]
+  } else {
+    [10, 20, 30, 40, 40]
+  }
+
+  for crossed in reverse bay + 1..9 {
+    streams = @drifted(element, crossed, @past_pots(element, crossed, streams))
+  }
+
+  streams
+}
+
+fn Model.past_pots(self, element: Element, bay: Int, arriving: [Int]) -> List<Int> {
+  var streams = copy arriving
+  for level, amount in arriving {
+    (pot, _) = @filled.get((bay, level)) else continue
+    kept = amount / if element is :heat { 6 } else { 3 }
+    streams[level] -= kept
+    turned = match pot.shape {
+      :cup => (amount - kept) / 4
+      :jar => (amount - kept) / 2
+      :urn => (amount - kept) * 3 / 4
+    }
+
+    above = @gaps(bay).filter(gap => gap > level).min()
+    below = @gaps(bay).filter(gap => gap < level).max()
+    for side in [above else below, below else above] {
+      gap = side else continue
+      streams[level] -= turned / 2
+      streams[gap] += turned / 2
+    }
+  }
+
+  streams
+}
+
+fn Model.drifted(self, element: Element, bay: Int, before: [Int]) -> List<Int> {
+  var streams = copy before
+  for upper in 1..5 {
+    if @shelved.has((bay, upper)) { continue }
+    rising = if element is :heat { before[upper - 1] / 12 } else { -(before[upper] / 5) }
+    streams[upper - 1] -= rising
+    streams[upper] += rising
+  }
+
+  streams
+}
