@@ -2,6 +2,7 @@
 // first meet the pots, and then drift. Every division is in whole units, and a remainder stays in
 // the stream that it came from.
 import ./layout { Bay, Layout, Level, bays, levels }
+import ./shares { after_drift, halves_sent, has_gap, past_pots, rising, sent, streams_into }
 
 // The units of heat or ash on each level, from the floor up.
 pub type Streams = [Size; levels]
@@ -43,6 +44,13 @@ pub fn follow(layout: Layout, element: Element) -> Flow uses nothing {
 
   claim every bay in 0..bays { result.kept[bay] == 0 or has_a_pot(layout, bay) }
 
+  // Each stream is exactly what the rules give it.
+  claim every bay in 0..bays {
+    result.arriving[bay][..] == streams_into(layout, element, bay)
+  }
+
+  claim result.chimney[..] == streams_into(layout, element, -1)
+
   var flow = Flow {}, streams = element.from_firebox
   for bay in reverse 0..bays {
     invariant if bay == bays {
@@ -54,6 +62,11 @@ pub fn follow(layout: Layout, element: Element) -> Flow uses nothing {
     invariant every done in bay..bays {
       total(flow.arriving[done])
         == flow.kept[done] + total(if done == bay { streams } else { flow.arriving[done - 1] })
+    }
+
+    invariant streams[..] == streams_into(layout, element, bay - 1)
+    invariant every done in bay..bays {
+      flow.arriving[done][..] == streams_into(layout, element, done)
     }
 
     flow.arriving[bay] = streams
@@ -72,11 +85,18 @@ pub fn follow(layout: Layout, element: Element) -> Flow uses nothing {
 fn meet_pots(layout: Layout, element: Element, bay: Bay, arriving: Streams) -> (Streams, Size) {
   claim total(result.0) + result.1 == total(arriving)
   claim result.1 == 0 or has_a_pot(layout, bay)
+  claim result.0[..] == past_pots(layout, element, bay, arriving)
 
   var passed: Streams = [0; levels], kept: Size = 0
   for level in 0..levels {
     invariant total(passed) + kept == arriving[..level].sum()
     invariant kept == 0 or has_a_pot(layout, bay)
+    invariant every to in 0..levels {
+      passed[to]
+        == range_list(0, level).sum(from => sent(layout, element, bay, from, to, arriving[from]))
+    }
+
+    spec before = passed
 
     var left = arriving[level]
     if layout.occupant(bay, level) is some(pot) {
@@ -92,6 +112,11 @@ fn meet_pots(layout: Layout, element: Element, bay: Bay, arriving: Streams) -> (
     }
 
     passed[level] += left
+    prove every to in 0..levels {
+      passed[to] == before[to] + sent(layout, element, bay, level, to, arriving[level])
+    } by {
+      cases to
+    }
   }
 
   (passed, kept)
@@ -101,6 +126,15 @@ fn meet_pots(layout: Layout, element: Element, bay: Bay, arriving: Streams) -> (
 fn nearest_gaps(layout: Layout, bay: Bay, level: Level) -> (Level, Level)? {
   claim if result is some((first, second)) {
     layout.is_gap(bay, first) and layout.is_gap(bay, second)
+  }
+
+  claim (result is none)
+    == not (has_gap(layout, bay, 0, level) or has_gap(layout, bay, level + 1, levels))
+  claim if result is some((first, second)) {
+    every to in 0..levels {
+      halves_sent(layout, bay, level, to)
+        == (if to == first { 1 } else { 0 }) + (if to == second { 1 } else { 0 })
+    }
   }
 
   var above: Level? = none, below: Level? = none
@@ -118,10 +152,22 @@ fn nearest_gaps(layout: Layout, bay: Bay, level: Level) -> (Level, Level)? {
 // Lets heat rise or ash sink by a level, wherever no shelf is in the way.
 fn drift(layout: Layout, element: Element, bay: Bay, streams: Streams) -> Streams {
   claim total(result) == total(streams)
+  claim result[..] == after_drift(layout, element, bay, streams)
 
   var drifted: Streams = [0; levels]
   for level in 0..levels {
     invariant total(drifted) == streams[..level].sum()
+    invariant every to in 0..levels {
+      (below, above) =
+        (rising(layout, element, bay, streams, to), rising(layout, element, bay, streams, to + 1))
+      drifted[to]
+        == if element is :heat {
+          (if to < level { streams[to] - above } else { 0 }) + (if to <= level { below } else { 0 })
+        } else {
+          (if to < level { streams[to] + below } else { 0 })
+            - (if to + 1 < level { above } else { 0 })
+        }
+    }
 
     var left = streams[level]
     if Level.of(level + element.drift) is some(next)
