@@ -110,3 +110,34 @@ pub spec fn streams_into(layout: Layout, element: Element, bay: Int) -> [Int] {
   arriving = streams_into(layout, element, bay + 1)
   after_drift(layout, element, bay + 1, past_pots(layout, element, bay + 1, arriving))
 }
+
+// Whether these layouts have the same shelves, and pots of the same shapes in this bay.
+pub spec fn looks_alike(one: Layout, other: Layout, bay: Int) -> Bool {
+  one.shelves == other.shelves
+    and (not 0 <= bay < bays
+      or every level in 0..levels { one.pots[bay][level]?.shape == other.pots[bay][level]?.shape })
+}
+
+// What comes into a bay depends only on the shelves, and on the shapes nearer the door. Owners and
+// glazes play no part, and nor does any pot beside or behind.
+pub proof fn only_shapes_ahead_matter(one: Layout, other: Layout, element: Element, bay: Int) {
+  require every ahead in bay + 1..bays { looks_alike(one, other, ahead) }
+  claim streams_into(one, element, bay) == streams_into(other, element, bay)
+  decreases bays - bay
+
+  if bay < bays - 1 {
+    only_shapes_ahead_matter(one, other, element, bay + 1)
+    arriving = streams_into(one, element, bay + 1)
+    prove looks_alike(one, other, bay + 1)
+    prove every from in 0..levels {
+      every to in 0..levels {
+        sent(one, element, bay + 1, from, to, arriving[from])
+          == sent(other, element, bay + 1, from, to, arriving[from])
+      }
+    }
+
+    passed = past_pots(one, element, bay + 1, arriving)
+    prove passed == past_pots(other, element, bay + 1, arriving)
+    prove after_drift(one, element, bay + 1, passed) == after_drift(other, element, bay + 1, passed)
+  }
+}
