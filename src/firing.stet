@@ -1,7 +1,9 @@
 // What a firing does to each pot: its grade, its price, and which other pots are the cause.
 import ./flame { Element, Flow, follow }
-import ./layout { Bay, Layout, Place, places }
+import ./grid { filler }
+import ./layout { Bay, Layout, Place, bays, every_place_is_listed, levels, places }
 import ./pots { Glaze, Grade, Pot, Potter }
+import ./shares { streams_into }
 
 // How many bays ahead of a celadon pot its bigger pot may stand.
 pub const shield_range = 2
@@ -11,7 +13,16 @@ const noticeable = 2
 
 pub data Firing { heat: Flow, ash: Flow }
 
+spec fn is_firing_of(layout: Layout, firing: Firing) -> Bool {
+  every bay in 0..bays {
+    firing.heat.arriving[bay][..] == streams_into(layout, :heat, bay)
+      and firing.ash.arriving[bay][..] == streams_into(layout, :ash, bay)
+  }
+}
+
 pub fn fire(layout: Layout) -> Firing uses nothing {
+  claim is_firing_of(layout, result)
+
   Firing { heat: follow(layout, :heat), ash: follow(layout, :ash) }
 }
 
@@ -74,10 +85,50 @@ fn find_shield(layout: Layout, pot: Pot, place: Place) -> Place? {
 
 pub data Outcome { place: Place, pot: Pot, amount: Size, shield: Place?, grade: Grade }
 
+// The heat that this pot gets here, or the ash for an ash glaze. An urn gets its stronger level's.
+spec fn amount_at(layout: Layout, pot: Pot, place: Place) -> Int {
+  streams = streams_into(layout, if pot.glaze is :ash { :ash } else { :heat }, place.bay)
+  neck = if pot.shape is :urn { streams.get(place.level + 1) else 0 } else { 0 }
+  max(streams[place.level], neck)
+}
+
+// Whether this is celadon, and the very next pot toward the door is bigger and within two bays.
+spec fn is_shielded(layout: Layout, pot: Pot, place: Place) -> Bool {
+  next = filler(layout, place.bay + 1, place.level) else filler(layout, place.bay + 2, place.level)
+  pot.glaze is :celadon
+    and next is some(other)
+    and (pot.shape, other.shape) is (:cup, :jar) | (:cup, :urn) | (:jar, :urn)
+}
+
+// Whether this is how a pot in this layout comes out.
+pub spec fn is_outcome(layout: Layout, outcome: Outcome) -> Bool {
+  opaque
+  (pot, place) = (outcome.pot, outcome.place)
+  layout.pots[place.bay][place.level] == pot
+    and outcome.amount == amount_at(layout, pot, place)
+    and (outcome.shield is not none) == is_shielded(layout, pot, place)
+    and outcome.grade == grade_for(pot.glaze, outcome.amount, outcome.shield is not none)
+}
+
+// Whether these are true outcomes, with one for each pot whose foot is on this level or higher.
+pub spec fn are_outcomes(layout: Layout, lowest: Int, listed: [Outcome]) -> Bool {
+  (every outcome in listed {
+    is_outcome(layout, outcome) and outcome.place.level >= lowest
+  })
+    and every place: Place {
+      has_pot = layout.pots[place.bay][place.level] is not none and place.level >= lowest
+      listed.count(outcome => outcome.place == place) == if has_pot { 1 } else { 0 }
+    }
+}
+
 pub fn Outcome.price(self) -> Int { @pot.price(@grade) }
 
 // Returns how the pot whose foot is here comes out, or none if there isn't one.
 pub fn Firing.outcome(self, layout: Layout, place: Place) -> Outcome? {
+  proved require is_firing_of(layout, self)
+  claim (result is none) == (layout.pots[place.bay][place.level] is none)
+  claim if result is some(outcome) { outcome.place == place and is_outcome(layout, outcome) }
+
   pot = try layout.pot_at(place)
   amount = exposure(@flow(recipe(pot.glaze).element), pot, place)
   shield = if pot.glaze is :celadon { find_shield(layout, pot, place) } else { none }
@@ -86,8 +137,26 @@ pub fn Firing.outcome(self, layout: Layout, place: Place) -> Outcome? {
 
 // Fires the kiln, and returns how each pot comes out, from the back to the door.
 pub fn outcomes(layout: Layout) -> List<Outcome> uses nothing {
+  claim are_outcomes(layout, 0, result)
+
+  proof every_place_is_listed()
   firing = fire(layout)
-  places.filter_map(place => firing.outcome(layout, place))
+  var found = List<Outcome>()
+  for done, place in places {
+    invariant every outcome in found { is_outcome(layout, outcome) }
+    invariant every other: Place {
+      found.count(outcome => outcome.place == other)
+        == if layout.pots[other.bay][other.level] is none {
+          0
+        } else {
+          places[..done].count_of(other)
+        }
+    }
+
+    if firing.outcome(layout, place) is some(outcome) { found.push(outcome) }
+  }
+
+  found
 }
 
 pub fn takings(sold: [Outcome], potter: Potter) -> Int {

@@ -1,5 +1,6 @@
-import ./helpers { at, loaded, loaded_by }
+import ./helpers { at, full_loads, loaded, loaded_by }
 import ./kiln { Kiln, Piece }
+import ./model { Model }
 
 fn outcome_in(steps: Str, label: Str) -> Outcome {
   layout = loaded(steps).layout
@@ -82,5 +83,24 @@ test "a pot is named exactly when leaving it out of the load makes a difference"
       expect found.filter(cause => cause.place == place).map(cause => cause.change)
         == if change.abs() >= 2 { [change] } else { [] }
     }
+  }
+}
+
+test "a full kiln's results and takings are the plain model's" (seed: Int) {
+  for steps in full_loads(seed) {
+    (sold, model) = (outcomes(loaded_by(steps).layout), Model(steps))
+    expect sold.map(outcome => (outcome.place, outcome.pot)) == model.pots()
+
+    var earned = [0, 0, 0]
+    for outcome in sold {
+      (place, pot) = (outcome.place, outcome.pot)
+      (grade, price) = model.grade_and_price(place, pot)
+      expect outcome.amount == model.amount(place, pot)
+        and outcome.shield == model.shield(place, pot)
+      expect outcome.grade == grade and outcome.price() == price
+      earned[Int(pot.owner)] += price
+    }
+
+    for potter in Potter.all { expect takings(sold, potter) == earned[Int(potter)] }
   }
 }

@@ -3,7 +3,7 @@
 import ./flame { Element }
 import ./kiln { Piece }
 import ./layout { Place }
-import ./pots { Pot }
+import ./pots { Grade, Pot }
 
 pub type Model {
   // The pot in each bay and level that isn't a gap, and the level of its foot.
@@ -81,4 +81,51 @@ fn Model.drifted(self, element: Element, bay: Int, before: [Int]) -> List<Int> {
   }
 
   streams
+}
+
+// Every pot and the place of its foot, from the back to the door and upward within a bay.
+pub fn Model.pots(self) -> List<(Place, Pot)> {
+  @filled
+    .filter_map(((bay, level), (pot, foot)) => if level == foot {
+      (Place { bay, level }, pot)
+    } else {
+      none
+    })
+    .sorted_by(((place, _)) => (place.bay, place.level))
+}
+
+pub fn Model.amount(self, place: Place, pot: Pot) -> Int {
+  streams = @streams(if pot.glaze is :ash { :ash } else { :heat }, place.bay)
+  if pot.shape is :urn {
+    max(streams[place.level], streams[place.level + 1])
+  } else {
+    streams[place.level]
+  }
+}
+
+pub fn Model.shield(self, place: Place, pot: Pot) -> Place? {
+  if pot.glaze is not :celadon { return none }
+  bay = try [place.bay + 1, place.bay + 2].first_where(bay => @filled.has((bay, place.level)))
+  (next, level) = try @filled.get((bay, place.level))
+  if worth(next) > worth(pot) { Place { bay, level } } else { none }
+}
+
+fn worth(pot: Pot) -> Int {
+  match pot.shape {
+    :cup => 3
+    :jar => 4
+    :urn => 5
+  }
+}
+
+pub fn Model.grade_and_price(self, place: Place, pot: Pot) -> (Grade, Int) {
+  (amount, is_shielded) = (@amount(place, pot), @shield(place, pot) is not none)
+  marks_met = match pot.glaze {
+    :copper => [amount >= 35, amount >= 60, amount >= 90]
+    :ash => [amount >= 12, amount >= 24, amount >= 36]
+    :celadon => [amount <= 40, is_shielded and amount <= 20, is_shielded and amount <= 8]
+  }
+
+  rank = marks_met.count(is_met => is_met)
+  ([Grade.spoiled, :plain, :fine, :prize][rank], worth(pot) * [1, 3, 6, 10][rank])
 }
