@@ -154,6 +154,10 @@ pub fn App.stoke(edit self) {
 }
 
 pub fn App.let_cool(edit self) {
+  claim if old @stage is :firing(_) {
+    @stage is :opening(door) and door.is_of(@game.kiln.layout) and door.rows_down == 0
+  }
+
   if @stage is :firing(_) { @stage = :opening(Opening.new(@game.kiln.layout)) }
 }
 

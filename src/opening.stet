@@ -1,27 +1,69 @@
-// A fired kiln whose door is coming down. The screen learns about results only through `revealed`.
-import ./firing { Outcome, outcomes }
-import ./layout { Layout, levels }
+// A fired kiln whose door is coming down. It keeps the layout and the results to itself, and gives
+// the screen only what has been uncovered.
+import arrays
+import ./firing { Credit, Outcome, are_outcomes, credit, is_outcome, outcomes }
+import ./layout { Layout, Place, bays, levels }
+import ./pots { Pot }
 
-pub type Opening { results: List<Outcome>, pub readonly rows_down: Size = 0 }
+pub type Opening { layout: Layout, results: List<Outcome>, pub readonly rows_down: Size = 0 }
   claim @rows_down <= levels
+  claim are_outcomes(@layout, 0, @results)
 
-pub fn Opening.new(layout: Layout) -> Opening { Opening { results: outcomes(layout) } }
+pub spec fn Opening.is_of(self, layout: Layout) -> Bool { @layout == layout }
+
+pub fn Opening.new(layout: Layout) -> Opening {
+  claim result.is_of(layout) and result.rows_down == 0
+
+  Opening { layout, results: outcomes(layout) }
+}
 
 pub fn Opening.is_done(self) -> Bool { @rows_down == levels }
 
 // The bricks come off from the top.
 pub fn Opening.take_down_row(edit self) {
-  claim @rows_down == min(old @rows_down + 1, levels) and @results == old @results
+  claim @rows_down == min(old @rows_down + 1, levels)
+  claim @layout == old @layout and @results == old @results
 
   if not @is_done() { @rows_down += 1 }
 }
 
 // The pots that are in full view.
 pub fn Opening.revealed(self) -> List<Outcome> {
-  claim every outcome in result { outcome.place.level + @rows_down >= levels }
-  claim every outcome in @results {
-    outcome.place.level + @rows_down < levels or result.has(outcome)
-  }
+  claim are_outcomes(@layout, levels - @rows_down, result)
 
   @results.filter(outcome => outcome.place.level >= levels - @rows_down)
+}
+
+// The shelves, and the pots that show above the bricks. An urn's neck shows a row before its foot.
+pub fn Opening.in_sight(self) -> Layout {
+  claim result.shelves == @layout.shelves
+  claim every bay in 0..bays {
+    every level in 0..levels {
+      pot = @layout.pots[bay][level]
+      top = if pot?.shape == :urn { level + 1 } else { level }
+      result.pots[bay][level] == if top + @rows_down >= levels { pot } else { none }
+    }
+  }
+
+  Layout { ..@layout, pots: arrays.map(@layout.pots, column => above(column, levels - @rows_down)) }
+}
+
+fn above(column: [Pot?; levels], covered: Int) -> [Pot?; levels] {
+  arrays.filled_by(level => {
+    pot = try column[level]
+    if level + pot.shape.height > covered { pot } else { none }
+  })
+}
+
+// Returns the result of the pot whose foot is here, and what it owes to the others, if it's in
+// view.
+pub fn Opening.inspect(self, place: Place) -> (Outcome, Credit)? {
+  claim (result is not none)
+    == (@layout.pots[place.bay][place.level] is not none and place.level + @rows_down >= levels)
+  claim if result is some((outcome, given)) {
+    outcome.place == place and is_outcome(@layout, outcome) and given == credit(@layout, outcome)
+  }
+
+  outcome = try @revealed().first_where(outcome => outcome.place == place)
+  (outcome, credit(@layout, outcome))
 }

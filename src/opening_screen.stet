@@ -1,7 +1,7 @@
 // What's shown while the door comes down: the colors and prices so far, and one pot's story.
 import extra/tui { Run }
-import ./firing { Cause, Credit, Outcome, credit, recipe, takings }
-import ./layout { Layout, Place, bays, levels }
+import ./firing { Cause, Credit, Outcome, recipe, takings }
+import ./layout { Place, bays, levels }
 import ./opening { Opening }
 import ./picture { fired_colors, grade_color, left_of, line_under, panel_line, potter_color }
 import ./pots { Potter, color_name }
@@ -13,7 +13,7 @@ const lines_for_causes = 4
 // How far in the names begin, unless a longer heading is in the way.
 const names_indent = 16
 
-pub fn draw(edit sheet: Sheet, layout: Layout, opening: Opening, cursor: Place) {
+pub fn draw(edit sheet: Sheet, opening: Opening, cursor: Place) {
   revealed = opening.revealed()
   title = if opening.is_done() {
     "The door is down."
@@ -30,7 +30,7 @@ pub fn draw(edit sheet: Sheet, layout: Layout, opening: Opening, cursor: Place) 
 
   // The neck of an urn shows a row before its foot, and stays in shadow till then.
   picture.draw_walls(edit sheet, bays)
-  picture.draw_load(edit sheet, layout, shade: 75)
+  picture.draw_load(edit sheet, opening.in_sight(), shade: 75)
   for outcome in revealed {
     (rim, foot) = fired_colors(outcome.pot.glaze, outcome.grade)
     picture.draw_pot(edit sheet, outcome.pot, outcome.place, rim, foot)
@@ -43,9 +43,9 @@ pub fn draw(edit sheet: Sheet, layout: Layout, opening: Opening, cursor: Place) 
   }
 
   picture.draw_bricks(edit sheet, levels - opening.rows_down)
-  if revealed.first_where(outcome => outcome.place == cursor) is some(outcome) {
+  if opening.inspect(cursor) is some((outcome, given)) {
     picture.draw_cursor(edit sheet, cursor, 1, gold)
-    for at, line in story(layout, outcome) { sheet.line(1, panel_line + at, line) }
+    for at, line in story(outcome, given) { sheet.line(1, panel_line + at, line) }
   } else {
     waiting = if opening.rows_down == 0 {
       "The kiln has cooled. The bricks tick quietly."
@@ -57,7 +57,7 @@ pub fn draw(edit sheet: Sheet, layout: Layout, opening: Opening, cursor: Place) 
   }
 }
 
-fn story(layout: Layout, outcome: Outcome) -> List<List<Run>> {
+fn story(outcome: Outcome, given: Credit) -> List<List<Run>> {
   pot = outcome.pot
   element = recipe(pot.glaze).element
   shelter = match outcome.shield {
@@ -80,7 +80,7 @@ fn story(layout: Layout, outcome: Outcome) -> List<List<Run>> {
     ],
   ]
 
-  lines + fitted_lines(credit(layout, outcome))
+  lines + fitted_lines(given)
 }
 
 // A crowd of causes is named by place alone, so that none is left out.

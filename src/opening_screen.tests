@@ -1,5 +1,5 @@
-import ./firing { causes, fire, outcomes }
-import ./helpers { at, loaded, loaded_by, random_load, urn }
+import ./firing { causes, credit, fire, outcomes }
+import ./helpers { at, full_loads, loaded, loaded_by, random_load, urn }
 import ./kiln { Piece }
 import ./layout { places }
 import ./sheet { columns, width }
@@ -13,9 +13,8 @@ fn run_together(lines: [List<Run>]) -> Text { words(lines).join(" ").words().lis
 
 fn story_of(steps: Str, label: Str) -> List<Text> {
   layout = loaded(steps).layout
-  words(
-    story(layout, fire(layout).outcome(layout, at(label)) else panic("there's no pot on {label}"))
-  )
+  outcome = fire(layout).outcome(layout, at(label)) else panic("there's no pot on {label}")
+  words(story(outcome, credit(layout, outcome)))
 }
 
 test "a result gives the color and price, and names the pots behind them" {
@@ -128,7 +127,7 @@ test "a result with no single cause says what the other pots did together" (seed
     sold = outcomes(layout)
     for outcome in sold {
       if not causes(layout, outcome).is_empty() { continue }
-      var said = run_together(story(layout, outcome)[2..])
+      var said = run_together(story(outcome, credit(layout, outcome))[2..])
       for other in sold { said = said.replace("{other.pot.title()} ", "") }
       expect said == joint_credit(steps, outcome)
     }
@@ -173,9 +172,33 @@ test "a pot behind the bricks gives nothing away" {
     layout = loaded(steps).layout
     var page = Sheet.new(), door = Opening.new(layout)
     for _ in 0..2 { door.take_down_row() }
-    draw(edit page, layout, door, at("G3"))
+    draw(edit page, door, at("G3"))
     page.frame.runs()
   })
 
   expect screens[0] == screens[1]
+}
+
+fn door_after(steps: [(Piece, Place)], rows_down: Size) -> Opening {
+  var door = Opening.new(loaded_by(steps).layout)
+  for _ in 0..rows_down { door.take_down_row() }
+  door
+}
+
+type RowsDown = Int where 0 <= it <= levels
+
+test "the pots that the screen isn't given are wholly behind the bricks" (
+  seed: Int,
+  rows_down: RowsDown,
+) {
+  for steps in full_loads(seed) {
+    pictures = [loaded_by(steps).layout, door_after(steps, rows_down).in_sight()].map(layout => {
+      var page = Sheet.new()
+      picture.draw_load(edit page, layout)
+      picture.draw_bricks(edit page, levels - rows_down)
+      page.frame.runs()
+    })
+
+    expect pictures[0] == pictures[1]
+  }
 }

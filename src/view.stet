@@ -52,7 +52,7 @@ fn paint(app: App) -> Sheet {
     _ if app.is_showing_rules => rules_screen.draw(edit page, app.skill)
     :loading => loading_screen.draw(edit page, app)
     :firing(tick) => draw_firing(edit page, app.game.kiln.layout, tick)
-    :opening(door) => opening_screen.draw(edit page, app.game.kiln.layout, door, app.cursor)
+    :opening(door) => opening_screen.draw(edit page, door, app.cursor)
     :ledger(door) => ledger_screen.draw(edit page, app.game, door.revealed())
   }
 
