@@ -1,9 +1,9 @@
 // What a firing does to each pot: its grade, its price, and which other pots are the cause.
 import ./flame { Element, Flow, follow }
-import ./grid { filler }
+import ./grid { filler, only_these, without_pot }
 import ./layout { Bay, Layout, Place, bays, every_place_is_listed, levels, places }
 import ./pots { Glaze, Grade, Pot, Potter }
-import ./shares { streams_into }
+import ./shares { only_shapes_ahead_matter, streams_into }
 
 // How many bays ahead of a celadon pot its bigger pot may stand.
 pub const shield_range = 2
@@ -87,6 +87,7 @@ pub data Outcome { place: Place, pot: Pot, amount: Size, shield: Place?, grade: 
 
 // The heat that this pot gets here, or the ash for an ash glaze. An urn gets its stronger level's.
 spec fn amount_at(layout: Layout, pot: Pot, place: Place) -> Int {
+  opaque
   streams = streams_into(layout, if pot.glaze is :ash { :ash } else { :heat }, place.bay)
   neck = if pot.shape is :urn { streams.get(place.level + 1) else 0 } else { 0 }
   max(streams[place.level], neck)
@@ -167,6 +168,85 @@ pub fn takings(sold: [Outcome], potter: Potter) -> Int {
 // so it's negative for a pot that gave shelter.
 pub data Cause { place: Place, pot: Pot, change: Int }
 
+// How much more the outcome's pot gets than it would if the pot in this place were left out.
+spec fn change_by(layout: Layout, outcome: Outcome, other: Place) -> Int {
+  amount_at(layout, outcome.pot, outcome.place)
+    - amount_at(without_pot(layout, other), outcome.pot, outcome.place)
+}
+
+// What the outcome's pot would get with the same shelves, and only the pot in this place for
+// company. Given its own place, that's what it would get alone.
+spec fn amount_with(layout: Layout, outcome: Outcome, other: Place) -> Int {
+  amount_at(only_these(layout, outcome.place, other), outcome.pot, outcome.place)
+}
+
+// How much more it would get with the pot in this place than it would alone.
+spec fn paired_change(layout: Layout, outcome: Outcome, other: Place) -> Int {
+  amount_with(layout, outcome, other) - amount_with(layout, outcome, outcome.place)
+}
+
+spec fn is_another_pot(layout: Layout, outcome: Outcome, place: Place) -> Bool {
+  place != outcome.place and layout.pots[place.bay][place.level] is not none
+}
+
+spec fn is_single_cause(layout: Layout, outcome: Outcome, place: Place) -> Bool {
+  is_another_pot(layout, outcome, place) and change_by(layout, outcome, place).abs() >= 2
+}
+
+// Whether this pot, as the only other one, would move the amount by 2 or more the way `change`
+// goes.
+spec fn is_joint_cause(layout: Layout, outcome: Outcome, change: Int, place: Place) -> Bool {
+  paired = paired_change(layout, outcome, place)
+  is_another_pot(layout, outcome, place) and if change < 0 { paired <= -2 } else { paired >= 2 }
+}
+
+spec fn names_singly(layout: Layout, outcome: Outcome, named: [Cause]) -> Bool {
+  (every cause in named {
+    is_single_cause(layout, outcome, cause.place)
+      and layout.pots[cause.place.bay][cause.place.level] == cause.pot
+      and cause.change == change_by(layout, outcome, cause.place)
+  })
+    and every place: Place {
+      if is_single_cause(layout, outcome, place) {
+        any cause in named { cause.place == place }
+      }
+    }
+}
+
+spec fn names_together(layout: Layout, outcome: Outcome, change: Int, named: [Cause]) -> Bool {
+  (every cause in named {
+    is_joint_cause(layout, outcome, change, cause.place)
+      and layout.pots[cause.place.bay][cause.place.level] == cause.pot
+  })
+    and every place: Place {
+      if is_joint_cause(layout, outcome, change, place) {
+        any cause in named { cause.place == place }
+      }
+    }
+}
+
+// No pot is thanked or blamed for what happened beside it, or before the flame got to it.
+pub proof fn causes_are_nearer_the_fire(
+  layout: Layout,
+  outcome: Outcome,
+  change: Int,
+  place: Place,
+) {
+  require place.bay <= outcome.place.bay
+  claim not is_single_cause(layout, outcome, place)
+  claim not is_joint_cause(layout, outcome, change, place)
+
+  here = outcome.place
+  element: Element = if outcome.pot.glaze is :ash { :ash } else { :heat }
+  only_shapes_ahead_matter(layout, without_pot(layout, place), element, here.bay)
+  only_shapes_ahead_matter(
+    only_these(layout, here, here),
+    only_these(layout, here, place),
+    element,
+    here.bay,
+  )
+}
+
 // What a result says of the other pots.
 pub type Credit =
   // Each of these would be missed if it were the only one left out.
@@ -178,55 +258,67 @@ pub type Credit =
 // Pots in a row cover for each other, so leaving out one at a time can miss a great deal of
 // shelter. If that finds no cause, the pot is compared with itself alone in the kiln.
 pub fn credit(layout: Layout, outcome: Outcome) -> Credit uses nothing {
-  spec by_itself = amount_in(keeping_only(layout, [outcome.place]), outcome)
+  proved require is_outcome(layout, outcome)
+  spec by_all = outcome.amount - amount_with(layout, outcome, outcome.place)
 
-  claim (result is :singly(_)) == not causes(layout, outcome).is_empty()
-  claim if result is :singly(named) { named == causes(layout, outcome) }
+  claim if result is :singly(named) {
+    not named.is_empty() and names_singly(layout, outcome, named)
+  } else {
+    every place: Place { not is_single_cause(layout, outcome, place) }
+  }
 
   // The other pots are never denied a change that they made.
-  claim if result is :nobody { -1 <= outcome.amount - by_itself <= 1 }
-  claim if result is :together(change, _) {
-    change == outcome.amount - by_itself and change.abs() >= 2
-  }
-
-  // A pot is named with others only if it's there, and would move the amount that way by itself.
+  claim if result is :nobody { -1 <= by_all <= 1 }
   claim if result is :together(change, named) {
-    every cause in named {
-      paired = amount_in(keeping_only(layout, [outcome.place, cause.place]), outcome)
-      cause.place != outcome.place
-        and layout.pot_at(cause.place) == cause.pot
-        and if change < 0 { paired <= by_itself - 2 } else { paired >= by_itself + 2 }
-    }
+    change == by_all and change.abs() >= 2 and names_together(layout, outcome, change, named)
   }
 
+  proof every_place_is_listed()
   found = causes(layout, outcome)
   if not found.is_empty() { return :singly(found) }
 
-  alone = amount_in(keeping_only(layout, [outcome.place]), outcome)
+  alone = amount_in(keeping_only(layout, outcome.place, outcome.place), outcome)
   change = outcome.amount - alone
   if change.abs() < noticeable { return :nobody }
 
+  paired = places.filter_map(place => paired_cause_at(layout, outcome, alone, place))
+  prove every place in places {
+    if is_joint_cause(layout, outcome, change, place) {
+      any cause in paired {
+        cause.place == place and cause.change.sign() == change.sign()
+      }
+    }
+  }
+
+  joint = paired.filter(cause => cause.change.sign() == change.sign())
+  prove names_together(layout, outcome, change, joint)
+
   // The sort is stable, so ties stay in the order of `places`.
-  joint = places
-    .filter_map(place => paired_cause_at(layout, outcome, alone, place))
-    .filter(cause => cause.change.sign() == change.sign())
-    .sorted_by(cause => -cause.change.abs())
-  :together(change, joint)
+  :together(change, joint.sorted_by(cause => -cause.change.abs()))
 }
 
 // Finds the causes by firing the kiln again without each other pot. The strongest comes first.
 pub fn causes(layout: Layout, outcome: Outcome) -> List<Cause> uses nothing {
-  claim every cause in result { cause_at(layout, outcome, cause.place) == cause }
-  claim every place in places {
-    if cause_at(layout, outcome, place) is some(cause) { result.has(cause) }
-  }
+  proved require is_outcome(layout, outcome)
+  claim names_singly(layout, outcome, result)
 
-  places
-    .filter_map(place => cause_at(layout, outcome, place))
-    .sorted_by(cause => -cause.change.abs())
+  proof every_place_is_listed()
+  found = places.filter_map(place => cause_at(layout, outcome, place))
+  prove names_singly(layout, outcome, found)
+  found.sorted_by(cause => -cause.change.abs())
 }
 
 fn cause_at(layout: Layout, outcome: Outcome, place: Place) -> Cause? {
+  claim if is_outcome(layout, outcome) {
+    match result {
+      none => not is_single_cause(layout, outcome, place)
+      some(cause) => is_single_cause(layout, outcome, place)
+        and cause.place == place
+        and layout.pots[place.bay][place.level] == cause.pot
+        and cause.change == change_by(layout, outcome, place)
+    }
+  }
+
   if place == outcome.place { return none }
   pot = try layout.pot_at(place)
   var without = copy layout
@@ -237,25 +329,37 @@ fn cause_at(layout: Layout, outcome: Outcome, place: Place) -> Cause? {
 
 // Returns what the pot in this place would do as the only other pot.
 fn paired_cause_at(layout: Layout, outcome: Outcome, alone: Size, place: Place) -> Cause? {
+  spec paired = amount_with(layout, outcome, place) - alone
+  claim (result is not none) == (is_another_pot(layout, outcome, place) and paired.abs() >= 2)
+  claim if result is some(cause) {
+    cause.place == place
+      and layout.pots[place.bay][place.level] == cause.pot
+      and cause.change == paired
+  }
+
   if place == outcome.place { return none }
   pot = try layout.pot_at(place)
-  change = amount_in(keeping_only(layout, [outcome.place, place]), outcome) - alone
+  change = amount_in(keeping_only(layout, outcome.place, place), outcome) - alone
   if change.abs() >= noticeable { Cause { place, pot, change } } else { none }
 }
 
 // Returns the heat or ash that this outcome's pot would get in another layout.
 fn amount_in(layout: Layout, outcome: Outcome) -> Size {
+  claim result == amount_at(layout, outcome.pot, outcome.place)
+
   exposure(follow(layout, recipe(outcome.pot.glaze).element), outcome.pot, outcome.place)
 }
 
-// Returns the same shelves, with only the pots in these places.
-fn keeping_only(layout: Layout, kept: [Place]) -> Layout {
+// Returns the same shelves, with only the pots in these two places, which may be the same.
+fn keeping_only(layout: Layout, one: Place, other: Place) -> Layout {
+  claim result == only_these(layout, one, other)
   claim result.shelves == layout.shelves
   claim every place: Place {
-    result.pot_at(place) == if kept.has(place) { layout.pot_at(place) } else { none }
+    result.pot_at(place) == if place == one or place == other { layout.pot_at(place) } else { none }
   }
 
   var sparse = Layout { shelves: layout.shelves }
-  for place in kept { sparse.pots[place.bay][place.level] = layout.pot_at(place) }
+  sparse.pots[one.bay][one.level] = layout.pot_at(one)
+  sparse.pots[other.bay][other.level] = layout.pot_at(other)
   sparse
 }

@@ -1,4 +1,4 @@
-import ./helpers { at, full_loads, loaded, loaded_by }
+import ./helpers { at, full_loads, loaded, loaded_by, random_load }
 import ./kiln { Kiln, Piece }
 import ./model { Model }
 
@@ -102,5 +102,42 @@ test "a full kiln's results and takings are the plain model's" (seed: Int) {
     }
 
     for potter in Potter.all { expect takings(sold, potter) == earned[Int(potter)] }
+  }
+}
+
+// Returns the changes of 2 or more, the strongest first, and then from the back and from the floor.
+fn worth_naming(found: [Cause]) -> List<Cause> {
+  found
+    .filter(cause => cause.change.abs() >= 2)
+    .sorted_by(cause => (-cause.change.abs(), cause.place.bay, cause.place.level))
+}
+
+fn plain_credit(model: Model, place: Place, pot: Pot) -> Credit {
+  (amount, feet) = (model.amount(place, pot), model.pots().map(((foot, _)) => foot))
+  others = model.pots().filter(((foot, _)) => foot != place)
+  missed = worth_naming(others.map(((foot, other)) => Cause {
+    place: foot,
+    pot: other,
+    change: amount - model.keeping(feet.filter(kept => kept != foot)).amount(place, pot),
+  }))
+
+  if not missed.is_empty() { return :singly(missed) }
+
+  alone = model.keeping([place]).amount(place, pot)
+  if (amount - alone).abs() < 2 { return :nobody }
+  paired = worth_naming(others.map(((foot, other)) => Cause {
+    place: foot,
+    pot: other,
+    change: model.keeping([place, foot]).amount(place, pot) - alone,
+  }))
+
+  :together(amount - alone, paired.filter(cause => (cause.change < 0) == (amount < alone)))
+}
+
+test "a full kiln's results name the pots that the plain model does, in its order" (seed: Int) {
+  steps = random_load(seed)
+  (layout, model) = (loaded_by(steps).layout, Model(steps))
+  for outcome in outcomes(layout) {
+    expect credit(layout, outcome) == plain_credit(model, outcome.place, outcome.pot)
   }
 }

@@ -129,3 +129,10 @@ pub fn Model.grade_and_price(self, place: Place, pot: Pot) -> (Grade, Int) {
   rank = marks_met.count(is_met => is_met)
   ([Grade.spoiled, :plain, :fine, :prize][rank], worth(pot) * [1, 3, 6, 10][rank])
 }
+
+// The same shelves, with only the pots whose feet are in these places.
+pub fn Model.keeping(self, kept: [Place]) -> Model {
+  var sparse = copy self
+  sparse.filled.retain(((bay, _), (_, level)) => kept.has(Place { bay, level }))
+  sparse
+}
