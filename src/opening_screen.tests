@@ -2,6 +2,7 @@ import ./firing { causes, credit, fire, outcomes }
 import ./helpers { at, full_loads, loaded, loaded_by, random_load, urn }
 import ./kiln { Piece }
 import ./layout { places }
+import ./pots { Glaze, Pot }
 import ./sheet { columns, width }
 
 fn words(lines: [List<Run>]) -> List<Text> {
@@ -200,5 +201,35 @@ test "the pots that the screen isn't given are wholly behind the bricks" (
     })
 
     expect pictures[0] == pictures[1]
+  }
+}
+
+// Returns the screen with its colors. An urn's neck shows its glaze's mark, which is no secret, so
+// the marks are all made alike.
+fn unmarked_screen(door: Opening, cursor: Place) -> List<List<Run>> {
+  var page = Sheet.new()
+  draw(edit page, door, cursor)
+  page.frame.runs().map(line => line.map(part => Run {
+    ..part,
+    text: part.text.replace("▲", "○").replace("∴", "○"),
+  }))
+}
+
+test "the screen is the same whatever the covered pots come out as" (
+  seed: Int,
+  rows_down: RowsDown,
+  cursor: Place,
+) {
+  set_time_limit(120s)
+  for steps in full_loads(seed) {
+    // Another glaze gives a pot another color and price, and changes nothing for the other pots.
+    reglazed = steps.map(((piece, place)) => match piece {
+      :pot(pot) if place.level < levels - rows_down =>
+        (Piece.pot(Pot { ..pot, glaze: Glaze.all[(Int(pot.glaze) + 1) % 3] }), place)
+      else => (piece, place)
+    })
+
+    expect unmarked_screen(door_after(steps, rows_down), cursor)
+      == unmarked_screen(door_after(reglazed, rows_down), cursor)
   }
 }

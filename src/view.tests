@@ -1,7 +1,9 @@
 // A Session runs the view with no terminal.
 import ./firing { outcomes }
-import ./helpers { at }
+import ./game { Move }
+import ./helpers { at, random_load }
 import ./kiln { Piece }
+import ./layout { Place, levels }
 import ./pots { Glaze, Pot, Potter, Shape }
 
 const up = "\x1b[A"
@@ -203,4 +205,71 @@ test "no keys at any time break a screen" (seed: Int, choices: Choices) {
     player.session.send_event(events[choice % events.size])
     expect player.wait(10ms * Int(choice)).contains("q quit")
   }
+}
+
+// Returns a player at the end of the loading, in the game that this seed deals.
+fn player_after(seed: Int, steps: [(Piece, Place)]) -> Player {
+  var app = App { ..App.new(seed), is_showing_rules: false }
+  for (piece, place) in steps {
+    app.game.play(Move { piece, place }) catch reason { panic("a move was refused: {reason}") }
+  }
+
+  Player { app, session: ui.Session.new((80, 24)) }
+}
+
+// Sends these keys, and returns the screen with its colors.
+fn Player.look(edit self, keys: Str) -> List<List<Run>> {
+  @session.send_keys(keys, uses_alt: false)
+  @session.render((edit provider) => with ui.View = edit provider { show(edit @app) }).runs()
+}
+
+// The same game, except that a potter's two pots of one shape trade places if both are hidden. The
+// flame is the same, so only the colors and prices behind the bricks can differ.
+fn with_hidden_swapped(steps: [(Piece, Place)], rows_down: Int) -> List<(Piece, Place)> {
+  var swapped = copy steps
+  for one, (piece, place) in steps {
+    for other, (twin, twins_place) in steps {
+      (:pot(pot), :pot(twins_pot)) = (piece, twin) else continue
+      top = max(place.level, twins_place.level) + pot.shape.height
+      if one != other
+          and Pot { ..twins_pot, glaze: pot.glaze } == pot
+          and top <= levels - rows_down {
+        swapped[one] = (twin, place)
+      }
+    }
+  }
+
+  swapped
+}
+
+type RowsDown = Int where 0 <= it < levels
+
+test "no key shows anything of the results behind the bricks" (seed: Int, rows_down: RowsDown) {
+  set_time_limit(120s)
+  steps = random_load(seed)
+  var one = player_after(seed, steps)
+  var other = player_after(seed, with_hidden_swapped(steps, rows_down))
+
+  // The pots' glazes are in plain view until the fire has cooled.
+  _ = one.press("\r")
+  _ = other.press("\r")
+  for keys in ["\r".repeat(1 + rows_down), left, right, right, "fn 1\t"] {
+    expect one.look(keys) == other.look(keys)
+  }
+}
+
+test "swapping the hidden pots often changes their prices, so that a leak would show" {
+  rows_down = each(0..levels)
+  changes = List.filled_by(20, seed => {
+    steps = random_load(seed)
+    prices = [copy steps, with_hidden_swapped(steps, rows_down)].map(load => {
+      outcomes(player_after(seed, load).app.game.kiln.layout).map(outcome => outcome.price())
+    })
+
+    if seed == 1 {}
+
+    prices[0] != prices[1]
+  })
+
+  expect changes.count(has_changed => has_changed) >= 5
 }
