@@ -135,6 +135,32 @@ test "a result with no single cause says what the other pots did together" (seed
   }
 }
 
+test "a result puts each single cause under the right heading, with its figure" (seed: Int) {
+  door = door_after(random_load(seed), levels)
+  sold = door.revealed()
+  for place in places {
+    some((outcome, :singly(found))) = door.inspect(place) else continue
+    var page = Sheet.new()
+    draw(edit page, door, place)
+    var said = run_together(page.frame.runs()[panel_line + 2..][..lines_for_causes])
+    for other in sold { said = said.replace("{other.pot.title()} ", "") }
+
+    var sheltering = "", turning = ""
+    for cause in found {
+      if cause.change < 0 {
+        sheltering += " {cause.place.label()} {cause.change}"
+      } else {
+        turning += " {cause.place.label()} +{cause.change}"
+      }
+    }
+
+    if not sheltering.is_empty() { sheltering = "Sheltered by:{sheltering}" }
+    if not turning.is_empty() { turning = "Flame turned by:{turning}" }
+    expect said == "{sheltering} {turning}".trim()
+    expect page.frame.text().contains("{outcome.grade.name}, ${outcome.price()}")
+  }
+}
+
 test "all seventeen other pots can be named at once" {
   sheltering = each(0..=17)
   found = List.filled_by(17, i => Cause {

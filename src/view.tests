@@ -4,6 +4,7 @@ import ./game { Move }
 import ./helpers { at, random_load }
 import ./kiln { Piece }
 import ./layout { Place, levels }
+import ./model { Model }
 import ./pots { Glaze, Pot, Potter, Shape }
 
 const up = "\x1b[A"
@@ -272,4 +273,21 @@ test "swapping the hidden pots often changes their prices, so that a leak would 
   })
 
   expect changes.count(has_changed => has_changed) >= 5
+}
+
+test "each potter's column in the ledger has their pots' prices, and adds them up" (seed: Int) {
+  set_time_limit(120s)
+  steps = random_load(seed)
+  var player = player_after(seed, steps)
+  lines = player.press("\r".repeat(8)).lines().map(line => line.pad_end(80).char_list())
+  model = Model(steps)
+  for seat, potter in Potter.all {
+    column =
+      lines[4..20].flat_map(line => copy line[2 + 26 * seat..][..26]).map(char => "{char}").join("")
+    fired = model.pots().filter(((_, pot)) => pot.owner == potter)
+    prices = fired.map(((place, pot)) => model.grade_and_price(place, pot).1)
+    expect column.starts_with(potter.title)
+    expect column.words().filter_map(word => (try word.strip_prefix("$")).to_int())
+      == prices.sorted().reversed() + List.filled(6 - fired.size, 0) + [prices.sum()]
+  }
 }
