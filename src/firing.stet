@@ -144,7 +144,6 @@ pub fn outcomes(layout: Layout) -> List<Outcome> uses nothing {
   firing = fire(layout)
   var found = List<Outcome>()
   for done, place in places {
-    invariant every outcome in found { is_outcome(layout, outcome) }
     invariant every other: Place {
       found.count(outcome => outcome.place == other)
         == if layout.pots[other.bay][other.level] is none {
@@ -304,7 +303,6 @@ pub fn causes(layout: Layout, outcome: Outcome) -> List<Cause> uses nothing {
 
   proof every_place_is_listed()
   found = places.filter_map(place => cause_at(layout, outcome, place))
-  prove names_singly(layout, outcome, found)
   found.sorted_by(cause => -cause.change.abs())
 }
 

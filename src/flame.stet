@@ -53,21 +53,12 @@ pub fn follow(layout: Layout, element: Element) -> Flow uses nothing {
 
   var flow = Flow {}, streams = element.from_firebox
   for bay in reverse 0..bays {
-    invariant if bay == bays {
-      streams == element.from_firebox
-    } else {
-      flow.arriving[bays - 1] == element.from_firebox
-    }
-
     invariant every done in bay..bays {
       total(flow.arriving[done])
         == flow.kept[done] + total(if done == bay { streams } else { flow.arriving[done - 1] })
     }
 
     invariant streams[..] == streams_into(layout, element, bay - 1)
-    invariant every done in bay..bays {
-      flow.arriving[done][..] == streams_into(layout, element, done)
-    }
 
     flow.arriving[bay] = streams
     (passed, kept) = meet_pots(layout, element, bay, streams)

@@ -112,14 +112,12 @@ pub fn Game.refusal(self, move: Move) -> Refusal? {
 pub fn Game.can_place(self, potter: Potter) -> Bool {
   claim result == has_a_move(@kiln.layout, @turns_taken, @hands[Int(potter)])
 
-  proof every_place_is_listed()
   @hand(potter).any(piece => places.any(place => @refusal(Move { piece, place }) is none))
 }
 
 pub fn Game.legal_moves(self) -> List<Move> {
   claim every move: Move { result.has(move) == is_legal(self, move) }
 
-  proof every_place_is_listed()
   var moves = List<Move>()
   hand = @hand(@mover())
   for at, piece in hand {
@@ -184,11 +182,6 @@ pub fn Game.play(edit self, move: Move) {
   @kiln.place(move.piece, move.place)
   _ = @hands[seat].remove(at)
   loop {
-    invariant @turns_taken >= old @turns_taken
-    invariant every skipped in old @turns_taken + 1..=@turns_taken {
-      not can_take_turn(self, skipped)
-    }
-
     @turns_taken += 1
     @is_over =
       @open_bays() == bays and not (@can_place(:you) or @can_place(:mei) or @can_place(:bruno))

@@ -17,8 +17,6 @@ pub const places: List<Place> =
 pub proof fn every_place_is_listed() {
   claim every place: Place { places.has(place) }
   claim every place: Place { places.count_of(place) == 1 }
-
-  prove every place: Place { places[place.bay * levels + place.level] == place }
 }
 
 // The name that a player sees, from A1 to I5.

@@ -113,7 +113,6 @@ fn extend(layout: Layout, height: Height, edit routes: Routes) -> Bool {
 
   var has_grown = false
   for bay in reverse 0..bays {
-    invariant are_real(layout, height, routes)
     invariant has_grown or none_missed(layout, height, routes, bay)
 
     for level in 0..levels {

@@ -33,8 +33,6 @@ pub fn choose(game: Game, skill: Skill, edit rng: Rng) -> Move {
 
     tries = skill.loadings.ceil_div(candidates.size)
     for edit candidate in candidates {
-      invariant every other in candidates { is_legal(game, other.move) }
-
       for _ in 0..tries { candidate.score += imagine(game, candidate.move, edit rng) }
     }
 

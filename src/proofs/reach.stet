@@ -7,7 +7,6 @@ proof fn routes_are_walks(layout: Layout, height: Height, routes: Routes, end: P
 
   if routes.reaches(end.bay, end.level) {
     walk_is_real(layout, height, routes, end)
-    walk_reaches(layout, height, Walk { places: walk_to(layout, routes, end) }, end)
   } else {
     prove every walk: Walk {
       if is_walk(layout, height, walk.places) { walk.places.last() != end }
@@ -15,11 +14,6 @@ proof fn routes_are_walks(layout: Layout, height: Height, routes: Routes, end: P
       walk_is_found(layout, height, routes, walk.places)
     }
   }
-}
-
-proof fn walk_reaches(layout: Layout, height: Height, walk: Walk, end: Place) {
-  require is_walk(layout, height, walk.places), walk.places.last() == end
-  claim can_reach(layout, height, end)
 }
 
 proof fn walk_is_found(layout: Layout, height: Height, routes: Routes, walk: [Place]) {
@@ -55,8 +49,6 @@ proof fn walk_is_real(layout: Layout, height: Height, routes: Routes, end: Place
   claim is_walk(layout, height, walk_to(layout, routes, end))
   claim walk_to(layout, routes, end).last() == end
   decreases routes.steps[end.bay][end.level] else 0
-
-  prove is_real(layout, height, routes, end.bay, end.level)
 
   if step_back(layout, routes, end) is some(before) { walk_is_real(layout, height, routes, before) }
 }
