@@ -1,7 +1,7 @@
 // The loading of one kiln: the potters' hands, whose turn it is, and when the door is bricked up.
 import random { Rng }
 import ./kiln { Kiln, Piece, Refusal, is_added, is_bare, may_go }
-import ./layout { Layout, Place, bays, every_place_is_listed, places }
+import ./layout { Layout, Place, bays, places }
 import ./pots { Glaze, Pot, Potter, Shape }
 
 const shelves_each = 3
