@@ -17,7 +17,7 @@ None.
 - The kiln is 9 bays long and 5 levels high. Two bays are open in the first round, and one more opens each round. Gaps further back stay open for as long as they can be reached. The seed decides who goes first.
 - Everyone gets three shelves and the same six pots: two of each glaze and two of each shape. An urn is two levels tall, and never has celadon.
 - A shelf is two bays long. Each end needs the floor or a shelf one or two levels below. Posts take no room.
-- A piece is carried through gaps, sideways or up and down, and never through a shelf. An urn needs a passage two levels high.
+- A piece is carried through gaps, sideways or up and down, and never through a shelf. An urn needs a passage two levels high. A shelf goes wherever a cup could, and both its ends have to be within reach.
 - Nobody may pass. A potter with nowhere to put a piece is skipped, and a pot that's never placed earns nothing.
 - The fire is the same in every game. A pot keeps 1/6 of the heat and 1/3 of the ash that meet it. Of the rest, a cup turns 1/4, a jar 1/2 and an urn 3/4, in equal halves, to the nearest gaps above and below in its bay. If only one side has a gap, that gets both halves, and if neither has, it all slips by.
 - Turned flame passes shelves and other pots on its way to a gap. Shelves stop only the drift, by which 1/12 of the heat rises a level in each bay and 1/5 of the ash sinks.
@@ -25,7 +25,7 @@ None.
 - An urn is graded by the stronger of its two levels. Celadon is shielded only if the very next pot toward the door on its level is bigger, and within two bays.
 - While loading, you see the grade that your held pot would get as things stand, and which pots it would move up or down a grade. Rivals' hands are open.
 - A row of the door is a row of bricks. They come off from the top, and each row uncovers one level of pots.
-- A result names the strongest pot first. Ties go to the pot nearer the back, and then to the lower. Each is given by owner, shape and place, or all by place alone if those wouldn't fit.
+- A result names the strongest pot first. Ties go to the pot nearer the back, and then to the lower. Each is given by owner, shape and place, or all by place alone if those wouldn't fit. It may name a pot that's still behind the bricks.
 - An urn's color and price show when its foot is uncovered. Potters who tie share the win.
 - Mei plays for her own takings, and Bruno also likes to spoil other people's. Their skill can be changed at any time, and carries over to the next firing.
 - Nothing is saved, and q quits at once.

@@ -29,17 +29,32 @@ A pot's amount is its heat, or its ash for an ash glaze. Other pots are named in
 Otherwise it says that no other pot sheltered it or turned flame toward it. Credit can't be shared exactly, so the figures needn't add up to the difference that all the other pots made.
 
 ## What's proved
+The proofs cover every call that returns. That the program never panics or hangs is only tested.
+
+**Loading**
 - Every pot stands on the floor or a shelf, and every shelf has something to stand its posts on. No pot overlaps another pot, a shelf or the roof, and no shelves overlap.
-- A piece is placed only where there's a route for it from the door, and the search for routes misses none. What counts as room to pass is only tested.
-- No heat or ash is made or lost: all that enters a bay is kept by its pots or goes on. A firing is given nothing but the layout, and can't use the clock or luck.
+- A move is accepted exactly when the piece is in the mover's hand, its bays are open, it has room and support, and there's a way to carry it in from the door. If the kiln refuses it for room, support or reach, that reason is true.
+- A turn takes the piece that was played out of the mover's hand, and puts it in the place that was chosen. Nothing else in the kiln or in any hand changes, and a refused move changes nothing.
+- The kiln starts empty, and everyone starts with the same six pots and three shelves. Which six they are is only tested.
+- Turns go round in order, and only a potter with no move is skipped. After a turn, loading ends exactly when every bay is open and nobody has a move.
+- A rival's choice is a legal move. Rivals never play from your hand, or you from theirs.
+
+**Firing**
+- The heat and ash on every level of every bay are exactly what the shares in NOTES.md give. None is made or lost: all that enters a bay is kept by its pots or goes on.
+- What enters a bay depends only on the shelves, and on the shapes of the pots nearer the door. A firing is given nothing but the layout, and can't use the clock or luck.
+- Each pot gets exactly one result. Its amount is what that layout gives it, and it's shielded exactly when the rules say so. Its grade comes from its glaze and those two alone. Where each grade begins, and what it fetches, are only tested.
 - More heat never lowers a copper pot's price or raises a celadon pot's, and more ash never lowers an ash pot's.
-- The other pots are found to have done nothing to a pot only if its amount is within 1 of what it would get alone, with the same shelves. A figure for pots together is exactly that difference, and each pot named with it would move the amount that way by 2 or more as the only other pot. Reading a pot's amount from a firing, and putting the result into words, are only tested.
-- A turn takes one piece from the mover's hand and none from anyone else's, and a refused move changes nothing. Loading ends only when every bay is open and nobody has a move that the rules accept.
-- The results that the opening hands to the screen are exactly those of the levels that have been uncovered.
+
+**Results**
+- The pots found singly, or together, are exactly those that "Which pots a result names" describes, with exactly those figures. Each is nearer the fire than the pot that it affected.
+- The other pots are found to have done nothing to a pot only if its amount is within 1 of what it would get alone, with the same shelves.
+- The opening is of the kiln that was loaded. It hands the screen one true result for each pot whose foot is uncovered, and no other result. The only pots that it gives the screen to draw are those that show above the bricks. What's then drawn is only tested.
+
+The claims read the kiln through src/grid.stet, and the flame through src/shares.stet. The game calls neither, so keep them apart from the code that they judge.
 
 ## What's only tested
-- That the rules accept the placements that they should, the deal, the order of turns, and that a game ends.
-- How much each pot keeps and turns, and that owners, glazes and the order of loading don't change it.
-- The grades, prices and takings.
-- That the right pots are named singly, that none is missing from those named together, and their order.
-- The rivals, the screens and the keys. A rival's move goes through the same check as yours, on every turn.
+- The shapes and glazes in the deal, that the first potter has a move, and that a game ends.
+- The grades, prices and takings, which pot is given as a shield, and that causes are listed once each, strongest first. Whole games are compared with a plain model, in src/model.tests.
+- That the opening's screen gives nothing away. Kilns that differ only in the covered pots' glazes have to look the same, colors and all. The build also stops that screen from asking the firing for results, by the limits in package.stet.
+- The wording of results, the ledger, the other screens and the keys, including which piece you're holding.
+- How well the rivals play.
