@@ -1,6 +1,5 @@
 // A fired kiln whose door is coming down. It keeps the layout and the results to itself, and gives
 // the screen only what has been uncovered.
-import arrays
 import ./firing { Credit, Outcome, are_outcomes, credit, is_outcome, outcomes }
 import ./layout { Layout, Place, bays, levels }
 import ./pots { Pot }
@@ -45,14 +44,21 @@ pub fn Opening.in_sight(self) -> Layout {
     }
   }
 
-  Layout { ..@layout, pots: arrays.map(@layout.pots, column => above(column, levels - @rows_down)) }
+  var seen = copy @layout
+  for bay in 0..bays {
+    seen.pots[bay] = above(@layout.pots[bay], levels - @rows_down)
+  }
+
+  seen
 }
 
 fn above(column: [Pot?; levels], covered: Int) -> [Pot?; levels] {
-  arrays.filled_by(level => {
-    pot = try column[level]
-    if level + pot.shape.height > covered { pot } else { none }
-  })
+  var seen: [Pot?; levels] = [none; levels]
+  for level in 0..levels {
+    if column[level] is some(pot) and level + pot.shape.height > covered { seen[level] = pot }
+  }
+
+  seen
 }
 
 // Returns the result of the pot whose foot is here, and what it owes to the others, if it's in
