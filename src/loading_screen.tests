@@ -10,6 +10,11 @@ test "the forecast gives the amount and the grade" {
     == "I1 as things stand: 70 heat, no bigger pot in front yet: spoiled"
 }
 
+test "the forecast doesn't deny a bigger pot that's in front" {
+  expect words(forecast(loaded("cup B1, urn C1, cup A1").layout, at("A1")))
+    == "A1 as things stand: 8 heat, not shielded: plain"
+}
+
 test "the pots whose grades would change are listed" {
   before = "cup H1, shelf G2, jar G2"
   expect words(side_effects(loaded(before).layout, loaded("{before}, urn I1").layout))

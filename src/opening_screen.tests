@@ -32,6 +32,14 @@ test "a result gives the color and price, and names the pots behind them" {
   expect story_of("jar I1", "I1")[2] == "No other pot sheltered it or turned flame toward it."
 }
 
+test "celadon with a bigger pot in front that doesn't shield it isn't told that there's none" {
+  // The first urn comes after another cup, and the second is three bays off.
+  expect story_of("cup A1, cup B1, urn C1", "A1")[1]
+    == "Its celadon glaze wanted shelter. It got 8 heat, not shielded."
+  expect story_of("cup A1, urn D1", "A1")[1]
+    == "Its celadon glaze wanted shelter. It got 10 heat, not shielded."
+}
+
 test "pots that only shelter it together are named, the strongest first" {
   // As the only other pot, they'd take 29, 28, 27 and 27 of its 38.
   expect story_of("cup A1, urn B1, urn C1, urn D1, urn E1", "A1")[1..] == [
