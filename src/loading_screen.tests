@@ -1,4 +1,5 @@
-import ./helpers { at, loaded }
+import ./helpers { at, loaded, loaded_by, random_load }
+import ./model { Model }
 
 fn words(runs: [Run]) -> Text { runs.map(part => part.text).join("").trim() }
 
@@ -13,6 +14,18 @@ test "the forecast gives the amount and the grade" {
 test "the forecast doesn't deny a bigger pot that's in front" {
   expect words(forecast(loaded("cup B1, urn C1, cup A1").layout, at("A1")))
     == "A1 as things stand: 8 heat, not shielded: plain"
+}
+
+test "each forecast in a game says just what the plain model gives the pot" (seed: Int) {
+  steps = random_load(seed)
+  for turn, (piece, place) in steps {
+    :pot(pot) = piece else continue
+    so_far = steps[..turn + 1]
+    model = Model(so_far)
+    (grade, _) = model.grade_and_price(place, pot)
+    expect words(forecast(loaded_by(so_far).layout, place))
+      == "{place.label()} as things stand: {model.got(place, pot)}: {grade.name}"
+  }
 }
 
 test "the pots whose grades would change are listed" {

@@ -110,6 +110,17 @@ pub fn Model.shield(self, place: Place, pot: Pot) -> Place? {
   if worth(next) > worth(pot) { Place { bay, level } } else { none }
 }
 
+// All that a screen may say of what a pot got: the amount, and for celadon whether it's shielded.
+pub fn Model.got(self, place: Place, pot: Pot) -> Text {
+  amount = @amount(place, pot)
+  match (pot.glaze, @shield(place, pot)) {
+    (:copper, _) => "{amount} heat"
+    (:ash, _) => "{amount} ash"
+    (:celadon, some(shield)) => "{amount} heat, shielded by {shield.label()}"
+    (:celadon, none) => "{amount} heat, not shielded"
+  }
+}
+
 fn worth(pot: Pot) -> Int {
   match pot.shape {
     :cup => 3

@@ -2,6 +2,7 @@ import ./firing { causes, credit, fire, outcomes }
 import ./helpers { at, full_loads, loaded, loaded_by, random_load, urn }
 import ./kiln { Piece }
 import ./layout { places }
+import ./model { Model }
 import ./pots { Glaze, Pot }
 import ./sheet { columns, width }
 
@@ -38,6 +39,16 @@ test "celadon with a bigger pot in front that doesn't shield it isn't told that 
     == "Its celadon glaze wanted shelter. It got 8 heat, not shielded."
   expect story_of("cup A1, urn D1", "A1")[1]
     == "Its celadon glaze wanted shelter. It got 10 heat, not shielded."
+}
+
+test "a result says just what the plain model gives the pot" (seed: Int) {
+  for steps in full_loads(seed) {
+    model = Model(steps)
+    for outcome in outcomes(loaded_by(steps).layout) {
+      (_, got) = words(story(outcome, :nobody))[1].cut_text(" It got ")
+      expect got == "{model.got(outcome.place, outcome.pot)}."
+    }
+  }
 }
 
 test "pots that only shelter it together are named, the strongest first" {
