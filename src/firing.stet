@@ -124,6 +124,17 @@ pub spec fn are_outcomes(layout: Layout, lowest: Int, listed: [Outcome]) -> Bool
 
 pub fn Outcome.price(self) -> Int { @pot.price(@grade) }
 
+// What decided the grade, as in "14 heat, shielded by I1".
+pub fn Outcome.conditions(self) -> Text {
+  shelter = match @shield {
+    some(shield) => ", shielded by {shield.label()}"
+    none if @pot.glaze is :celadon => ", not shielded"
+    none => ""
+  }
+
+  "{@amount} {recipe(@pot.glaze).element.name}{shelter}"
+}
+
 // Returns how the pot whose foot is here comes out, or none if there isn't one.
 pub fn Firing.outcome(self, layout: Layout, place: Place) -> Outcome? {
   proved require is_firing_of(layout, self)

@@ -86,15 +86,8 @@ fn draw_kiln(edit sheet: Sheet, app: App) {
 fn forecast(preview: Layout, place: Place) -> List<Run> {
   outcome =
     fire(preview).outcome(preview, place) else return [run("{place.label()}: The shelf fits.")]
-  element = recipe(outcome.pot.glaze).element
-  shelter = match outcome.shield {
-    some(shield) => ", shielded by {shield.label()}"
-    none if outcome.pot.glaze is :celadon => ", no bigger pot in front yet"
-    none => ""
-  }
-
   [
-    run("{place.label()} as things stand: {outcome.amount} {element.name}{shelter}: "),
+    run("{place.label()} as things stand: {outcome.conditions()}: "),
     run(outcome.grade.name, grade_color(outcome.grade)),
   ]
 }

@@ -8,7 +8,7 @@ test "the forecast gives the amount and the grade" {
   expect words(forecast(loaded("cup H1, urn I1").layout, at("H1")))
     == "H1 as things stand: 14 heat, shielded by I1: fine"
   expect words(forecast(loaded("cup I1").layout, at("I1")))
-    == "I1 as things stand: 70 heat, no bigger pot in front yet: spoiled"
+    == "I1 as things stand: 70 heat, not shielded: spoiled"
 }
 
 test "the forecast doesn't deny a bigger pot that's in front" {

@@ -1,6 +1,6 @@
 // What's shown while the door comes down: the colors and prices so far, and one pot's story.
 import extra/tui { Run }
-import ./firing { Cause, Credit, Outcome, recipe, takings }
+import ./firing { Cause, Credit, Outcome, takings }
 import ./layout { Place, bays, levels }
 import ./opening { Opening }
 import ./picture { fired_colors, grade_color, left_of, line_under, panel_line, potter_color }
@@ -59,13 +59,6 @@ pub fn draw(edit sheet: Sheet, opening: Opening, cursor: Place) {
 
 fn story(outcome: Outcome, given: Credit) -> List<List<Run>> {
   pot = outcome.pot
-  element = recipe(pot.glaze).element
-  shelter = match outcome.shield {
-    some(shield) => ", shielded by {shield.label()}"
-    none if pot.glaze is :celadon => ", behind no bigger pot"
-    none => ""
-  }
-
   lines: List<List<Run>> = [
     [
       run("{outcome.place.label()}, {pot.title()}: ", potter_color(pot.owner)),
@@ -74,7 +67,7 @@ fn story(outcome: Outcome, given: Credit) -> List<List<Run>> {
     ],
     [
       run(
-        "Its {pot.glaze.name} glaze wanted {pot.glaze.wants}. It got {outcome.amount} {element.name}{shelter}.",
+        "Its {pot.glaze.name} glaze wanted {pot.glaze.wants}. It got {outcome.conditions()}.",
         faint,
       ),
     ],

@@ -29,19 +29,17 @@ pub fn draw(edit sheet: Sheet, skill: Skill) {
       sheet.line(1 + 3 * column, y + 1, [run("▜▛", foot)])
     }
 
-    shield = if glaze is :celadon {
-      ", from a bigger pot up to {shield_range} bays in front"
-    } else {
-      ""
-    }
-
-    sheet.line(14, y, [run("{glaze_mark(glaze)} {glaze.name} wants {glaze.wants}{shield}")])
+    sheet.line(14, y, [run("{glaze_mark(glaze)} {glaze.name} wants {glaze.wants}")])
     sheet.line(16, y + 1, [run(grade_marks(glaze), faint)])
   }
 
+  sheet.line(16, 17, [
+    run("shielded: the next pot in front is bigger, and within {shield_range} bays", faint),
+  ])
+
   worths = Shape.all.map(shape => "{shape.name} ${shape.worth}").join(", ")
   factors = Grade.all.map(grade => "{grade.name} ×{grade.price_factor}").join(", ")
-  sheet.line(1, 18, [run("Prices: "), run("{worths}; {factors}", faint)])
+  sheet.line(1, 19, [run("Prices: "), run("{worths}; {factors}", faint)])
 
   skills = Skill.all.map(
     each_skill => run(
