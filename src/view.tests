@@ -87,6 +87,18 @@ test "a terminal that's too small says so" {
   expect player.press("").contains("Enlarge to 80×24.")
 }
 
+test "Enter doesn't place a piece while the terminal is too small to show it" {
+  var player = first_player()
+  player.session.resize((60, 20))
+  _ = player.press("")
+  _ = player.press("\r")
+  expect player.app.game.turns_taken == 0
+
+  player.session.resize((80, 24))
+  expect player.press("").contains("Your turn")
+  expect player.press("\r").contains("Mei is choosing")
+}
+
 // Loads the whole kiln, by taking each place that's offered.
 fn Player.load_kiln(edit self) {
   while not @app.game.is_over {
