@@ -255,6 +255,38 @@ fn with_hidden_swapped(steps: [(Piece, Place)], rows_down: Int) -> List<(Piece, 
   swapped
 }
 
+type Enters = Int where 0 <= it <= 9
+
+test "nothing happens while the terminal is too small, except that q quits" (
+  seed: Int,
+  is_loaded: Bool,
+  enters: Enters,
+) {
+  set_time_limit(120s)
+
+  // This starts on the rules, on anyone's turn, at the fire, at any row or at the ledger.
+  var player = player_after(seed, if is_loaded { random_load(seed) } else { [] })
+  player.app.is_showing_rules = enters == 9
+  before = player.look("\r".repeat(enters % 9))
+  events = player.session.active_events().filter(event => event is not :key(:char('q'), _))
+  expect not events.is_empty()
+
+  small = if seed % 2 == 0 { (79, 24) } else { (80, 23) }
+  for event in events {
+    player.session.resize(small)
+    _ = player.press("")
+    player.session.send_event(event)
+    _ = player.wait(rival_pause)
+    player.session.resize((80, 24))
+    expect player.look("") == before
+  }
+
+  player.session.resize(small)
+  _ = player.press("")
+  _ = player.press("q")
+  expect player.session.has_quit()
+}
+
 type RowsDown = Int where 0 <= it < levels
 
 test "no key shows anything of the results behind the bricks" (seed: Int, rows_down: RowsDown) {
