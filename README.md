@@ -6,7 +6,7 @@ A placement game for the terminal. You and two computer potters, Mei and Bruno, 
     tmp/main              # a new deal
     tmp/main --seed 8     # the same deal every time
 
-It needs a terminal of at least 80 by 24. The first page gives the rules and the prices.
+It needs a terminal of at least 80 by 24, and waits while the terminal is smaller. The first page gives the rules and the prices.
 
 | Key | What it does |
 |-|-|

@@ -17,6 +17,19 @@ const fire_frame = 80ms
 
 // This runs again after every key or timer, so the state changes only inside a handler.
 pub fn show(edit app: App) {
+  if ui.is_pressed(:char('q')) { ui.quit() }
+
+  // The game waits while it can't be seen.
+  ui.with_size((columns, rows) => {
+    if columns < sheet.columns or rows < sheet.rows {
+      ui.label("Enlarge to {sheet.columns}×{sheet.rows}.")
+    } else {
+      show_game(edit app)
+    }
+  })
+}
+
+fn show_game(edit app: App) {
   match app.stage {
     _ if app.is_showing_rules => rules_keys(edit app)
     :loading => loading_keys(edit app)
@@ -26,14 +39,8 @@ pub fn show(edit app: App) {
   }
 
   if ui.is_pressed(:char('?')) { app.is_showing_rules = not app.is_showing_rules }
-  if ui.is_pressed(:char('q')) { ui.quit() }
 
   ui.canvas((edit frame) => {
-    if frame.columns < sheet.columns or frame.rows < sheet.rows {
-      frame.put(0, 0, "Enlarge to {sheet.columns}×{sheet.rows}.", Style {})
-      return
-    }
-
     for y in 0..frame.rows {
       frame.put(0, y, " ".repeat(frame.columns), Style { background: night.color() })
     }
