@@ -231,6 +231,13 @@ fn door_after(steps: [(Piece, Place)], rows_down: Size) -> Opening {
   door
 }
 
+test "an urn's neck above the bricks isn't captioned as no pots" {
+  var page = Sheet.new()
+  draw(edit page, door_after([(:shelf, at("G3")), (:pot(urn), at("G3"))], 2), at("G3"))
+  expect page.frame.text().contains("B▲")
+  expect page.frame.text().lines()[panel_line + 2].trim() == "No pot is in full view yet."
+}
+
 type RowsDown = Int where 0 <= it <= levels
 
 test "the pots that the screen isn't given are wholly behind the bricks" (
