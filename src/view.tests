@@ -319,6 +319,22 @@ test "swapping the hidden pots often changes their prices, so that a leak would 
   expect changes.count(has_changed => has_changed) >= 5
 }
 
+test "each row tells of a pot in full view, or says only that there's none yet" (seed: Int) {
+  set_time_limit(120s)
+  steps = random_load(seed)
+  var player = player_after(seed, steps)
+  _ = player.press("\r\r")
+  for rows_down in 1..=levels {
+    panel = player.press("\r").lines()[picture.panel_line..sheet.rows - 1].join("").trim()
+    in_full_view = Model(steps).pots().filter(((foot, _)) => foot.level + rows_down >= levels)
+    if in_full_view.is_empty() {
+      expect panel == "No pot is in full view yet."
+    } else {
+      expect in_full_view.any(((foot, pot)) => panel.starts_with("{foot.label()}, {pot.title()}: "))
+    }
+  }
+}
+
 test "each potter's column in the ledger has their pots' prices, and adds them up" (seed: Int) {
   set_time_limit(120s)
   steps = random_load(seed)
