@@ -50,7 +50,7 @@ pub fn draw(edit sheet: Sheet, opening: Opening, cursor: Place) {
     waiting = if opening.rows_down == 0 {
       "The kiln has cooled. The bricks tick quietly."
     } else {
-      "There are no pots this high up."
+      "No pot is in full view yet."
     }
 
     sheet.center(panel_line + 2, [run(waiting, faint)])
