@@ -57,11 +57,15 @@ pub fn grade_for(glaze: Glaze, amount: Int, has_shield: Bool) -> Grade {
 pub proof fn more_never_hurts(pot: Pot, less: Size, more: Size, has_shield: Bool) {
   require less <= more
   claim if pot.glaze is :celadon {
-    pot.price(grade_for(pot.glaze, less, true)) >= pot.price(grade_for(pot.glaze, more, has_shield))
+    pot.price(grade_for(pot.glaze, less, has_shield))
+      >= pot.price(grade_for(pot.glaze, more, has_shield))
   } else {
     pot.price(grade_for(pot.glaze, more, has_shield))
       >= pot.price(grade_for(pot.glaze, less, has_shield))
   }
+
+  // Nor does a shield.
+  claim pot.price(grade_for(pot.glaze, more, true)) >= pot.price(grade_for(pot.glaze, more, false))
 }
 
 // Returns what meets a pot. For an urn, that's the stronger of its two levels.
