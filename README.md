@@ -33,7 +33,7 @@ The proofs cover every call that returns. That the program never panics or hangs
 
 **Loading**
 - Every pot stands on the floor or a shelf, and every shelf has something to stand its posts on. No pot overlaps another pot, a shelf or the roof, and no shelves overlap.
-- A move is accepted exactly when the piece is in the mover's hand, its bays are open, it has room and support, and there's a way to carry it in from the door. If the kiln refuses it for room, support or reach, that reason is true.
+- A move is accepted exactly when the piece is in the mover's hand, its bays are open, it has room and support, and there's a way to carry it in from the door. If a place is refused, the reason is true.
 - A turn takes the piece that was played out of the mover's hand, and puts it in the place that was chosen. Nothing else in the kiln or in any hand changes, and a refused move changes nothing.
 - The kiln starts empty, and everyone starts with the same six pots and three shelves. Which six they are is only tested.
 - Turns go round in order, and only a potter with no move is skipped. After a turn, loading ends exactly when every bay is open and nobody has a move.

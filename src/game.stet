@@ -1,6 +1,6 @@
 // The loading of one kiln: the potters' hands, whose turn it is, and when the door is bricked up.
 import random { Rng }
-import ./kiln { Kiln, Piece, Refusal, is_added, is_bare, may_go }
+import ./kiln { Kiln, Piece, Refusal, is_added, is_bare, is_kept_out_by, may_go }
 import ./layout { Layout, Place, bays, places }
 import ./pots { Glaze, Pot, Potter, Shape }
 
@@ -102,7 +102,13 @@ pub fn Game.open_bays(self) -> Int { min(bays_open_at_first + @round() - 1, bays
 // Returns why the piece can't go there in this round, or none if it can.
 pub fn Game.refusal(self, move: Move) -> Refusal? {
   claim (result is none) == is_allowed(@kiln.layout, @turns_taken, move)
-  claim if result is :not_open { not is_open(@turns_taken, move) }
+
+  // The reason that the player is given is true.
+  claim match result {
+    none => true
+    some(:not_open) => not is_open(@turns_taken, move)
+    some(reason) => is_kept_out_by(@kiln.layout, move.piece, move.place, reason)
+  }
 
   bays_needed = move.place.bay + if move.piece is :shelf { 2 } else { 1 }
   if @open_bays() < min(bays_needed, bays) { return :not_open }

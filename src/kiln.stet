@@ -79,6 +79,17 @@ pub spec fn may_go(layout: Layout, piece: Piece, place: Place) -> Bool {
     and can_be_carried(layout, piece, place)
 }
 
+// Whether this is a true reason why the kiln can't take the piece there.
+pub spec fn is_kept_out_by(layout: Layout, piece: Piece, place: Place, reason: Refusal) -> Bool {
+  match reason {
+    :no_room => not has_room_for(layout, piece, place)
+    :unsupported => piece is :pot(_) and not is_held_up(layout, piece, place)
+    :no_posts => piece is :shelf and not is_held_up(layout, piece, place)
+    :out_of_reach => not can_be_carried(layout, piece, place)
+    :not_open | :not_in_hand => false
+  }
+}
+
 // Whether the only difference is this piece, in a place that had none.
 pub spec fn is_added(before: Layout, after: Layout, piece: Piece, place: Place) -> Bool {
   every bay in 0..bays {
@@ -114,17 +125,7 @@ pub fn Kiln.new() -> Kiln {
 // Returns why this piece can't go here, or none if it can. A shelf's place is its back end.
 pub fn Kiln.refusal(self, piece: Piece, place: Place) -> Refusal? {
   claim (result is none) == may_go(@layout, piece, place)
-
-  // The reason that the player is given is true.
-  claim if result is some(reason) {
-    match reason {
-      :no_room => not has_room_for(@layout, piece, place)
-      :unsupported => piece is :pot(_) and not is_held_up(@layout, piece, place)
-      :no_posts => piece is :shelf and not is_held_up(@layout, piece, place)
-      :out_of_reach => not can_be_carried(@layout, piece, place)
-      :not_open | :not_in_hand => false
-    }
-  }
+  claim if result is some(reason) { is_kept_out_by(@layout, piece, place, reason) }
 
   match piece {
     :pot(pot) => pot_refusal(
