@@ -311,8 +311,6 @@ test "swapping the hidden pots often changes their prices, so that a leak would 
       outcomes(player_after(seed, load).app.game.kiln.layout).map(outcome => outcome.price())
     })
 
-    if seed == 1 {}
-
     prices[0] != prices[1]
   })
 
