@@ -1,7 +1,10 @@
 # Notes
 
 ## Open questions
-None.
+- **Should a result name the pots that sheltered it together, even when another is named singly?** Today it doesn't, so a small single cause can hide a large joint one, though SPEC.md has each result name the pots that sheltered it. Take a celadon jar on B1, jars on C1 and G1, a cup on F1, a shelf on G2, and urns on D1, E1, I1 and H2. B1 gets 3 heat, and 47 alone, yet says only "Flame turned by:" H2 +2. About 1 result in 800 names only pots that pull against a change of 10 or more. The alternative is to add the "together" line whenever no named pot goes the way of the whole change.
+- **Should the forecast be hidden for the last pot?** In about 1 game in 4 you place the last piece, and it's a pot. Its forecast is then its final grade, from which the rules page gives its price, despite rule 7. Hiding it would keep the surprise, and make that move a guess.
+- **Should a result wait to name a pot that's still behind the bricks?** About 2 results in 5 name one. They give its owner, shape and place, which were in view while loading, and never its color or price. The alternative is to say "a covered pot" until its row is down.
+- **Should a shelf have to be carried in flat?** Today it goes wherever a cup could. With shelves on A3 and D3 and urns on D1 and D3, a shelf still gets to A2, down a shaft one bay wide. Needing a passage two bays wide would refuse about 1 in 40 of the shelves that apprentices place.
 
 ## Rules that must always hold
 1. Nothing floats, and no two things share a place: each pot stands on the floor or a shelf, and each shelf on posts.

@@ -26,7 +26,9 @@ A pot's amount is its heat, or its ash for an ash glaze. Other pots are named in
 - **Singly.** "Sheltered by:" and "Flame turned by:" name each pot that changes the amount by 2 or more, compared with firing the kiln without that one pot. Its figure is the change.
 - **Together.** Pots in a row cover for each other, so there may be no such pot. Then the amount is compared with what the pot would get alone, with the same shelves. If they differ by 2 or more, "Sheltered together (-N) by:" or "Flame turned together (+N) by:" gives the difference, and names each pot that would move the amount that way by 2 or more as the only other pot. If none would, the result says only "Other pots together changed it by -N." or "+N."
 
-Otherwise it says that no other pot sheltered it or turned flame toward it. Credit can't be shared exactly, so the figures needn't add up to the difference that all the other pots made.
+A result never uses both ways, so one that names a pot singly leaves out any shelter that the rest gave only together.
+
+If neither applies, it says that no other pot sheltered it or turned flame toward it. Credit can't be shared exactly, so the figures needn't add up to the difference that all the other pots made.
 
 ## What's proved
 The proofs cover every call that returns. That the program never panics or hangs is only tested.
