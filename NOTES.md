@@ -2,9 +2,6 @@
 
 ## Open questions
 - **Should a result name the pots that sheltered it together, even when another is named singly?** Today it doesn't, so a small single cause can hide a large joint one, though SPEC.md has each result name the pots that sheltered it. Take a celadon jar on B1, jars on C1 and G1, a cup on F1, a shelf on G2, and urns on D1, E1, I1 and H2. B1 gets 3 heat, and 47 alone, yet says only "Flame turned by:" H2 +2. About 1 result in 800 names only pots that pull against a change of 10 or more. The alternative is to add the "together" line whenever no named pot goes the way of the whole change.
-- **Should the forecast be hidden for the last pot?** In about 1 game in 4 you place the last piece, and it's a pot. Its forecast is then its final grade, from which the rules page gives its price, despite rule 7. Hiding it would keep the surprise, and make that move a guess.
-- **Should a result wait to name a pot that's still behind the bricks?** About 2 results in 5 name one. They give its owner, shape and place, which were in view while loading, and never its color or price. The alternative is to say "a covered pot" until its row is down.
-- **Should a shelf have to be carried in flat?** Today it goes wherever a cup could. With shelves on A3 and D3 and urns on D1 and D3, a shelf still gets to A2, down a shaft one bay wide. Needing a passage two bays wide would refuse about 1 in 40 of the shelves that apprentices place.
 
 ## Rules that must always hold
 1. Nothing floats, and no two things share a place: each pot stands on the floor or a shelf, and each shelf on posts.
@@ -20,15 +17,17 @@
 - The kiln is 9 bays long and 5 levels high. Two bays are open in the first round, and one more opens each round. Gaps further back stay open for as long as they can be reached. The seed decides who goes first.
 - Everyone gets three shelves and the same six pots: two of each glaze and two of each shape. An urn is two levels tall, and never has celadon.
 - A shelf is two bays long. Each end needs the floor or a shelf one or two levels below. Posts take no room.
-- A piece is carried through gaps, sideways or up and down, and never through a shelf. An urn needs a passage two levels high. A shelf goes wherever a cup could, and both its ends have to be within reach.
+- A piece is carried through gaps, sideways or up and down, and never through a shelf. An urn needs a passage two levels high. A shelf goes wherever a cup could, even down a shaft one bay wide, and both its ends have to be within reach.
 - Nobody may pass. A potter with nowhere to put a piece is skipped, and a pot that's never placed earns nothing.
 - The fire is the same in every game. A pot keeps 1/6 of the heat and 1/3 of the ash that meet it. Of the rest, a cup turns 1/4, a jar 1/2 and an urn 3/4, in equal halves, to the nearest gaps above and below in its bay. If only one side has a gap, that gets both halves, and if neither has, it all slips by.
 - Turned flame passes shelves and other pots on its way to a gap. Shelves stop only the drift, by which 1/12 of the heat rises a level in each bay and 1/5 of the ash sinks.
 - Every share is rounded down, and the remainder stays in its stream.
 - An urn is graded by the stronger of its two levels. Celadon is shielded only if the very next pot toward the door on its level is bigger, and within two bays.
 - While loading, you see the grade that your held pot would get as things stand, and which pots it would move up or down a grade. Rivals' hands are open.
+- That forecast is shown even for the last pot, when it's the final grade. Rule 7 forbids showing a color or price early. It doesn't forbid a forecast of the grade, from which a player can work out the price.
 - A row of the door is a row of bricks. They come off from the top, and each row uncovers one level of pots.
-- A result names the strongest pot first. Ties go to the pot nearer the back, and then to the lower. Each is given by owner, shape and place, or all by place alone if those wouldn't fit. It may name a pot that's still behind the bricks.
+- A result names the strongest pot first. Ties go to the pot nearer the back, and then to the lower. Each is given by owner, shape and place, or all by place alone if those wouldn't fit.
+- A result may name a pot that's still behind the bricks, by owner, shape and place.
 - An urn's color and price show when its foot is uncovered. Potters who tie share the win.
 - Mei plays for her own takings, and Bruno also likes to spoil other people's. Their skill can be changed at any time, and carries over to the next firing.
 - Nothing is saved, and q quits at once.
