@@ -22,7 +22,9 @@ pub fn loaded(steps: Str) -> Kiln {
       "cup" => :pot(cup)
       "jar" => :pot(jar)
       "copper jar" => :pot(Pot { ..jar, glaze: :copper })
+      "celadon jar" => :pot(Pot { ..jar, glaze: :celadon })
       "urn" => :pot(urn)
+      "ash urn" => :pot(Pot { ..urn, glaze: :ash })
       "shelf" => :shelf
       else => panic("{name} isn't a piece")
     }

@@ -67,6 +67,46 @@ test "a result that names a pot singly doesn't speak of pots together" {
   ]
 }
 
+test "shelter that pots gave together comes before a single pot that turned flame" {
+  load = "celadon jar B1, jar C1, urn D1, urn E1, cup F1, jar G1, shelf G2, urn H2, urn I1"
+  expect story_of(load, "B1")[1..] == [
+    "Its celadon glaze wanted shelter. It got 3 heat, not shielded.",
+    "Sheltered together (-44) by: Bruno's urn D1  Bruno's urn E1  Bruno's urn I1",
+    "                 Mei's jar C1  Mei's jar G1  your cup F1",
+    "Flame turned by: Bruno's urn H2 +2",
+  ]
+}
+
+test "flame that pots turned together comes before a single pot that sheltered it" {
+  expect story_of("urn A1, jar B1, cup C1, jar E1, cup I1", "A1")[1..] == [
+    "Its copper glaze wanted fierce heat. It got 66 heat.",
+    "Flame turned together (+4) by: Mei's jar B1  Mei's jar E1  your cup C1",
+    "Sheltered by:    your cup I1 -9",
+  ]
+}
+
+test "a pot that's named singly is left out of those named together" {
+  // As the only other pot, E1 would take 3 and F1 would take 4.
+  expect story_of("ash urn C1, jar E1, jar F1", "C1")[1..] == [
+    "Its ash glaze wanted drifting ash. It got 36 ash.",
+    "Sheltered together (-2) by: Mei's jar F1",
+    "Flame turned by: Mei's jar E1 +2",
+  ]
+}
+
+test "the whole change is given without names if they're all named singly" {
+  expect story_of("ash urn C1, cup F1, jar G1", "C1")[1..] == [
+    "Its ash glaze wanted drifting ash. It got 34 ash.",
+    "Other pots together changed it by -4.",
+    "Flame turned by: Mei's jar G1 +3  your cup F1 +2",
+  ]
+}
+
+test "a whole change of 1 isn't told, even if the single pot goes the other way" {
+  expect story_of("shelf B2, jar C2, cup E1, urn G1", "C2")[1..]
+    == ["Its ash glaze wanted drifting ash. It got 31 ash.", "Sheltered by:    Bruno's urn G1 -2"]
+}
+
 test "pots that only turn flame toward it together are named" {
   expect story_of("urn C1, cup G1, jar I1", "C1")[1..] == [
     "Its copper glaze wanted fierce heat. It got 69 heat.",

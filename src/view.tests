@@ -151,9 +151,25 @@ test "the arrows go through every pot's result" {
 
 fn your(glaze: Glaze, shape: Shape) -> Piece { :pot(Pot { owner: :you, shape, glaze }) }
 
-test "a jar behind six pots is told that they sheltered it together" {
-  var player = Player { app: App.new(133), session: ui.Session.new((80, 24)) }
+// Plays these moves against apprentices, takes the door down, and returns the lines of one result.
+fn result_after(seed: Int, moves: [(Piece, Str)], inspected: Str) -> List<Text> {
+  var player = Player { app: App.new(seed), session: ui.Session.new((80, 24)) }
   _ = player.press("\r")
+  for (piece, label) in moves {
+    _ = player.wait_for_rivals()
+    player.app.pick(player.app.choices().find(piece) else panic("it isn't in your hand"))
+    player.app.cursor = at(label)
+    _ = player.press("\r")
+  }
+
+  _ = player.wait_for_rivals()
+  _ = player.press("\r".repeat(7))
+  player.app.cursor = at(inspected)
+  panel = player.press("").lines()[picture.panel_line..sheet.rows - 1].map(line => "{line.trim()}")
+  panel.filter(line => not line.is_empty())
+}
+
+test "a jar behind six pots is told that they sheltered it together" {
   moves: List<(Piece, Str)> = [
     (your(:ash, :urn), "B1"),
     (your(:copper, :urn), "A3"),
@@ -165,22 +181,32 @@ test "a jar behind six pots is told that they sheltered it together" {
     (:shelf, "F5"),
     (your(:celadon, :cup), "G5"),
   ]
-  for (piece, label) in moves {
-    _ = player.wait_for_rivals()
-    player.app.pick(player.app.choices().find(piece) else panic("it isn't in your hand"))
-    player.app.cursor = at(label)
-    _ = player.press("\r")
-  }
-
-  _ = player.wait_for_rivals()
-  _ = player.press("\r".repeat(7))
-  player.app.cursor = at("A1")
-  panel = player.press("").lines()[picture.panel_line..][..4].map(line => "{line.trim()}")
-  expect panel == [
+  expect result_after(133, moves, "A1") == [
     "A1, Mei's jar: sky after rain, prize, $40",
     "Its celadon glaze wanted shelter. It got 2 heat, shielded by B1.",
     "Sheltered together (-49) by: your urn B1  Mei's urn C1  Bruno's jar D1",
     "Mei's cup E1  Bruno's cup G1  Bruno's cup H1",
+  ]
+}
+
+test "a jar that won by shelter is told so, above the pots that turned flame toward it" {
+  moves: List<(Piece, Str)> = [
+    (:shelf, "A2"),
+    (your(:ash, :urn), "B3"),
+    (your(:ash, :jar), "C3"),
+    (your(:copper, :urn), "E1"),
+    (your(:copper, :cup), "D4"),
+    (:shelf, "F3"),
+    (:shelf, "F2"),
+    (your(:celadon, :jar), "F5"),
+    (your(:celadon, :cup), "I3"),
+  ]
+  expect result_after(222, moves, "B1") == [
+    "B1, Mei's jar: sky after rain, prize, $40",
+    "Its celadon glaze wanted shelter. It got 3 heat, shielded by C1.",
+    "Sheltered together (-44) by: Mei's urn C1  your urn E1  Bruno's urn I1",
+    "Mei's jar D1  Bruno's cup F1  Mei's cup G1",
+    "Flame turned by: your jar C3 +2  Mei's urn C4 +2",
   ]
 }
 
