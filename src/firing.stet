@@ -269,6 +269,15 @@ pub type Credit =
   | together(change: Int, List<Cause>)
   | nobody
 
+// Whether this tells of a change with this sign, by one pot or by them all.
+spec fn tells_of(given: Credit, sign: Int) -> Bool {
+  match given {
+    :singly(named) => any cause in named { cause.change.sign() == sign }
+    :together(change, _) => change.sign() == sign
+    :nobody => false
+  }
+}
+
 // Pots in a row cover for each other, so leaving out one at a time can miss a great deal of
 // shelter. If that finds no cause, the pot is compared with itself alone in the kiln.
 pub fn credit(layout: Layout, outcome: Outcome) -> Credit uses nothing {
@@ -283,6 +292,8 @@ pub fn credit(layout: Layout, outcome: Outcome) -> Credit uses nothing {
 
   // The other pots are never denied a change that they made.
   claim if result is :nobody { -1 <= by_all <= 1 }
+  claim if by_all <= -2 { tells_of(result, -1) }
+  claim if by_all >= 2 { tells_of(result, 1) }
   claim if result is :together(change, named) {
     change == by_all and change.abs() >= 2 and names_together(layout, outcome, change, named)
   }

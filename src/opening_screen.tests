@@ -194,6 +194,32 @@ test "a result with no single cause says what the other pots did together" (seed
   }
 }
 
+// Draws the screen, and returns what it says of the other pots, without their owners and shapes.
+fn credit_on_screen(door: Opening, place: Place) -> Text {
+  var page = Sheet.new()
+  draw(edit page, door, place)
+  var said = run_together(page.frame.runs()[panel_line + 2..][..lines_for_causes])
+  for other in door.revealed() { said = said.replace("{other.pot.title()} ", "") }
+  said
+}
+
+test "a result tells of a change the way the other pots moved it, and lists no pot twice" (
+  seed: Int,
+) {
+  set_time_limit(120s)
+  for steps in full_loads(seed) {
+    (door, model) = (door_after(steps, levels), Model(steps))
+    for (place, pot) in model.pots() {
+      said = credit_on_screen(door, place)
+      figures = said.words().filter_map(word => word.trim_chars(ascii_set("().")).to_int())
+      change = model.amount(place, pot) - model.keeping([place]).amount(place, pot)
+      if change <= -2 { expect figures.any(figure => figure < 0) }
+      if change >= 2 { expect figures.any(figure => figure > 0) }
+      expect places.all(other => said.count(other.label()) <= 1)
+    }
+  }
+}
+
 test "a result puts each single cause under the right heading, with its figure" (seed: Int) {
   door = door_after(random_load(seed), levels)
   sold = door.revealed()
