@@ -1,17 +1,17 @@
 # Notes
 
 ## Open questions
-- **Should a result name the pots that sheltered it together, even when another is named singly?** Today it doesn't, so a small single cause can hide a large joint one, though SPEC.md has each result name the pots that sheltered it. Take a celadon jar on B1, jars on C1 and G1, a cup on F1, a shelf on G2, and urns on D1, E1, I1 and H2. B1 gets 3 heat, and 47 alone, yet says only "Flame turned by:" H2 +2. About 1 result in 800 names only pots that pull against a change of 10 or more. The alternative is to add the "together" line whenever no named pot goes the way of the whole change.
+None.
 
 ## Rules that must always hold
 1. Nothing floats, and no two things share a place: each pot stands on the floor or a shelf, and each shelf on posts.
 2. A piece goes only where it can still be carried from the door, and my rivals obey the same rules as I do.
 3. Heat and ash divide in whole units, and none is made or lost on the way to the chimney.
 4. Only the final layout decides a firing. Who owns a pot, the order of loading and luck play no part.
-5. A pot that a result names really did shelter that pot or turn flame toward it, singly or together with others.
+5. A pot that a result names really did shelter that pot or turn flame toward it, singly or together with others, and no result lists a pot twice.
 6. We all start with the same pieces and take turns, and the door is bricked up only when nobody can place anything.
 7. No color or price is given away before its row of the door is down, and my takings are the sum of my pots' prices.
-8. A result never says that no other pot sheltered it or turned flame toward it when the others changed its amount by 2 or more.
+8. When the other pots changed a pot's amount by 2 or more, its result tells of a change in that direction.
 
 ## Other rules
 - The kiln is 9 bays long and 5 levels high. Two bays are open in the first round, and one more opens each round. Gaps further back stay open for as long as they can be reached. The seed decides who goes first.
@@ -26,7 +26,7 @@
 - While loading, you see the grade that your held pot would get as things stand, and which pots it would move up or down a grade. Rivals' hands are open.
 - That forecast is shown even for the last pot, when it's the final grade. Rule 7 forbids showing a color or price early. It doesn't forbid a forecast of the grade, from which a player can work out the price.
 - A row of the door is a row of bricks. They come off from the top, and each row uncovers one level of pots.
-- A result names the strongest pot first. Ties go to the pot nearer the back, and then to the lower. Each is given by owner, shape and place, or all by place alone if those wouldn't fit.
+- Each list in a result names the strongest pot first. Ties go to the pot nearer the back, and then to the lower. Pots are given by owner, shape and place. If those wouldn't all fit, both lists go by place alone, and no name is dropped.
 - A result may name a pot that's still behind the bricks, by owner, shape and place.
 - An urn's color and price show when its foot is uncovered. Potters who tie share the win.
 - Mei plays for her own takings, and Bruno also likes to spoil other people's. Their skill can be changed at any time, and carries over to the next firing.

@@ -24,11 +24,11 @@ A tip: the fire is at the door, so whatever is loaded later stands between your 
 A pot's amount is its heat, or its ash for an ash glaze. Other pots are named in one of two ways.
 
 - **Singly.** "Sheltered by:" and "Flame turned by:" name each pot that changes the amount by 2 or more, compared with firing the kiln without that one pot. Its figure is the change.
-- **Together.** Pots in a row cover for each other, so there may be no such pot. Then the amount is compared with what the pot would get alone, with the same shelves. If they differ by 2 or more, "Sheltered together (-N) by:" or "Flame turned together (+N) by:" gives the difference, and names each pot that would move the amount that way by 2 or more as the only other pot. If none would, the result says only "Other pots together changed it by -N." or "+N."
+- **Together.** Pots in a row cover for each other, so leaving out one at a time can miss what they did. A pot's whole change is its amount less what it would get alone, with the same shelves. If that's 2 or more either way, and no pot that's named singly goes that way, "Sheltered together (-N) by:" or "Flame turned together (+N) by:" gives it. That line names each pot that would move the amount that way by 2 or more as the only other pot, except those that are named singly. If no pot is left, it's "Other pots together changed it by -N." or "+N."
 
-A result never uses both ways, so one that names a pot singly leaves out any shelter that the rest gave only together.
+If both apply, the "together" line comes first. If neither does, the result says that no other pot sheltered it or turned flame toward it.
 
-If neither applies, it says that no other pot sheltered it or turned flame toward it. Credit can't be shared exactly, so the figures needn't add up to the difference that all the other pots made.
+The limit is that one small cause that goes the right way may stand for a larger joint one, which is then left out. And credit can't be shared exactly, so the figures needn't add up to the whole change.
 
 ## What's proved
 The proofs cover every call that returns. That the program never panics or hangs is only tested.
@@ -49,7 +49,7 @@ The proofs cover every call that returns. That the program never panics or hangs
 
 **Results**
 - The pots found singly, or together, are exactly those that "Which pots a result names" describes, with exactly those figures. Each is nearer the fire than the pot that it affected.
-- The other pots are found to have done nothing to a pot only if its amount is within 1 of what it would get alone, with the same shelves.
+- When the other pots changed a pot's amount by 2 or more, a change in that direction is found, singly or together.
 - The opening is of the kiln that was loaded. It hands the screen one true result for each pot whose foot is uncovered, and no other result. The only pots that it gives the screen to draw are those that show above the bricks. What's then drawn is only tested.
 
 The claims read the kiln through src/grid.stet, and the flame through src/shares.stet. The game calls neither, so keep them apart from the code that they judge.

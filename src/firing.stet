@@ -230,10 +230,12 @@ spec fn names_singly(layout: Layout, outcome: Outcome, named: [Cause]) -> Bool {
 spec fn names_together(layout: Layout, outcome: Outcome, change: Int, named: [Cause]) -> Bool {
   (every cause in named {
     is_joint_cause(layout, outcome, change, cause.place)
+      and not is_single_cause(layout, outcome, cause.place)
       and layout.pots[cause.place.bay][cause.place.level] == cause.pot
   })
     and every place: Place {
-      if is_joint_cause(layout, outcome, change, place) {
+      if is_joint_cause(layout, outcome, change, place)
+          and not is_single_cause(layout, outcome, place) {
         any cause in named { cause.place == place }
       }
     }
@@ -261,65 +263,68 @@ pub proof fn causes_are_nearer_the_fire(
   )
 }
 
-// What a result says of the other pots.
-pub type Credit =
-  // Each of these would be missed if it were the only one left out.
-  | singly(List<Cause>)
-  // None would, but `change` came of them all. Each cause is measured as the only other pot.
-  | together(change: Int, List<Cause>)
-  | nobody
+// The change that came of all the other pots. Each cause is measured as the only other pot.
+pub data Together { change: Int, named: List<Cause> }
+
+// What a result says of the other pots. Each that's named singly would be missed if it were the
+// only one left out.
+pub data Credit { together: Together? = none, singly: List<Cause> = [] }
 
 // Whether this tells of a change with this sign, by one pot or by them all.
 spec fn tells_of(given: Credit, sign: Int) -> Bool {
-  match given {
-    :singly(named) => any cause in named { cause.change.sign() == sign }
-    :together(change, _) => change.sign() == sign
-    :nobody => false
-  }
+  (given.together is some(together) and together.change.sign() == sign)
+    or any cause in given.singly { cause.change.sign() == sign }
 }
 
 // Pots in a row cover for each other, so leaving out one at a time can miss a great deal of
-// shelter. If that finds no cause, the pot is compared with itself alone in the kiln.
+// shelter. So the pot is also compared with itself alone in the kiln, and that change is given if
+// no single cause goes the same way.
 pub fn credit(layout: Layout, outcome: Outcome) -> Credit uses nothing {
   proved require is_outcome(layout, outcome)
   spec by_all = outcome.amount - amount_with(layout, outcome, outcome.place)
 
-  claim if result is :singly(named) {
-    not named.is_empty() and names_singly(layout, outcome, named)
-  } else {
-    every place: Place { not is_single_cause(layout, outcome, place) }
+  claim names_singly(layout, outcome, result.singly)
+  claim if result.together is some(together) {
+    together.change == by_all
+      and by_all.abs() >= 2
+      and names_together(layout, outcome, by_all, together.named)
+      and every cause in result.singly { cause.change.sign() != by_all.sign() }
   }
 
   // The other pots are never denied a change that they made.
-  claim if result is :nobody { -1 <= by_all <= 1 }
   claim if by_all <= -2 { tells_of(result, -1) }
   claim if by_all >= 2 { tells_of(result, 1) }
-  claim if result is :together(change, named) {
-    change == by_all and change.abs() >= 2 and names_together(layout, outcome, change, named)
-  }
 
-  proof every_place_is_listed()
-  found = causes(layout, outcome)
-  if not found.is_empty() { return :singly(found) }
-
+  singly = causes(layout, outcome)
   alone = amount_in(keeping_only(layout, outcome.place, outcome.place), outcome)
   change = outcome.amount - alone
-  if change.abs() < noticeable { return :nobody }
-
-  paired = places.filter_map(place => paired_cause_at(layout, outcome, alone, place))
-  prove every place in places {
-    if is_joint_cause(layout, outcome, change, place) {
-      any cause in paired {
-        cause.place == place and cause.change.sign() == change.sign()
-      }
-    }
+  if change.abs() < noticeable or singly.any(cause => cause.change.sign() == change.sign()) {
+    return Credit { singly }
   }
 
-  joint = paired.filter(cause => cause.change.sign() == change.sign())
-  prove names_together(layout, outcome, change, joint)
+  Credit {
+    together: Together { change, named: joint_causes(layout, outcome, alone, singly) },
+    singly,
+  }
+}
+
+// Finds the pots that would each move the amount the way that they all did, as the only other pot,
+// and leaves out those that are named singly. The strongest comes first.
+fn joint_causes(layout: Layout, outcome: Outcome, alone: Size, singly: [Cause]) -> List<Cause> {
+  proved require alone == amount_with(layout, outcome, outcome.place) and alone != outcome.amount
+  proved require names_singly(layout, outcome, singly)
+  claim names_together(layout, outcome, outcome.amount - alone, result)
+
+  proof every_place_is_listed()
+  change = outcome.amount - alone
+  joint = places.filter_map(place => {
+    if singly.any(single => single.place == place) { return none }
+    cause = try paired_cause_at(layout, outcome, alone, place)
+    if cause.change.sign() == change.sign() { cause } else { none }
+  })
 
   // The sort is stable, so ties stay in the order of `places`.
-  :together(change, joint.sorted_by(cause => -cause.change.abs()))
+  joint.sorted_by(cause => -cause.change.abs())
 }
 
 // Finds the causes by firing the kiln again without each other pot. The strongest comes first.

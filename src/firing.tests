@@ -121,17 +121,18 @@ fn plain_credit(model: Model, place: Place, pot: Pot) -> Credit {
     change: amount - model.keeping(feet.filter(kept => kept != foot)).amount(place, pot),
   }))
 
-  if not missed.is_empty() { return :singly(missed) }
-
   alone = model.keeping([place]).amount(place, pot)
-  if (amount - alone).abs() < 2 { return :nobody }
-  paired = worth_naming(others.map(((foot, other)) => Cause {
+  is_told = missed.any(cause => (cause.change < 0) == (amount < alone))
+  if (amount - alone).abs() < 2 or is_told { return Credit { singly: missed } }
+  unnamed = others.filter(((foot, _)) => missed.all(cause => cause.place != foot))
+  paired = worth_naming(unnamed.map(((foot, other)) => Cause {
     place: foot,
     pot: other,
     change: model.keeping([place, foot]).amount(place, pot) - alone,
   }))
 
-  :together(amount - alone, paired.filter(cause => (cause.change < 0) == (amount < alone)))
+  joint = paired.filter(cause => (cause.change < 0) == (amount < alone))
+  Credit { together: Together { change: amount - alone, named: joint }, singly: missed }
 }
 
 test "a full kiln's results name the pots that the plain model does, in its order" (seed: Int) {

@@ -1,6 +1,6 @@
 // What's shown while the door comes down: the colors and prices so far, and one pot's story.
 import extra/tui { Run }
-import ./firing { Cause, Credit, Outcome, takings }
+import ./firing { Cause, Credit, Outcome, Together, takings }
 import ./layout { Place, bays, levels }
 import ./opening { Opening }
 import ./picture { fired_colors, grade_color, left_of, line_under, panel_line, potter_color }
@@ -83,20 +83,29 @@ fn fitted_lines(given: Credit) -> List<List<Run>> {
 }
 
 fn credit_lines(given: Credit, has_titles: Bool) -> List<List<Run>> {
-  match given {
-    :singly(found) => {
-      sheltering = found.filter(cause => cause.change < 0)
-      turning = found.filter(cause => cause.change > 0)
-      cause_lines("Sheltered by:", sheltering, has_titles, has_figures: true)
-        + cause_lines("Flame turned by:", turning, has_titles, has_figures: true)
-    }
-    :together(change, []) => [[run("Other pots together changed it by {signed(change)}.")]]
-    :together(change, found) => {
-      deed = if change < 0 { "Sheltered" } else { "Flame turned" }
-      cause_lines("{deed} together ({signed(change)}) by:", found, has_titles, has_figures: false)
-    }
-    :nobody => [[run("No other pot sheltered it or turned flame toward it.")]]
+  first_lines: List<List<Run>> = match given.together {
+    some(together) => together_lines(together, has_titles)
+    none if given.singly.is_empty() => [
+      [run("No other pot sheltered it or turned flame toward it.")],
+    ]
+    none => []
   }
+
+  sheltering = given.singly.filter(cause => cause.change < 0)
+  turning = given.singly.filter(cause => cause.change > 0)
+  first_lines
+    + cause_lines("Sheltered by:", sheltering, has_titles, has_figures: true)
+    + cause_lines("Flame turned by:", turning, has_titles, has_figures: true)
+}
+
+fn together_lines(together: Together, has_titles: Bool) -> List<List<Run>> {
+  figure = signed(together.change)
+  if together.named.is_empty() {
+    return [[run("Other pots together changed it by {figure}.")]]
+  }
+
+  deed = if together.change < 0 { "Sheltered" } else { "Flame turned" }
+  cause_lines("{deed} together ({figure}) by:", together.named, has_titles, has_figures: false)
 }
 
 // Lists these causes after a heading. If there are none, the heading is left out too.

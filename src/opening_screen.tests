@@ -45,7 +45,7 @@ test "a result says just what the plain model gives the pot" (seed: Int) {
   for steps in full_loads(seed) {
     model = Model(steps)
     for outcome in outcomes(loaded_by(steps).layout) {
-      (_, got) = words(story(outcome, :nobody))[1].cut_text(" It got ")
+      (_, got) = words(story(outcome, Credit {}))[1].cut_text(" It got ")
       expect got == "{model.got(outcome.place, outcome.pot)}."
     }
   }
@@ -60,7 +60,7 @@ test "pots that only shelter it together are named, the strongest first" {
   ]
 }
 
-test "a result that names a pot singly doesn't speak of pots together" {
+test "a result doesn't speak of pots together if a single pot goes the same way" {
   expect story_of("cup A1, urn B1, urn C1, urn D1", "A1")[1..] == [
     "Its celadon glaze wanted shelter. It got 1 heat, shielded by B1.",
     "Sheltered by:    Bruno's urn D1 -3  Bruno's urn B1 -2  Bruno's urn C1 -2",
@@ -119,7 +119,8 @@ test "a change that no pot would make as the only other one is given without nam
     "Its copper glaze wanted fierce heat. It got 55 heat.",
     "Other pots together changed it by +2.",
   ]
-  expect words(fitted_lines(:together(-2, []))) == ["Other pots together changed it by -2."]
+  expect words(fitted_lines(Credit { together: Together { change: -2, named: [] } }))
+    == ["Other pots together changed it by -2."]
 }
 
 test "an ash pot's shelter is measured in ash, and a tie within a bay goes to the lower pot" {
@@ -150,17 +151,24 @@ fn amount_with(steps: [(Piece, Place)], place: Place, company: [Place]) -> Int {
   (fire(layout).outcome(layout, place) else panic("it's gone")).amount
 }
 
-// A slow model of what a result should say if no pot is a cause singly, without the pots' titles.
-fn joint_credit(steps: [(Piece, Place)], outcome: Outcome) -> Text {
+// A slow model of what a result should say before its single causes, without the pots' titles.
+fn joint_credit(steps: [(Piece, Place)], outcome: Outcome, singly: [Cause]) -> Text {
   alone = amount_with(steps, outcome.place, [])
   change = outcome.amount - alone
   if -1 <= change <= 1 {
-    return "No other pot sheltered it or turned flame toward it."
+    return if singly.is_empty() {
+      "No other pot sheltered it or turned flame toward it."
+    } else {
+      ""
+    }
   }
+
+  if singly.any(cause => (cause.change < 0) == (change < 0)) { return "" }
 
   var named = List<(Int, Place)>()
   for (piece, place) in steps {
     if piece is :shelf or place == outcome.place { continue }
+    if singly.any(cause => cause.place == place) { continue }
     paired = amount_with(steps, outcome.place, [place])
     strength = if change < 0 { alone - paired } else { paired - alone }
     if strength >= 2 { named.push((strength, place)) }
@@ -189,17 +197,15 @@ test "a result with no single cause says what the other pots did together" (seed
       if not causes(layout, outcome).is_empty() { continue }
       var said = run_together(story(outcome, credit(layout, outcome))[2..])
       for other in sold { said = said.replace("{other.pot.title()} ", "") }
-      expect said == joint_credit(steps, outcome)
+      expect said == joint_credit(steps, outcome, [])
     }
   }
 }
 
-// Draws the screen, and returns what it says of the other pots, without their owners and shapes.
-fn credit_on_screen(door: Opening, place: Place) -> Text {
-  var page = Sheet.new()
-  draw(edit page, door, place)
+// Returns what this page says of the other pots, without their owners and shapes.
+fn credit_on(page: Sheet, sold: [Outcome]) -> Text {
   var said = run_together(page.frame.runs()[panel_line + 2..][..lines_for_causes])
-  for other in door.revealed() { said = said.replace("{other.pot.title()} ", "") }
+  for other in sold { said = said.replace("{other.pot.title()} ", "") }
   said
 }
 
@@ -210,7 +216,9 @@ test "a result tells of a change the way the other pots moved it, and lists no p
   for steps in full_loads(seed) {
     (door, model) = (door_after(steps, levels), Model(steps))
     for (place, pot) in model.pots() {
-      said = credit_on_screen(door, place)
+      var page = Sheet.new()
+      draw(edit page, door, place)
+      said = credit_on(page, door.revealed())
       figures = said.words().filter_map(word => word.trim_chars(ascii_set("().")).to_int())
       change = model.amount(place, pot) - model.keeping([place]).amount(place, pot)
       if change <= -2 { expect figures.any(figure => figure < 0) }
@@ -221,17 +229,16 @@ test "a result tells of a change the way the other pots moved it, and lists no p
 }
 
 test "a result puts each single cause under the right heading, with its figure" (seed: Int) {
-  door = door_after(random_load(seed), levels)
+  steps = random_load(seed)
+  door = door_after(steps, levels)
   sold = door.revealed()
   for place in places {
-    some((outcome, :singly(found))) = door.inspect(place) else continue
+    some((outcome, given)) = door.inspect(place) else continue
     var page = Sheet.new()
     draw(edit page, door, place)
-    var said = run_together(page.frame.runs()[panel_line + 2..][..lines_for_causes])
-    for other in sold { said = said.replace("{other.pot.title()} ", "") }
 
     var sheltering = "", turning = ""
-    for cause in found {
+    for cause in given.singly {
       if cause.change < 0 {
         sheltering += " {cause.place.label()} {cause.change}"
       } else {
@@ -241,7 +248,8 @@ test "a result puts each single cause under the right heading, with its figure" 
 
     if not sheltering.is_empty() { sheltering = "Sheltered by:{sheltering}" }
     if not turning.is_empty() { turning = "Flame turned by:{turning}" }
-    expect said == "{sheltering} {turning}".trim()
+    parts = [joint_credit(steps, outcome, given.singly), sheltering, turning]
+    expect credit_on(page, sold) == parts.filter(part => not part.is_empty()).join(" ")
     expect page.frame.text().contains("{outcome.grade.name}, ${outcome.price()}")
   }
 }
@@ -254,7 +262,7 @@ test "all seventeen other pots can be named at once" {
     change: if i < sheltering { -100 } else { 100 },
   })
 
-  lines = credit_lines(:singly(found), false)
+  lines = credit_lines(Credit { singly: found }, false)
   expect lines.size <= lines_for_causes and lines.all(line => width(line) < columns)
   expect found.all(cause => words(lines).join("").contains(cause.place.label()))
 }
@@ -263,7 +271,7 @@ test "pots that are named together lose their titles only when those wouldn't fi
   count = each(1..=17)
   change = each(-100, 100)
   found = List.filled_by(count, i => Cause { place: places[i], pot: urn, change })
-  lines = fitted_lines(:together(change, found))
+  lines = fitted_lines(Credit { together: Together { change, named: found } })
   expect lines.size <= lines_for_causes and lines.all(line => width(line) < columns)
 
   // Three of the longest titles fit on a line, but only two beside the longer heading.
@@ -276,6 +284,46 @@ test "pots that are named together lose their titles only when those wouldn't fi
   title = if count <= most { "Bruno's urn " } else { "" }
   expect run_together(lines)
     == ([heading] + found.map(cause => title + cause.place.label())).join(" ")
+}
+
+// A result with both lists, whose titles and figures are as long as any can be.
+fn crowd(joint_count: Size, single_count: Size, change: Int) -> Credit {
+  named = List.filled_by(joint_count, i => Cause { place: places[i], pot: urn, change })
+  singly = List.filled_by(single_count, i => Cause {
+    place: places[joint_count + i],
+    pot: urn,
+    change: -change,
+  })
+
+  Credit { together: Together { change, named }, singly }
+}
+
+test "both lists lose their titles at once, only when those wouldn't fit, and no name is dropped" {
+  joint_count = each(0..17)
+  single_count = each(1..=17 - joint_count)
+  change = each(-100, 100)
+  lines = fitted_lines(crowd(joint_count, single_count, change))
+  expect lines.size <= lines_for_causes and lines.all(line => width(line) < columns)
+
+  // Three titles fit on a line, with or without figures, but only two beside the longest heading.
+  joint_lines = max(joint_count + if change > 0 { 1 } else { 0 }, 1).ceil_div(3)
+  title = if joint_lines + single_count.ceil_div(3) <= 4 { "Bruno's urn " } else { "" }
+  names = places[..joint_count + single_count].map(place => title + place.label())
+  first = match (change < 0, joint_count == 0) {
+    (true, true) => "Other pots together changed it by -100."
+    (false, true) => "Other pots together changed it by +100."
+    (true, false) => "Sheltered together (-100) by: {names[..joint_count].join(" ")}"
+    (false, false) => "Flame turned together (+100) by: {names[..joint_count].join(" ")}"
+  }
+
+  (heading, figure) = if change < 0 {
+    ("Flame turned by:", "+100")
+  } else {
+    ("Sheltered by:", "-100")
+  }
+
+  singles = names[joint_count..].map(name => "{name} {figure}").join(" ")
+  expect run_together(lines) == "{first} {heading} {singles}"
 }
 
 test "a pot behind the bricks gives nothing away" {
