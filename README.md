@@ -48,7 +48,7 @@ The proofs cover every call that returns. That the program never panics or hangs
 - More heat never lowers a copper pot's price or raises a celadon pot's, and more ash never lowers an ash pot's.
 
 **Results**
-- The pots found singly, or together, are exactly those that "Which pots a result names" describes, with exactly those figures. Each is nearer the fire than the pot that it affected.
+- The pots found singly, or together, are exactly those that "Which pots a result names" describes, with exactly those figures. Each is nearer the fire than the pot that it affected, and none is listed twice.
 - When the other pots changed a pot's amount by 2 or more, a change in that direction is found, singly or together.
 - The opening is of the kiln that was loaded. It hands the screen one true result for each pot whose foot is uncovered, and no other result. The only pots that it gives the screen to draw are those that show above the bricks. What's then drawn is only tested.
 
@@ -56,7 +56,7 @@ The claims read the kiln through src/grid.stet, and the flame through src/shares
 
 ## What's only tested
 - The shapes and glazes in the deal, that the first potter has a move, and that a game ends.
-- The grades, prices and takings, which pot is given as a shield, and that causes are listed once each, strongest first. Whole games are compared with a plain model, in src/model.tests.
+- The grades, prices and takings, which pot is given as a shield, and that causes are listed strongest first. Whole games are compared with a plain model, in src/model.tests.
 - That the opening's screen gives nothing away. Kilns that differ only in the covered pots' glazes have to look the same, colors and all. The build also stops that screen from asking the firing for results, by the limits in package.stet.
 - The wording of results, the ledger, the other screens and the keys, including which piece you're holding.
 - How well the rivals play.

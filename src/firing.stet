@@ -241,6 +241,10 @@ spec fn names_together(layout: Layout, outcome: Outcome, change: Int, named: [Ca
     }
 }
 
+spec fn times_named(named: [Cause], place: Place) -> Int {
+  named.count(cause => cause.place == place)
+}
+
 // No pot is thanked or blamed for what happened beside it, or before the flame got to it.
 pub proof fn causes_are_nearer_the_fire(
   layout: Layout,
@@ -295,6 +299,12 @@ pub fn credit(layout: Layout, outcome: Outcome) -> Credit uses nothing {
   claim if by_all <= -2 { tells_of(result, -1) }
   claim if by_all >= 2 { tells_of(result, 1) }
 
+  // No pot is listed twice.
+  claim every place: Place {
+    jointly = if result.together is some(together) { times_named(together.named, place) } else { 0 }
+    jointly + times_named(result.singly, place) <= 1
+  }
+
   singly = causes(layout, outcome)
   alone = amount_in(keeping_only(layout, outcome.place, outcome.place), outcome)
   change = outcome.amount - alone
@@ -314,14 +324,22 @@ fn joint_causes(layout: Layout, outcome: Outcome, alone: Size, singly: [Cause]) 
   proved require alone == amount_with(layout, outcome, outcome.place) and alone != outcome.amount
   proved require names_singly(layout, outcome, singly)
   claim names_together(layout, outcome, outcome.amount - alone, result)
+  claim every place: Place { times_named(result, place) <= 1 }
 
   proof every_place_is_listed()
   change = outcome.amount - alone
-  joint = places.filter_map(place => {
-    if singly.any(single => single.place == place) { return none }
-    cause = try paired_cause_at(layout, outcome, alone, place)
-    if cause.change.sign() == change.sign() { cause } else { none }
-  })
+  var joint = List<Cause>()
+  for done, place in places {
+    invariant every other: Place {
+      is_named = is_joint_cause(layout, outcome, change, other)
+        and not is_single_cause(layout, outcome, other)
+      times_named(joint, other) == if is_named { places[..done].count_of(other) } else { 0 }
+    }
+
+    if singly.any(single => single.place == place) { continue }
+    cause = paired_cause_at(layout, outcome, alone, place) else continue
+    if cause.change.sign() == change.sign() { joint.push(cause) }
+  }
 
   // The sort is stable, so ties stay in the order of `places`.
   joint.sorted_by(cause => -cause.change.abs())
@@ -331,9 +349,19 @@ fn joint_causes(layout: Layout, outcome: Outcome, alone: Size, singly: [Cause]) 
 pub fn causes(layout: Layout, outcome: Outcome) -> List<Cause> uses nothing {
   proved require is_outcome(layout, outcome)
   claim names_singly(layout, outcome, result)
+  claim every place: Place { times_named(result, place) <= 1 }
 
   proof every_place_is_listed()
-  found = places.filter_map(place => cause_at(layout, outcome, place))
+  var found = List<Cause>()
+  for done, place in places {
+    invariant every other: Place {
+      times_named(found, other)
+        == if is_single_cause(layout, outcome, other) { places[..done].count_of(other) } else { 0 }
+    }
+
+    if cause_at(layout, outcome, place) is some(cause) { found.push(cause) }
+  }
+
   found.sorted_by(cause => -cause.change.abs())
 }
 
