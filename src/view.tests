@@ -60,6 +60,21 @@ test "a place that's refused says why, and doesn't use the turn" {
   expect player.app.game.turns_taken == 0
 }
 
+test "a shelf that would reach into a closed bay is refused in that bay's name" {
+  var player = Player { app: App.new(8), session: ui.Session.new((80, 24)) }
+  _ = player.press("\r")
+  _ = player.wait_for_rivals()
+  player.app.pick(player.app.choices().find(:shelf) else panic("it isn't in your hand"))
+  player.app.cursor = at("A3")
+  expect player.press("").contains("A3: The shelf fits.")
+
+  before = player.app.game
+  expect player.press("{right}\r")
+    .contains("B3: The shelf would reach into bay C, which isn't open yet.")
+  expect player.app.game == before
+  expect player.press(right).contains("C3: That bay isn't open yet. One more opens each round.")
+}
+
 test "the cursor stays in the kiln, and Space visits each free place" {
   var player = first_player()
   for (keys, label) in [(left[..], "A1"), (" ", "B1"), (" ", "A1")] {
