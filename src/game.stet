@@ -10,8 +10,10 @@ const bays_open_at_first = 2
 pub data Move { piece: Piece, place: Place }
 
 // Two bays are open in the first round of three turns, and one more in each round after it.
+spec fn is_bay_open(turns_taken: Int, bay: Int) -> Bool { bay < 2 + turns_taken / 3 }
+
 spec fn is_open(turns_taken: Int, move: Move) -> Bool {
-  move.place.bay + (if move.piece is :shelf { 1 } else { 0 }) < 2 + turns_taken / 3
+  is_bay_open(turns_taken, move.place.bay + if move.piece is :shelf { 1 } else { 0 })
 }
 
 spec fn is_allowed(layout: Layout, turns_taken: Int, move: Move) -> Bool {
@@ -106,7 +108,7 @@ pub fn Game.refusal(self, move: Move) -> Refusal? {
   // The reason that the player is given is true.
   claim match result {
     none => true
-    some(:not_open) => not is_open(@turns_taken, move)
+    some(:not_open) => not is_bay_open(@turns_taken, move.place.bay)
     some(reason) => is_kept_out_by(@kiln.layout, move.piece, move.place, reason)
   }
 

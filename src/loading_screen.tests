@@ -1,4 +1,6 @@
+import ./game { Move }
 import ./helpers { at, loaded, loaded_by, random_load }
+import ./layout { Level, bays }
 import ./model { Model }
 
 fn words(runs: [Run]) -> Text { runs.map(part => part.text).join("").trim() }
@@ -33,6 +35,36 @@ test "the pots whose grades would change are listed" {
   expect words(side_effects(loaded(before).layout, loaded("{before}, urn I1").layout))
     == "Would help H1   Would hurt G2"
   expect side_effects(loaded(before).layout, loaded("{before}, urn A1").layout).is_empty()
+}
+
+test "the only bay that a refusal calls closed is the first closed one under the piece" (
+  seed: Int,
+  level: Level,
+) {
+  set_time_limit(120s)
+  var app = App.new(seed)
+  for (piece, place) in random_load(seed) {
+    if app.is_your_turn() {
+      app.pick(app.choices().find(piece) else panic("it isn't in your hand"))
+      first_closed = app.game.round() + 1
+      for bay in 0..bays {
+        app.cursor = Place { bay, level }
+        var page = Sheet.new()
+        draw(edit page, app)
+        (said, label) = (page.frame.text().lines()[panel_line + 2].trim(), app.cursor.label())
+        if bay >= first_closed {
+          expect said == "{label}: That bay isn't open yet. One more opens each round."
+        } else if piece is :shelf and bay + 1 == first_closed and first_closed < bays {
+          letter = "ABCDEFGHI".char_list()[first_closed]
+          expect said == "{label}: The shelf would reach into bay {letter}, which isn't open yet."
+        } else {
+          expect not said.contains("open")
+        }
+      }
+    }
+
+    app.game.play(Move { piece, place })
+  }
 }
 
 test "you're told when your pieces have nowhere to go" {
