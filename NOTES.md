@@ -12,11 +12,13 @@ None.
 6. We all start with the same pieces and take turns, and the door is bricked up only when nobody can place anything.
 7. No color or price is given away before its row of the door is down, and my takings are the sum of my pots' prices.
 8. When the other pots changed a pot's amount by 2 or more, its result tells of a change in that direction.
+9. A refusal never calls an open bay closed.
 
 ## Other rules
 - The kiln is 9 bays long and 5 levels high. Two bays are open in the first round, and one more opens each round. Gaps further back stay open for as long as they can be reached. The seed decides who goes first.
 - Everyone gets three shelves and the same six pots: two of each glaze and two of each shape. An urn is two levels tall, and never has celadon.
 - A shelf is two bays long. Each end needs the floor or a shelf one or two levels below. Posts take no room.
+- A shelf whose back end is in an open bay, and its front end in a closed one, is refused in the closed bay's name, whatever else is wrong with the place: "B3: The shelf would reach into bay C, which isn't open yet."
 - A piece is carried through gaps, sideways or up and down, and never through a shelf. An urn needs a passage two levels high. A shelf goes wherever a cup could, even down a shaft one bay wide, and both its ends have to be within reach.
 - Nobody may pass. A potter with nowhere to put a piece is skipped, and a pot that's never placed earns nothing.
 - The fire is the same in every game. A pot keeps 1/6 of the heat and 1/3 of the ash that meet it. Of the rest, a cup turns 1/4, a jar 1/2 and an urn 3/4, in equal halves, to the nearest gaps above and below in its bay. If only one side has a gap, that gets both halves, and if neither has, it all slips by.

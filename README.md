@@ -35,7 +35,7 @@ The proofs cover every call that returns. That the program never panics or hangs
 
 **Loading**
 - Every pot stands on the floor or a shelf, and every shelf has something to stand its posts on. No pot overlaps another pot, a shelf or the roof, and no shelves overlap.
-- A move is accepted exactly when the piece is in the mover's hand, its bays are open, it has room and support, and there's a way to carry it in from the door. If a place is refused, the reason is true.
+- A move is accepted exactly when the piece is in the mover's hand, its bays are open, it has room and support, and there's a way to carry it in from the door. If a place is refused, the reason is true, and a bay that it calls closed is closed.
 - A turn takes the piece that was played out of the mover's hand, and puts it in the place that was chosen. Nothing else in the kiln or in any hand changes, and a refused move changes nothing.
 - The kiln starts empty, and everyone starts with the same six pots and three shelves. Which six they are is only tested.
 - Turns go round in order, and only a potter with no move is skipped. After a turn, loading ends exactly when every bay is open and nobody has a move.
@@ -58,5 +58,5 @@ The claims read the kiln through src/grid.stet, and the flame through src/shares
 - The shapes and glazes in the deal, that the first potter has a move, and that a game ends.
 - The grades, prices and takings, which pot is given as a shield, and that causes are listed strongest first. Whole games are compared with a plain model, in src/model.tests.
 - That the opening's screen gives nothing away. Kilns that differ only in the covered pots' glazes have to look the same, colors and all. The build also stops that screen from asking the firing for results, by the limits in package.stet.
-- The wording of results, the ledger, the other screens and the keys, including which piece you're holding.
+- The wording of results and refusals, the ledger, the other screens and the keys, including which piece you're holding.
 - How well the rivals play.

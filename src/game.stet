@@ -1,7 +1,7 @@
 // The loading of one kiln: the potters' hands, whose turn it is, and when the door is bricked up.
 import random { Rng }
 import ./kiln { Kiln, Piece, Refusal, is_added, is_bare, is_kept_out_by, may_go }
-import ./layout { Layout, Place, bays, places }
+import ./layout { Bay, Layout, Place, bays, places }
 import ./pots { Glaze, Pot, Potter, Shape }
 
 const shelves_each = 3
@@ -109,11 +109,18 @@ pub fn Game.refusal(self, move: Move) -> Refusal? {
   claim match result {
     none => true
     some(:not_open) => not is_bay_open(@turns_taken, move.place.bay)
+    some(:front_not_open(front)) => move.piece is :shelf
+      and front == move.place.bay + 1
+      and is_bay_open(@turns_taken, move.place.bay)
+      and not is_bay_open(@turns_taken, front)
     some(reason) => is_kept_out_by(@kiln.layout, move.piece, move.place, reason)
   }
 
-  bays_needed = move.place.bay + if move.piece is :shelf { 2 } else { 1 }
-  if @open_bays() < min(bays_needed, bays) { return :not_open }
+  if move.place.bay >= @open_bays() { return :not_open }
+  if move.piece is :shelf and Bay.of(move.place.bay + 1) is some(front) and front >= @open_bays() {
+    return :front_not_open(front)
+  }
+
   @kiln.refusal(move.piece, move.place)
 }
 

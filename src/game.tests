@@ -23,7 +23,7 @@ test "everyone starts with the same six pots and three shelves" (seed: Int) {
 
 test "one more bay opens in each round" {
   var game = new_game(1)
-  expect game.refusal(Move { piece: :shelf, place: at("B2") }) == :not_open
+  expect game.refusal(Move { piece: :shelf, place: at("B2") }) == :front_not_open(at("C2").bay)
   for label in ["A2", "A3", "A4"] {
     expect game.refusal(Move { piece: game.hand(game.mover())[0], place: at("C1") }) == :not_open
     game.play(Move { piece: :shelf, place: at(label) })

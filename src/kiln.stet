@@ -1,18 +1,32 @@
 // A kiln that's being loaded, and the rules for where a piece may go.
 import ./grid { fits, is_empty, is_solid }
-import ./layout { Bay, Layout, Level, Place, bays, levels }
+import ./layout { Bay, Layout, Level, Place, bay_letter, bays, levels }
 import ./pots { Pot }
 import ./reach { Routes, are_exact, can_reach, find_routes }
 
 pub type Piece = pot(Pot) | shelf
 
-pub table Refusal | message: Str {
-  no_room         | "There's no room for it here."
-  unsupported     | "A pot needs the floor or a shelf under it."
-  no_posts        | "Each end needs the floor or a shelf one or two levels below."
-  out_of_reach    | "It can't be carried here from the door any more."
-  not_open        | "That bay isn't open yet. One more opens each round."
-  not_in_hand     | "That piece isn't in your hand."
+pub type Refusal =
+  | no_room
+  | unsupported
+  | no_posts
+  | out_of_reach
+  | not_open
+  // A shelf's back end is in an open bay, but its front end is in this closed one.
+  | front_not_open(Bay)
+  | not_in_hand
+
+pub fn Refusal.message(self) -> Text {
+  match self {
+    :no_room => "There's no room for it here."
+    :unsupported => "A pot needs the floor or a shelf under it."
+    :no_posts => "Each end needs the floor or a shelf one or two levels below."
+    :out_of_reach => "It can't be carried here from the door any more."
+    :not_open => "That bay isn't open yet. One more opens each round."
+    :front_not_open(bay) =>
+      "The shelf would reach into bay {bay_letter(bay)}, which isn't open yet."
+    :not_in_hand => "That piece isn't in your hand."
+  }
 }
 
 spec fn pot_stands(layout: Layout, bay: Bay, level: Level) -> Bool {
@@ -86,7 +100,7 @@ pub spec fn is_kept_out_by(layout: Layout, piece: Piece, place: Place, reason: R
     :unsupported => piece is :pot(_) and not is_held_up(layout, piece, place)
     :no_posts => piece is :shelf and not is_held_up(layout, piece, place)
     :out_of_reach => not can_be_carried(layout, piece, place)
-    :not_open | :not_in_hand => false
+    :not_open | :front_not_open(_) | :not_in_hand => false
   }
 }
 

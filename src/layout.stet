@@ -19,8 +19,10 @@ pub proof fn every_place_is_listed() {
   claim every place: Place { places.count_of(place) == 1 }
 }
 
+pub fn bay_letter(bay: Bay) -> Char { Char(u8(65 + bay)) }
+
 // The name that a player sees, from A1 to I5.
-pub fn Place.label(self) -> Text { "{Char(u8(65 + @bay))}{@level + 1}" }
+pub fn Place.label(self) -> Text { "{bay_letter(@bay)}{@level + 1}" }
 
 pub data Layout {
   // Each pot is recorded at its foot.

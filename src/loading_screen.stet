@@ -16,7 +16,7 @@ pub fn draw(edit sheet: Sheet, app: App) {
   if app.proposal() is some(move) {
     sheet.line(1, panel_line + 1, [run(advice(move.piece), faint)])
     if app.game.refusal(move) is some(reason) {
-      sheet.line(1, panel_line + 2, [run("{move.place.label()}: {reason.message}", bad)])
+      sheet.line(1, panel_line + 2, [run("{move.place.label()}: {reason.message()}", bad)])
     }
 
     if app.preview() is some(preview) {
