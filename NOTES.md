@@ -1,18 +1,24 @@
 # Notes
 
 ## Open questions
-None.
+- In a season, does the takings page still name a winner of the firing, and by what? The ticket doesn't say. For now it does, and counts orders as well as takings, so that it names whoever gained the most money.
 
 ## Rules that must always hold
 1. Nothing floats, and no two things share a place: each pot stands on the floor or a shelf, and each shelf on posts.
 2. A piece goes only where it can still be carried from the door, and my rivals obey the same rules as I do.
 3. Heat and ash divide in whole units, and none is made or lost on the way to the chimney.
-4. Only the final layout decides a firing. Who owns a pot, the order of loading and luck play no part.
+4. Only the final layout and the wood decide a firing. Who owns a pot, the order of loading and luck play no part.
 5. A pot that a result names really did shelter that pot or turn flame toward it, singly or together with others, and no result lists a pot twice.
 6. We all start with the same pieces and take turns, and the door is bricked up only when nobody can place anything.
 7. No color or price is given away before its row of the door is down, and my takings are the sum of my pots' prices.
 8. When the other pots changed a pot's amount by 2 or more, its result tells of a change in that direction.
 9. A refusal never calls an open bay closed.
+10. A potter's money is exactly their takings plus their orders, each counted once.
+11. Every dollar offered for orders is paid to one pot that earned it, still on offer, or lapsed at the season's end.
+12. Nothing tells who fills an order until the last row is down.
+13. No wood burns twice in a season.
+14. Leaving and coming back changes nothing: the same choices bring the same deals, orders and rivals' replies. Being killed loses one step at most.
+15. A file that doesn't hold a season that the rules allow is never played from, and is left untouched.
 
 ## Other rules
 - The kiln is 9 bays long and 5 levels high. Two bays are open in the first round, and one more opens each round. Gaps further back stay open for as long as they can be reached. The seed decides who goes first.
@@ -21,7 +27,7 @@ None.
 - A shelf whose back end is in an open bay, and its front end in a closed one, is refused in the closed bay's name, whatever else is wrong with the place: "B3: The shelf would reach into bay C, which isn't open yet."
 - A piece is carried through gaps, sideways or up and down, and never through a shelf. An urn needs a passage two levels high. A shelf goes wherever a cup could, even down a shaft one bay wide, and both its ends have to be within reach.
 - Nobody may pass. A potter with nowhere to put a piece is skipped, and a pot that's never placed earns nothing.
-- The fire is the same in every game. A pot keeps 1/6 of the heat and 1/3 of the ash that meet it. Of the rest, a cup turns 1/4, a jar 1/2 and an urn 3/4, in equal halves, to the nearest gaps above and below in its bay. If only one side has a gap, that gets both halves, and if neither has, it all slips by.
+- A game outside a season burns mixed wood, and has no orders. With any wood, a pot keeps 1/6 of the heat and 1/3 of the ash that meet it. Of the rest, a cup turns 1/4, a jar 1/2 and an urn 3/4, in equal halves, to the nearest gaps above and below in its bay. If only one side has a gap, that gets both halves, and if neither has, it all slips by.
 - Turned flame passes shelves and other pots on its way to a gap. Shelves stop only the drift, by which 1/12 of the heat rises a level in each bay and 1/5 of the ash sinks.
 - Every share is rounded down, and the remainder stays in its stream.
 - An urn is graded by the stronger of its two levels. Celadon is shielded only if the very next pot toward the door on its level is bigger, and within two bays.
@@ -31,5 +37,13 @@ None.
 - Each list in a result names the strongest pot first. Ties go to the pot nearer the back, and then to the lower. Pots are given by owner, shape and place. If those wouldn't all fit, both lists go by place alone, and no name is dropped.
 - A result may name a pot that's still behind the bricks, by owner, shape and place.
 - An urn's color and price show when its foot is uncovered. Potters who tie share the win.
-- Mei plays for her own takings, and Bruno also likes to spoil other people's. Their skill can be changed at any time, and carries over to the next firing.
-- Nothing is saved, and q quits at once.
+- Mei plays for her own takings and orders, and Bruno also likes to spoil other people's. Their skill can be changed at any time, and carries over to the next firing and the next season.
+- Nothing is saved outside a season, and q quits at once.
+- A rival picks an unused wood at random, by the seed. Whoever picks, the wood becomes a step at the Enter that starts the loading.
+- An order's shape is that of one of the two pots dealt with its glaze, each as likely as the other.
+- The sums above the opening door are takings alone. A firing's takings and orders show as money on the next season page.
+- Lighting the fire and turning to the takings aren't steps. So you come back to the loaded kiln if no row was down, and to the open kiln if you left at the takings. Turning to the season's last page is a step.
+- The seed of a new season comes from the seed of the one before it.
+- A saved season is allowed if each step was legal when it was taken. A rival's wood or move needn't be the one that they'd have chosen.
+- A save that failed is tried again at the next step, and not on quitting.
+- If two games play from one file at once, it holds the whole season of whichever saved last.
