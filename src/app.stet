@@ -1,7 +1,7 @@
 // The state of the interface, and what the player can do to it.
 import random { Rng }
 import ./firing { recipe }
-import ./flame { Element }
+import ./flame { Element, Wood }
 import ./game { Game, Move, is_legal }
 import ./kiln { Piece, is_added }
 import ./layout { Bay, Layout, Level, Place, places }
@@ -21,6 +21,7 @@ pub data App {
   // The game waits while the rules cover it.
   is_showing_rules: Bool = true,
   game: Game,
+  wood: Wood = :mixed,
   rng: Rng,
   skill: Skill = :apprentice,
   cursor: Place = Place { bay: 0, level: 0 },
@@ -128,7 +129,7 @@ pub fn App.place_piece(edit self) {
 pub fn App.play_rival(edit self) {
   claim @game.hand(:you) == (old @game).hand(:you)
 
-  if @is_rivals_turn() { @play(rivals.choose(@game, @skill, edit @rng)) }
+  if @is_rivals_turn() { @play(rivals.choose(@game, @wood, @skill, edit @rng)) }
 }
 
 fn App.play(edit self, move: Move) {
@@ -155,10 +156,10 @@ pub fn App.stoke(edit self) {
 
 pub fn App.let_cool(edit self) {
   claim if old @stage is :firing(_) {
-    @stage is :opening(door) and door.is_of(@game.kiln.layout) and door.rows_down == 0
+    @stage is :opening(door) and door.is_of(@game.kiln.layout, @wood) and door.rows_down == 0
   }
 
-  if @stage is :firing(_) { @stage = :opening(Opening.new(@game.kiln.layout)) }
+  if @stage is :firing(_) { @stage = :opening(Opening.new(@game.kiln.layout, @wood)) }
 }
 
 // Takes down a row, and points at the best pot behind it.

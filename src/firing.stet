@@ -1,5 +1,5 @@
 // What a firing does to each pot: its grade, its price, and which other pots are the cause.
-import ./flame { Element, Flow, follow }
+import ./flame { Element, Flow, Wood, follow }
 import ./grid { filler, only_these, without_pot }
 import ./layout { Bay, Layout, Place, bays, every_place_is_listed, levels, places }
 import ./pots { Glaze, Grade, Pot, Potter }
@@ -11,19 +11,19 @@ pub const shield_range = 2
 // A result says nothing of a change in heat or ash that's less than this.
 const noticeable = 2
 
-pub data Firing { heat: Flow, ash: Flow }
+pub data Firing { wood: Wood, heat: Flow, ash: Flow }
 
-spec fn is_firing_of(layout: Layout, firing: Firing) -> Bool {
+spec fn is_firing_of(layout: Layout, wood: Wood, firing: Firing) -> Bool {
   every bay in 0..bays {
-    firing.heat.arriving[bay][..] == streams_into(layout, :heat, bay)
-      and firing.ash.arriving[bay][..] == streams_into(layout, :ash, bay)
+    firing.heat.arriving[bay][..] == streams_into(layout, wood, :heat, bay)
+      and firing.ash.arriving[bay][..] == streams_into(layout, wood, :ash, bay)
   }
 }
 
-pub fn fire(layout: Layout) -> Firing uses nothing {
-  claim is_firing_of(layout, result)
+pub fn fire(layout: Layout, wood: Wood) -> Firing uses nothing {
+  claim result.wood == wood and is_firing_of(layout, wood, result)
 
-  Firing { heat: follow(layout, :heat), ash: follow(layout, :ash) }
+  Firing { wood, heat: follow(layout, wood, :heat), ash: follow(layout, wood, :ash) }
 }
 
 pub fn Firing.flow(self, element: Element) -> read Flow {
@@ -90,9 +90,9 @@ fn find_shield(layout: Layout, pot: Pot, place: Place) -> Place? {
 pub data Outcome { place: Place, pot: Pot, amount: Size, shield: Place?, grade: Grade }
 
 // The heat that this pot gets here, or the ash for an ash glaze. An urn gets its stronger level's.
-spec fn amount_at(layout: Layout, pot: Pot, place: Place) -> Int {
+spec fn amount_at(layout: Layout, wood: Wood, pot: Pot, place: Place) -> Int {
   opaque
-  streams = streams_into(layout, if pot.glaze is :ash { :ash } else { :heat }, place.bay)
+  streams = streams_into(layout, wood, if pot.glaze is :ash { :ash } else { :heat }, place.bay)
   neck = if pot.shape is :urn { streams.get(place.level + 1) else 0 } else { 0 }
   max(streams[place.level], neck)
 }
@@ -105,20 +105,20 @@ spec fn is_shielded(layout: Layout, pot: Pot, place: Place) -> Bool {
     and (pot.shape, other.shape) is (:cup, :jar) | (:cup, :urn) | (:jar, :urn)
 }
 
-// Whether this is how a pot in this layout comes out.
-pub spec fn is_outcome(layout: Layout, outcome: Outcome) -> Bool {
+// Whether this is how a pot in this layout comes out, with this wood.
+pub spec fn is_outcome(layout: Layout, wood: Wood, outcome: Outcome) -> Bool {
   opaque
   (pot, place) = (outcome.pot, outcome.place)
   layout.pots[place.bay][place.level] == pot
-    and outcome.amount == amount_at(layout, pot, place)
+    and outcome.amount == amount_at(layout, wood, pot, place)
     and (outcome.shield is not none) == is_shielded(layout, pot, place)
     and outcome.grade == grade_for(pot.glaze, outcome.amount, outcome.shield is not none)
 }
 
 // Whether these are true outcomes, with one for each pot whose foot is on this level or higher.
-pub spec fn are_outcomes(layout: Layout, lowest: Int, listed: [Outcome]) -> Bool {
+pub spec fn are_outcomes(layout: Layout, wood: Wood, lowest: Int, listed: [Outcome]) -> Bool {
   (every outcome in listed {
-    is_outcome(layout, outcome) and outcome.place.level >= lowest
+    is_outcome(layout, wood, outcome) and outcome.place.level >= lowest
   })
     and every place: Place {
       has_pot = layout.pots[place.bay][place.level] is not none and place.level >= lowest
@@ -141,9 +141,11 @@ pub fn Outcome.conditions(self) -> Text {
 
 // Returns how the pot whose foot is here comes out, or none if there isn't one.
 pub fn Firing.outcome(self, layout: Layout, place: Place) -> Outcome? {
-  proved require is_firing_of(layout, self)
+  proved require is_firing_of(layout, @wood, self)
   claim (result is none) == (layout.pots[place.bay][place.level] is none)
-  claim if result is some(outcome) { outcome.place == place and is_outcome(layout, outcome) }
+  claim if result is some(outcome) {
+    outcome.place == place and is_outcome(layout, @wood, outcome)
+  }
 
   pot = try layout.pot_at(place)
   amount = exposure(@flow(recipe(pot.glaze).element), pot, place)
@@ -152,11 +154,11 @@ pub fn Firing.outcome(self, layout: Layout, place: Place) -> Outcome? {
 }
 
 // Fires the kiln, and returns how each pot comes out, from the back to the door.
-pub fn outcomes(layout: Layout) -> List<Outcome> uses nothing {
-  claim are_outcomes(layout, 0, result)
+pub fn outcomes(layout: Layout, wood: Wood) -> List<Outcome> uses nothing {
+  claim are_outcomes(layout, wood, 0, result)
 
   proof every_place_is_listed()
-  firing = fire(layout)
+  firing = fire(layout, wood)
   var found = List<Outcome>()
   for done, place in places {
     invariant every other: Place {
@@ -183,59 +185,71 @@ pub fn takings(sold: [Outcome], potter: Potter) -> Int {
 pub data Cause { place: Place, pot: Pot, change: Int }
 
 // How much more the outcome's pot gets than it would if the pot in this place were left out.
-spec fn change_by(layout: Layout, outcome: Outcome, other: Place) -> Int {
-  amount_at(layout, outcome.pot, outcome.place)
-    - amount_at(without_pot(layout, other), outcome.pot, outcome.place)
+spec fn change_by(layout: Layout, wood: Wood, outcome: Outcome, other: Place) -> Int {
+  amount_at(layout, wood, outcome.pot, outcome.place)
+    - amount_at(without_pot(layout, other), wood, outcome.pot, outcome.place)
 }
 
 // What the outcome's pot would get with the same shelves, and only the pot in this place for
 // company. Given its own place, that's what it would get alone.
-spec fn amount_with(layout: Layout, outcome: Outcome, other: Place) -> Int {
-  amount_at(only_these(layout, outcome.place, other), outcome.pot, outcome.place)
+spec fn amount_with(layout: Layout, wood: Wood, outcome: Outcome, other: Place) -> Int {
+  amount_at(only_these(layout, outcome.place, other), wood, outcome.pot, outcome.place)
 }
 
 // How much more it would get with the pot in this place than it would alone.
-spec fn paired_change(layout: Layout, outcome: Outcome, other: Place) -> Int {
-  amount_with(layout, outcome, other) - amount_with(layout, outcome, outcome.place)
+spec fn paired_change(layout: Layout, wood: Wood, outcome: Outcome, other: Place) -> Int {
+  amount_with(layout, wood, outcome, other) - amount_with(layout, wood, outcome, outcome.place)
 }
 
 spec fn is_another_pot(layout: Layout, outcome: Outcome, place: Place) -> Bool {
   place != outcome.place and layout.pots[place.bay][place.level] is not none
 }
 
-spec fn is_single_cause(layout: Layout, outcome: Outcome, place: Place) -> Bool {
-  is_another_pot(layout, outcome, place) and change_by(layout, outcome, place).abs() >= 2
+spec fn is_single_cause(layout: Layout, wood: Wood, outcome: Outcome, place: Place) -> Bool {
+  is_another_pot(layout, outcome, place) and change_by(layout, wood, outcome, place).abs() >= 2
 }
 
 // Whether this pot, as the only other one, would move the amount by 2 or more the way `change`
 // goes.
-spec fn is_joint_cause(layout: Layout, outcome: Outcome, change: Int, place: Place) -> Bool {
-  paired = paired_change(layout, outcome, place)
+spec fn is_joint_cause(
+  layout: Layout,
+  wood: Wood,
+  outcome: Outcome,
+  change: Int,
+  place: Place,
+) -> Bool {
+  paired = paired_change(layout, wood, outcome, place)
   is_another_pot(layout, outcome, place) and if change < 0 { paired <= -2 } else { paired >= 2 }
 }
 
-spec fn names_singly(layout: Layout, outcome: Outcome, named: [Cause]) -> Bool {
+spec fn names_singly(layout: Layout, wood: Wood, outcome: Outcome, named: [Cause]) -> Bool {
   (every cause in named {
-    is_single_cause(layout, outcome, cause.place)
+    is_single_cause(layout, wood, outcome, cause.place)
       and layout.pots[cause.place.bay][cause.place.level] == cause.pot
-      and cause.change == change_by(layout, outcome, cause.place)
+      and cause.change == change_by(layout, wood, outcome, cause.place)
   })
     and every place: Place {
-      if is_single_cause(layout, outcome, place) {
+      if is_single_cause(layout, wood, outcome, place) {
         any cause in named { cause.place == place }
       }
     }
 }
 
-spec fn names_together(layout: Layout, outcome: Outcome, change: Int, named: [Cause]) -> Bool {
+spec fn names_together(
+  layout: Layout,
+  wood: Wood,
+  outcome: Outcome,
+  change: Int,
+  named: [Cause],
+) -> Bool {
   (every cause in named {
-    is_joint_cause(layout, outcome, change, cause.place)
-      and not is_single_cause(layout, outcome, cause.place)
+    is_joint_cause(layout, wood, outcome, change, cause.place)
+      and not is_single_cause(layout, wood, outcome, cause.place)
       and layout.pots[cause.place.bay][cause.place.level] == cause.pot
   })
     and every place: Place {
-      if is_joint_cause(layout, outcome, change, place)
-          and not is_single_cause(layout, outcome, place) {
+      if is_joint_cause(layout, wood, outcome, change, place)
+          and not is_single_cause(layout, wood, outcome, place) {
         any cause in named { cause.place == place }
       }
     }
@@ -248,20 +262,22 @@ spec fn times_named(named: [Cause], place: Place) -> Int {
 // No pot is thanked or blamed for what happened beside it, or before the flame got to it.
 pub proof fn causes_are_nearer_the_fire(
   layout: Layout,
+  wood: Wood,
   outcome: Outcome,
   change: Int,
   place: Place,
 ) {
   require place.bay <= outcome.place.bay
-  claim not is_single_cause(layout, outcome, place)
-  claim not is_joint_cause(layout, outcome, change, place)
+  claim not is_single_cause(layout, wood, outcome, place)
+  claim not is_joint_cause(layout, wood, outcome, change, place)
 
   here = outcome.place
   element: Element = if outcome.pot.glaze is :ash { :ash } else { :heat }
-  only_shapes_ahead_matter(layout, without_pot(layout, place), element, here.bay)
+  only_shapes_ahead_matter(layout, without_pot(layout, place), wood, element, here.bay)
   only_shapes_ahead_matter(
     only_these(layout, here, here),
     only_these(layout, here, place),
+    wood,
     element,
     here.bay,
   )
@@ -283,15 +299,15 @@ spec fn tells_of(given: Credit, sign: Int) -> Bool {
 // Pots in a row cover for each other, so leaving out one at a time can miss a great deal of
 // shelter. So the pot is also compared with itself alone in the kiln, and that change is given if
 // no single cause goes the same way.
-pub fn credit(layout: Layout, outcome: Outcome) -> Credit uses nothing {
-  proved require is_outcome(layout, outcome)
-  spec by_all = outcome.amount - amount_with(layout, outcome, outcome.place)
+pub fn credit(layout: Layout, wood: Wood, outcome: Outcome) -> Credit uses nothing {
+  proved require is_outcome(layout, wood, outcome)
+  spec by_all = outcome.amount - amount_with(layout, wood, outcome, outcome.place)
 
-  claim names_singly(layout, outcome, result.singly)
+  claim names_singly(layout, wood, outcome, result.singly)
   claim if result.together is some(together) {
     together.change == by_all
       and by_all.abs() >= 2
-      and names_together(layout, outcome, by_all, together.named)
+      and names_together(layout, wood, outcome, by_all, together.named)
       and every cause in result.singly { cause.change.sign() != by_all.sign() }
   }
 
@@ -305,25 +321,32 @@ pub fn credit(layout: Layout, outcome: Outcome) -> Credit uses nothing {
     jointly + times_named(result.singly, place) <= 1
   }
 
-  singly = causes(layout, outcome)
-  alone = amount_in(keeping_only(layout, outcome.place, outcome.place), outcome)
+  singly = causes(layout, wood, outcome)
+  alone = amount_in(keeping_only(layout, outcome.place, outcome.place), wood, outcome)
   change = outcome.amount - alone
   if change.abs() < noticeable or singly.any(cause => cause.change.sign() == change.sign()) {
     return Credit { singly }
   }
 
   Credit {
-    together: Together { change, named: joint_causes(layout, outcome, alone, singly) },
+    together: Together { change, named: joint_causes(layout, wood, outcome, alone, singly) },
     singly,
   }
 }
 
 // Finds the pots that would each move the amount the way that they all did, as the only other pot,
 // and leaves out those that are named singly. The strongest comes first.
-fn joint_causes(layout: Layout, outcome: Outcome, alone: Size, singly: [Cause]) -> List<Cause> {
-  proved require alone == amount_with(layout, outcome, outcome.place) and alone != outcome.amount
-  proved require names_singly(layout, outcome, singly)
-  claim names_together(layout, outcome, outcome.amount - alone, result)
+fn joint_causes(
+  layout: Layout,
+  wood: Wood,
+  outcome: Outcome,
+  alone: Size,
+  singly: [Cause],
+) -> List<Cause> {
+  proved require alone == amount_with(layout, wood, outcome, outcome.place)
+    and alone != outcome.amount
+  proved require names_singly(layout, wood, outcome, singly)
+  claim names_together(layout, wood, outcome, outcome.amount - alone, result)
   claim every place: Place { times_named(result, place) <= 1 }
 
   proof every_place_is_listed()
@@ -331,13 +354,13 @@ fn joint_causes(layout: Layout, outcome: Outcome, alone: Size, singly: [Cause]) 
   var joint = List<Cause>()
   for done, place in places {
     invariant every other: Place {
-      is_named = is_joint_cause(layout, outcome, change, other)
-        and not is_single_cause(layout, outcome, other)
+      is_named = is_joint_cause(layout, wood, outcome, change, other)
+        and not is_single_cause(layout, wood, outcome, other)
       times_named(joint, other) == if is_named { places[..done].count_of(other) } else { 0 }
     }
 
     if singly.any(single => single.place == place) { continue }
-    cause = paired_cause_at(layout, outcome, alone, place) else continue
+    cause = paired_cause_at(layout, wood, outcome, alone, place) else continue
     if cause.change.sign() == change.sign() { joint.push(cause) }
   }
 
@@ -346,9 +369,9 @@ fn joint_causes(layout: Layout, outcome: Outcome, alone: Size, singly: [Cause]) 
 }
 
 // Finds the causes by firing the kiln again without each other pot. The strongest comes first.
-pub fn causes(layout: Layout, outcome: Outcome) -> List<Cause> uses nothing {
-  proved require is_outcome(layout, outcome)
-  claim names_singly(layout, outcome, result)
+pub fn causes(layout: Layout, wood: Wood, outcome: Outcome) -> List<Cause> uses nothing {
+  proved require is_outcome(layout, wood, outcome)
+  claim names_singly(layout, wood, outcome, result)
   claim every place: Place { times_named(result, place) <= 1 }
 
   proof every_place_is_listed()
@@ -356,23 +379,27 @@ pub fn causes(layout: Layout, outcome: Outcome) -> List<Cause> uses nothing {
   for done, place in places {
     invariant every other: Place {
       times_named(found, other)
-        == if is_single_cause(layout, outcome, other) { places[..done].count_of(other) } else { 0 }
+        == if is_single_cause(layout, wood, outcome, other) {
+          places[..done].count_of(other)
+        } else {
+          0
+        }
     }
 
-    if cause_at(layout, outcome, place) is some(cause) { found.push(cause) }
+    if cause_at(layout, wood, outcome, place) is some(cause) { found.push(cause) }
   }
 
   found.sorted_by(cause => -cause.change.abs())
 }
 
-fn cause_at(layout: Layout, outcome: Outcome, place: Place) -> Cause? {
-  claim if is_outcome(layout, outcome) {
+fn cause_at(layout: Layout, wood: Wood, outcome: Outcome, place: Place) -> Cause? {
+  claim if is_outcome(layout, wood, outcome) {
     match result {
-      none => not is_single_cause(layout, outcome, place)
-      some(cause) => is_single_cause(layout, outcome, place)
+      none => not is_single_cause(layout, wood, outcome, place)
+      some(cause) => is_single_cause(layout, wood, outcome, place)
         and cause.place == place
         and layout.pots[place.bay][place.level] == cause.pot
-        and cause.change == change_by(layout, outcome, place)
+        and cause.change == change_by(layout, wood, outcome, place)
     }
   }
 
@@ -380,13 +407,19 @@ fn cause_at(layout: Layout, outcome: Outcome, place: Place) -> Cause? {
   pot = try layout.pot_at(place)
   var without = copy layout
   without.pots[place.bay][place.level] = none
-  change = outcome.amount - amount_in(without, outcome)
+  change = outcome.amount - amount_in(without, wood, outcome)
   if change.abs() >= noticeable { Cause { place, pot, change } } else { none }
 }
 
 // Returns what the pot in this place would do as the only other pot.
-fn paired_cause_at(layout: Layout, outcome: Outcome, alone: Size, place: Place) -> Cause? {
-  spec paired = amount_with(layout, outcome, place) - alone
+fn paired_cause_at(
+  layout: Layout,
+  wood: Wood,
+  outcome: Outcome,
+  alone: Size,
+  place: Place,
+) -> Cause? {
+  spec paired = amount_with(layout, wood, outcome, place) - alone
   claim (result is not none) == (is_another_pot(layout, outcome, place) and paired.abs() >= 2)
   claim if result is some(cause) {
     cause.place == place
@@ -396,15 +429,15 @@ fn paired_cause_at(layout: Layout, outcome: Outcome, alone: Size, place: Place) 
 
   if place == outcome.place { return none }
   pot = try layout.pot_at(place)
-  change = amount_in(keeping_only(layout, outcome.place, place), outcome) - alone
+  change = amount_in(keeping_only(layout, outcome.place, place), wood, outcome) - alone
   if change.abs() >= noticeable { Cause { place, pot, change } } else { none }
 }
 
 // Returns the heat or ash that this outcome's pot would get in another layout.
-fn amount_in(layout: Layout, outcome: Outcome) -> Size {
-  claim result == amount_at(layout, outcome.pot, outcome.place)
+fn amount_in(layout: Layout, wood: Wood, outcome: Outcome) -> Size {
+  claim result == amount_at(layout, wood, outcome.pot, outcome.place)
 
-  exposure(follow(layout, recipe(outcome.pot.glaze).element), outcome.pot, outcome.place)
+  exposure(follow(layout, wood, recipe(outcome.pot.glaze).element), outcome.pot, outcome.place)
 }
 
 // Returns the same shelves, with only the pots in these two places, which may be the same.

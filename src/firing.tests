@@ -4,11 +4,11 @@ import ./model { Model }
 
 fn outcome_in(steps: Str, label: Str) -> Outcome {
   layout = loaded(steps).layout
-  fire(layout).outcome(layout, at(label)) else panic("there's no pot on {label}")
+  fire(layout, :mixed).outcome(layout, at(label)) else panic("there's no pot on {label}")
 }
 
 fn named(steps: Str, label: Str) -> List<Text> {
-  causes(loaded(steps).layout, outcome_in(steps, label))
+  causes(loaded(steps).layout, :mixed, outcome_in(steps, label))
     .map(cause => "{cause.place.label()} {cause.change}")
 }
 
@@ -50,21 +50,22 @@ test "the strongest cause is named first" {
   expect named("cup F1, cup G1, urn H1", "F1").map(name => name.first_bytes(2)) == ["H1", "G1"]
 }
 
-test "only a pot nearer the fire is ever a cause" (attempts: List<(Piece, Place)>) {
+test "only a pot nearer the fire is ever a cause" (attempts: List<(Piece, Place)>, wood: Wood) {
   layout = loaded_by(attempts).layout
-  for outcome in outcomes(layout) {
-    expect causes(layout, outcome).all(cause => cause.place.bay > outcome.place.bay)
+  for outcome in outcomes(layout, wood) {
+    expect causes(layout, wood, outcome).all(cause => cause.place.bay > outcome.place.bay)
   }
 }
 
 test "takings add up each potter's own pots" {
-  sold = outcomes(loaded("cup H1, urn I1").layout)
+  sold = outcomes(loaded("cup H1, urn I1").layout, :mixed)
   expect Potter.all.map(potter => takings(sold, potter)) == [18, 0, 30]
-  expect takings(outcomes(Layout {}), :you) == 0
+  expect takings(outcomes(Layout {}, :mixed), :you) == 0
 }
 
 test "a pot is named exactly when leaving it out of the load makes a difference" (
   attempts: List<(Piece, Place)>,
+  wood: Wood,
 ) {
   var steps = List<(Piece, Place)>(), kiln = Kiln.new()
   for (piece, place) in attempts {
@@ -72,11 +73,11 @@ test "a pot is named exactly when leaving it out of the load makes a difference"
     steps.push((piece, place))
   }
 
-  for outcome in outcomes(kiln.layout) {
-    found = causes(kiln.layout, outcome)
+  for outcome in outcomes(kiln.layout, wood) {
+    found = causes(kiln.layout, wood, outcome)
     for (piece, place) in steps {
       if piece is :shelf or place == outcome.place { continue }
-      other_load = outcomes(loaded_by(steps.filter(step => step != (piece, place))).layout)
+      other_load = outcomes(loaded_by(steps.filter(step => step != (piece, place))).layout, wood)
       without =
         other_load.first_where(other => other.place == outcome.place) else panic("it's gone")
       change = outcome.amount - without.amount
@@ -86,9 +87,9 @@ test "a pot is named exactly when leaving it out of the load makes a difference"
   }
 }
 
-test "a full kiln's results and takings are the plain model's" (seed: Int) {
+test "a full kiln's results and takings are the plain model's" (seed: Int, wood: Wood) {
   for steps in full_loads(seed) {
-    (sold, model) = (outcomes(loaded_by(steps).layout), Model(steps))
+    (sold, model) = (outcomes(loaded_by(steps).layout, wood), Model(steps, wood))
     expect sold.map(outcome => (outcome.place, outcome.pot)) == model.pots()
 
     var earned = [0, 0, 0]
@@ -135,10 +136,28 @@ fn plain_credit(model: Model, place: Place, pot: Pot) -> Credit {
   Credit { together: Together { change: amount - alone, named: joint }, singly: missed }
 }
 
-test "a full kiln's results name the pots that the plain model does, in its order" (seed: Int) {
+test "a full kiln's results name the pots that the plain model does, in its order" (
+  seed: Int,
+  wood: Wood,
+) {
   steps = random_load(seed)
-  (layout, model) = (loaded_by(steps).layout, Model(steps))
-  for outcome in outcomes(layout) {
-    expect credit(layout, outcome) == plain_credit(model, outcome.place, outcome.pot)
+  (layout, model) = (loaded_by(steps).layout, Model(steps, wood))
+  for outcome in outcomes(layout, wood) {
+    expect credit(layout, wood, outcome) == plain_credit(model, outcome.place, outcome.pot)
   }
+}
+
+// How each pot in the ticket's first kiln comes out, and then what the cup owes to the others.
+fn three_pots_with(wood: Wood) -> List<Text> {
+  layout = loaded("cup F1, jar G1, urn I1").layout
+  sold = outcomes(layout, wood)
+  sold.map(outcome => "{outcome.amount} {outcome.grade.name}")
+    + credit(layout, wood, sold[0]).singly.map(cause => "{cause.place.label()} {cause.change}")
+}
+
+test "the wood changes the amounts, the grades and the causes" {
+  expect three_pots_with(:mixed) == ["7 prize", "5 spoiled", "70 fine", "I1 -17", "G1 -5"]
+  expect three_pots_with(:oak) == ["9 fine", "4 spoiled", "85 fine", "I1 -19", "G1 -7"]
+  expect three_pots_with(:pine) == ["5 prize", "11 spoiled", "50 plain", "I1 -9", "G1 -5"]
+  expect three_pots_with(:apple) == ["5 prize", "10 spoiled", "60 fine", "I1 -9", "G1 -5"]
 }

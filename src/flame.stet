@@ -9,9 +9,21 @@ pub type Streams = [Size; levels]
 
 // A pot keeps one part in `kept_one_in` of what meets it, and one part in `drifts_one_in` moves a
 // level in each bay. Heat drifts up, and ash drifts down.
-pub table Element | from_firebox: Streams | kept_one_in: Int | drifts_one_in: Int | drift: Int {
-  heat            | [70, 70, 60, 50, 40]  | 6                | 12                 | 1
-  ash             | [10, 20, 30, 40, 40]  | 3                | 5                  | -1
+pub table Element | kept_one_in: Int | drifts_one_in: Int | drift: Int {
+  heat            | 6                | 12                 | 1
+  ash             | 3                | 5                  | -1
+}
+
+// What enters at the door.
+pub table Wood | heat: Streams        | ash: Streams {
+  mixed        | [70, 70, 60, 50, 40] | [10, 20, 30, 40, 40]
+  oak          | [85, 85, 80, 60, 40] | [10, 10, 20, 30, 40]
+  pine         | [40, 50, 60, 70, 80] | [30, 35, 45, 50, 40]
+  apple        | [40, 60, 60, 40, 20] | [30, 30, 30, 30, 30]
+}
+
+pub fn Wood.gives(self, element: Element) -> Streams {
+  if element is :heat { @heat } else { @ash }
 }
 
 pub data Flow {
@@ -35,9 +47,9 @@ spec fn has_a_pot(layout: Layout, bay: Bay) -> Bool {
 }
 
 // Follows the heat or the ash through the kiln.
-pub fn follow(layout: Layout, element: Element) -> Flow uses nothing {
+pub fn follow(layout: Layout, wood: Wood, element: Element) -> Flow uses nothing {
   // Nothing is made or lost: what comes into a bay is kept by its pots or goes on.
-  claim result.arriving[bays - 1] == element.from_firebox
+  claim result.arriving[bays - 1] == wood.gives(element)
   claim every bay in 0..bays {
     total(result.arriving[bay]) == result.kept[bay] + total(leaving(result, bay))
   }
@@ -46,19 +58,19 @@ pub fn follow(layout: Layout, element: Element) -> Flow uses nothing {
 
   // Each stream is exactly what the rules give it.
   claim every bay in 0..bays {
-    result.arriving[bay][..] == streams_into(layout, element, bay)
+    result.arriving[bay][..] == streams_into(layout, wood, element, bay)
   }
 
-  claim result.chimney[..] == streams_into(layout, element, -1)
+  claim result.chimney[..] == streams_into(layout, wood, element, -1)
 
-  var flow = Flow {}, streams = element.from_firebox
+  var flow = Flow {}, streams = wood.gives(element)
   for bay in reverse 0..bays {
     invariant every done in bay..bays {
       total(flow.arriving[done])
         == flow.kept[done] + total(if done == bay { streams } else { flow.arriving[done - 1] })
     }
 
-    invariant streams[..] == streams_into(layout, element, bay - 1)
+    invariant streams[..] == streams_into(layout, wood, element, bay - 1)
 
     flow.arriving[bay] = streams
     (passed, kept) = meet_pots(layout, element, bay, streams)

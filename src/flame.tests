@@ -7,14 +7,14 @@ import ./pots { Pot }
 const by_door = bays - 1
 
 test "heat rises and ash sinks" {
-  expect follow(Layout {}, :heat).arriving[by_door - 1] == [65, 70, 60, 51, 44]
-  expect follow(Layout {}, :ash).arriving[by_door - 1] == [14, 22, 32, 40, 32]
+  expect follow(Layout {}, :mixed, :heat).arriving[by_door - 1] == [65, 70, 60, 51, 44]
+  expect follow(Layout {}, :mixed, :ash).arriving[by_door - 1] == [14, 22, 32, 40, 32]
 }
 
 test "a shelf stops the drift across it" {
   layout = loaded("shelf H3").layout
-  expect follow(layout, :heat).arriving[by_door - 1] == [65, 75, 55, 51, 44]
-  expect follow(layout, :ash).arriving[by_door - 1] == [14, 16, 38, 40, 32]
+  expect follow(layout, :mixed, :heat).arriving[by_door - 1] == [65, 75, 55, 51, 44]
+  expect follow(layout, :mixed, :ash).arriving[by_door - 1] == [14, 16, 38, 40, 32]
 }
 
 test "a bigger pot turns more of the flame" {
@@ -34,13 +34,17 @@ test "flame squeezes through a bay that has no gap" {
   expect meet_pots(layout, :ash, 0, [9, 9, 9, 9, 2]) == ([6, 6, 6, 6, 2], 12)
 }
 
-test "the order of loading plays no part" (element: Element) {
+test "the order of loading plays no part" (element: Element, wood: Wood) {
   first = loaded("urn A1, shelf C2, cup C2, jar D1, jar E1")
   second = loaded("jar E1, jar D1, shelf C2, urn A1, cup C2")
-  expect follow(first.layout, element) == follow(second.layout, element)
+  expect follow(first.layout, wood, element) == follow(second.layout, wood, element)
 }
 
-test "owners and glazes play no part" (attempts: List<(Piece, Place)>, element: Element) {
+test "owners and glazes play no part" (
+  attempts: List<(Piece, Place)>,
+  element: Element,
+  wood: Wood,
+) {
   layout = loaded_by(attempts).layout
   var plain = copy layout
   for place in places {
@@ -48,19 +52,19 @@ test "owners and glazes play no part" (attempts: List<(Piece, Place)>, element: 
       layout.pot_at(place).map(pot => Pot { ..pot, owner: :you, glaze: :ash })
   }
 
-  expect follow(plain, element) == follow(layout, element)
+  expect follow(plain, wood, element) == follow(layout, wood, element)
 }
 
-test "every stream in a full kiln is the plain model's" (seed: Int, element: Element) {
+test "every stream in a full kiln is the plain model's" (seed: Int, element: Element, wood: Wood) {
   for steps in full_loads(seed) {
-    (flow, model) = (follow(loaded_by(steps).layout, element), Model(steps))
+    (flow, model) = (follow(loaded_by(steps).layout, wood, element), Model(steps, wood))
     for bay in 0..bays { expect flow.arriving[bay][..] == model.streams(element, bay) }
     expect flow.chimney[..] == model.streams(element, -1)
   }
 }
 
 test "crammed kilns have bays with each number of gaps that a pot can leave" {
-  models = List.filled_by(20, seed => Model(crammed_load(seed)))
+  models = List.filled_by(20, seed => Model(crammed_load(seed), :mixed))
   count = each(0..levels)
   expect models.any(model => places.any(place => model.gaps(place.bay).size == count))
 }

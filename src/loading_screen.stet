@@ -2,7 +2,7 @@
 import extra/tui { Run }
 import ./app { App }
 import ./firing { fire, outcomes, recipe }
-import ./flame { follow }
+import ./flame { Wood, follow }
 import ./kiln { Piece }
 import ./layout { Layout, Place }
 import ./picture { glaze_mark, grade_color, left_of, line_under, panel_line, potter_color }
@@ -20,8 +20,8 @@ pub fn draw(edit sheet: Sheet, app: App) {
     }
 
     if app.preview() is some(preview) {
-      sheet.line(1, panel_line + 2, forecast(preview, move.place))
-      sheet.line(1, panel_line + 3, side_effects(app.game.kiln.layout, preview))
+      sheet.line(1, panel_line + 2, forecast(preview, app.wood, move.place))
+      sheet.line(1, panel_line + 3, side_effects(app.game.kiln.layout, preview, app.wood))
     }
   }
 
@@ -59,7 +59,7 @@ fn draw_kiln(edit sheet: Sheet, app: App) {
   preview = app.preview()
   drafted = preview else layout
   picture.draw_walls(edit sheet, app.game.open_bays())
-  picture.draw_draft(edit sheet, drafted, follow(drafted, app.shown), app.shown)
+  picture.draw_draft(edit sheet, drafted, follow(drafted, app.wood, app.shown), app.shown)
   for place in app.free_places() {
     sheet.ink(left_of(place) + 3, line_under(place.level) - 1, "··", good)
   }
@@ -83,9 +83,9 @@ fn draw_kiln(edit sheet: Sheet, app: App) {
 }
 
 // How a pot would come out if nothing more were loaded. Its color and price wait for the opening.
-fn forecast(preview: Layout, place: Place) -> List<Run> {
-  outcome =
-    fire(preview).outcome(preview, place) else return [run("{place.label()}: The shelf fits.")]
+fn forecast(preview: Layout, wood: Wood, place: Place) -> List<Run> {
+  outcome = fire(preview, wood).outcome(preview, place)
+    else return [run("{place.label()}: The shelf fits.")]
   [
     run("{place.label()} as things stand: {outcome.conditions()}: "),
     run(outcome.grade.name, grade_color(outcome.grade)),
@@ -93,10 +93,10 @@ fn forecast(preview: Layout, place: Place) -> List<Run> {
 }
 
 // Lists the pots that would go up or down a grade, each in its potter's color.
-fn side_effects(layout: Layout, preview: Layout) -> List<Run> {
-  firing = fire(preview)
+fn side_effects(layout: Layout, preview: Layout, wood: Wood) -> List<Run> {
+  firing = fire(preview, wood)
   var helped = List<Run>(), hurt = List<Run>()
-  for before in outcomes(layout) {
+  for before in outcomes(layout, wood) {
     after = firing.outcome(preview, before.place) else panic("placing a piece removed a pot")
     name = run(" {before.place.label()}", potter_color(before.pot.owner))
     if after.price() > before.price() { helped.push(name) }

@@ -6,35 +6,39 @@ import ./model { Model }
 fn words(runs: [Run]) -> Text { runs.map(part => part.text).join("").trim() }
 
 test "the forecast gives the amount and the grade" {
-  expect words(forecast(loaded("urn I1").layout, at("I1"))) == "I1 as things stand: 70 heat: fine"
-  expect words(forecast(loaded("cup H1, urn I1").layout, at("H1")))
+  expect words(forecast(loaded("urn I1").layout, :mixed, at("I1")))
+    == "I1 as things stand: 70 heat: fine"
+  expect words(forecast(loaded("cup H1, urn I1").layout, :mixed, at("H1")))
     == "H1 as things stand: 14 heat, shielded by I1: fine"
-  expect words(forecast(loaded("cup I1").layout, at("I1")))
+  expect words(forecast(loaded("cup I1").layout, :mixed, at("I1")))
     == "I1 as things stand: 70 heat, not shielded: spoiled"
 }
 
 test "the forecast doesn't deny a bigger pot that's in front" {
-  expect words(forecast(loaded("cup B1, urn C1, cup A1").layout, at("A1")))
+  expect words(forecast(loaded("cup B1, urn C1, cup A1").layout, :mixed, at("A1")))
     == "A1 as things stand: 8 heat, not shielded: plain"
 }
 
-test "each forecast in a game says just what the plain model gives the pot" (seed: Int) {
+test "each forecast in a game says just what the plain model gives the pot" (
+  seed: Int,
+  wood: Wood,
+) {
   steps = random_load(seed)
   for turn, (piece, place) in steps {
     :pot(pot) = piece else continue
     so_far = steps[..turn + 1]
-    model = Model(so_far)
+    model = Model(so_far, wood)
     (grade, _) = model.grade_and_price(place, pot)
-    expect words(forecast(loaded_by(so_far).layout, place))
+    expect words(forecast(loaded_by(so_far).layout, wood, place))
       == "{place.label()} as things stand: {model.got(place, pot)}: {grade.name}"
   }
 }
 
 test "the pots whose grades would change are listed" {
   before = "cup H1, shelf G2, jar G2"
-  expect words(side_effects(loaded(before).layout, loaded("{before}, urn I1").layout))
+  expect words(side_effects(loaded(before).layout, loaded("{before}, urn I1").layout, :mixed))
     == "Would help H1   Would hurt G2"
-  expect side_effects(loaded(before).layout, loaded("{before}, urn A1").layout).is_empty()
+  expect side_effects(loaded(before).layout, loaded("{before}, urn A1").layout, :mixed).is_empty()
 }
 
 test "the only bay that a refusal calls closed is the first closed one under the piece" (

@@ -1,19 +1,20 @@
 // A slow, plain firing, written from NOTES.md. It starts from a list of placements, and shares no
 // function, table or number with the code that it checks.
-import ./flame { Element }
+import ./flame { Element, Wood }
 import ./kiln { Piece }
 import ./layout { Place }
 import ./pots { Grade, Pot }
 
 pub type Model {
+  wood: Wood,
   // The pot in each bay and level that isn't a gap, and the level of its foot.
   filled: Map<(Int, Int), (Pot, Int)> = Map(),
   // The bays and levels that have a shelf directly under them.
   shelved: Set<(Int, Int)> = Set(),
 }
 
-pub fn Model.new(steps: [(Piece, Place)]) -> Model {
-  var model = Model {}
+pub fn Model.new(steps: [(Piece, Place)], wood: Wood) -> Model {
+  var model = Model { wood }
   for (piece, place) in steps {
     (bay, level): (Int, Int) = (place.bay, place.level)
     match piece {
@@ -34,12 +35,14 @@ pub fn Model.gaps(self, bay: Int) -> List<Int> {
 
 // Returns what comes into this bay on each level. Bay -1 is the chimney.
 pub fn Model.streams(self, element: Element, bay: Int) -> List<Int> {
-  var streams: List<Int> = if element is :heat {
-    [70, 70, 60, 50, 40]
-  } else {
-    [10, 20, 30, 40, 40]
+  (heat, ash): (List<Int>, List<Int>) = match @wood {
+    :mixed => ([70, 70, 60, 50, 40], [10, 20, 30, 40, 40])
+    :oak => ([85, 85, 80, 60, 40], [10, 10, 20, 30, 40])
+    :pine => ([40, 50, 60, 70, 80], [30, 35, 45, 50, 40])
+    :apple => ([40, 60, 60, 40, 20], [30, 30, 30, 30, 30])
   }
 
+  var streams = if element is :heat { heat } else { ash }
   for crossed in reverse bay + 1..9 {
     streams = @drifted(element, crossed, @past_pots(element, crossed, streams))
   }

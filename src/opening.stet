@@ -1,19 +1,27 @@
 // A fired kiln whose door is coming down. It keeps the layout and the results to itself, and gives
 // the screen only what has been uncovered.
 import ./firing { Credit, Outcome, are_outcomes, credit, is_outcome, outcomes }
+import ./flame { Wood }
 import ./layout { Layout, Place, bays, levels }
 import ./pots { Pot }
 
-pub type Opening { layout: Layout, results: List<Outcome>, pub readonly rows_down: Size = 0 }
+pub type Opening {
+  layout: Layout,
+  wood: Wood,
+  results: List<Outcome>,
+  pub readonly rows_down: Size = 0,
+}
   claim @rows_down <= levels
-  claim are_outcomes(@layout, 0, @results)
+  claim are_outcomes(@layout, @wood, 0, @results)
 
-pub spec fn Opening.is_of(self, layout: Layout) -> Bool { @layout == layout }
+pub spec fn Opening.is_of(self, layout: Layout, wood: Wood) -> Bool {
+  @layout == layout and @wood == wood
+}
 
-pub fn Opening.new(layout: Layout) -> Opening {
-  claim result.is_of(layout) and result.rows_down == 0
+pub fn Opening.new(layout: Layout, wood: Wood) -> Opening {
+  claim result.is_of(layout, wood) and result.rows_down == 0
 
-  Opening { layout, results: outcomes(layout) }
+  Opening { layout, wood, results: outcomes(layout, wood) }
 }
 
 pub fn Opening.is_done(self) -> Bool { @rows_down == levels }
@@ -21,14 +29,14 @@ pub fn Opening.is_done(self) -> Bool { @rows_down == levels }
 // The bricks come off from the top.
 pub fn Opening.take_down_row(edit self) {
   claim @rows_down == min(old @rows_down + 1, levels)
-  claim @layout == old @layout and @results == old @results
+  claim @layout == old @layout and @wood == old @wood and @results == old @results
 
   if not @is_done() { @rows_down += 1 }
 }
 
 // The pots that are in full view.
 pub fn Opening.revealed(self) -> List<Outcome> {
-  claim are_outcomes(@layout, levels - @rows_down, result)
+  claim are_outcomes(@layout, @wood, levels - @rows_down, result)
 
   @results.filter(outcome => outcome.place.level >= levels - @rows_down)
 }
@@ -67,9 +75,11 @@ pub fn Opening.inspect(self, place: Place) -> (Outcome, Credit)? {
   claim (result is not none)
     == (@layout.pots[place.bay][place.level] is not none and place.level + @rows_down >= levels)
   claim if result is some((outcome, given)) {
-    outcome.place == place and is_outcome(@layout, outcome) and given == credit(@layout, outcome)
+    outcome.place == place
+      and is_outcome(@layout, @wood, outcome)
+      and given == credit(@layout, @wood, outcome)
   }
 
   outcome = try @revealed().first_where(outcome => outcome.place == place)
-  (outcome, credit(@layout, outcome))
+  (outcome, credit(@layout, @wood, outcome))
 }

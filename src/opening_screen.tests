@@ -1,4 +1,5 @@
 import ./firing { causes, credit, fire, outcomes }
+import ./flame { Wood }
 import ./helpers { at, full_loads, loaded, loaded_by, random_load, urn }
 import ./kiln { Piece }
 import ./layout { places }
@@ -15,8 +16,8 @@ fn run_together(lines: [List<Run>]) -> Text { words(lines).join(" ").words().lis
 
 fn story_of(steps: Str, label: Str) -> List<Text> {
   layout = loaded(steps).layout
-  outcome = fire(layout).outcome(layout, at(label)) else panic("there's no pot on {label}")
-  words(story(outcome, credit(layout, outcome)))
+  outcome = fire(layout, :mixed).outcome(layout, at(label)) else panic("there's no pot on {label}")
+  words(story(outcome, credit(layout, :mixed, outcome)))
 }
 
 test "a result gives the color and price, and names the pots behind them" {
@@ -41,10 +42,10 @@ test "celadon with a bigger pot in front that doesn't shield it isn't told that 
     == "Its celadon glaze wanted shelter. It got 10 heat, not shielded."
 }
 
-test "a result says just what the plain model gives the pot" (seed: Int) {
+test "a result says just what the plain model gives the pot" (seed: Int, wood: Wood) {
   for steps in full_loads(seed) {
-    model = Model(steps)
-    for outcome in outcomes(loaded_by(steps).layout) {
+    model = Model(steps, wood)
+    for outcome in outcomes(loaded_by(steps).layout, wood) {
       (_, got) = words(story(outcome, Credit {}))[1].cut_text(" It got ")
       expect got == "{model.got(outcome.place, outcome.pot)}."
     }
@@ -145,15 +146,15 @@ test "a pot that's within 1 of its amount alone names nobody" {
 }
 
 // Loads a new kiln with the same shelves, this pot and its company, and returns the pot's amount.
-fn amount_with(steps: [(Piece, Place)], place: Place, company: [Place]) -> Int {
+fn amount_with(steps: [(Piece, Place)], wood: Wood, place: Place, company: [Place]) -> Int {
   kept = steps.filter(((piece, put)) => piece is :shelf or put == place or company.has(put))
   layout = loaded_by(kept).layout
-  (fire(layout).outcome(layout, place) else panic("it's gone")).amount
+  (fire(layout, wood).outcome(layout, place) else panic("it's gone")).amount
 }
 
 // A slow model of what a result should say before its single causes, without the pots' titles.
-fn joint_credit(steps: [(Piece, Place)], outcome: Outcome, singly: [Cause]) -> Text {
-  alone = amount_with(steps, outcome.place, [])
+fn joint_credit(steps: [(Piece, Place)], wood: Wood, outcome: Outcome, singly: [Cause]) -> Text {
+  alone = amount_with(steps, wood, outcome.place, [])
   change = outcome.amount - alone
   if -1 <= change <= 1 {
     return if singly.is_empty() {
@@ -169,7 +170,7 @@ fn joint_credit(steps: [(Piece, Place)], outcome: Outcome, singly: [Cause]) -> T
   for (piece, place) in steps {
     if piece is :shelf or place == outcome.place { continue }
     if singly.any(cause => cause.place == place) { continue }
-    paired = amount_with(steps, outcome.place, [place])
+    paired = amount_with(steps, wood, outcome.place, [place])
     strength = if change < 0 { alone - paired } else { paired - alone }
     if strength >= 2 { named.push((strength, place)) }
   }
@@ -184,7 +185,7 @@ fn joint_credit(steps: [(Piece, Place)], outcome: Outcome, singly: [Cause]) -> T
   }
 }
 
-test "a result with no single cause says what the other pots did together" (seed: Int) {
+test "a result with no single cause says what the other pots did together" (seed: Int, wood: Wood) {
   set_time_limit(120s)
   whole = random_load(seed)
 
@@ -192,12 +193,12 @@ test "a result with no single cause says what the other pots did together" (seed
   for count in 3..=whole.size by 3 {
     steps = whole[..count]
     layout = loaded_by(steps).layout
-    sold = outcomes(layout)
+    sold = outcomes(layout, wood)
     for outcome in sold {
-      if not causes(layout, outcome).is_empty() { continue }
-      var said = run_together(story(outcome, credit(layout, outcome))[2..])
+      if not causes(layout, wood, outcome).is_empty() { continue }
+      var said = run_together(story(outcome, credit(layout, wood, outcome))[2..])
       for other in sold { said = said.replace("{other.pot.title()} ", "") }
-      expect said == joint_credit(steps, outcome, [])
+      expect said == joint_credit(steps, wood, outcome, [])
     }
   }
 }
@@ -211,10 +212,11 @@ fn credit_on(page: Sheet, sold: [Outcome]) -> Text {
 
 test "a result tells of a change the way the other pots moved it, and lists no pot twice" (
   seed: Int,
+  wood: Wood,
 ) {
   set_time_limit(120s)
   for steps in full_loads(seed) {
-    (door, model) = (door_after(steps, levels), Model(steps))
+    (door, model) = (door_after(steps, wood, levels), Model(steps, wood))
     for (place, pot) in model.pots() {
       var page = Sheet.new()
       draw(edit page, door, place)
@@ -228,9 +230,12 @@ test "a result tells of a change the way the other pots moved it, and lists no p
   }
 }
 
-test "a result puts each single cause under the right heading, with its figure" (seed: Int) {
+test "a result puts each single cause under the right heading, with its figure" (
+  seed: Int,
+  wood: Wood,
+) {
   steps = random_load(seed)
-  door = door_after(steps, levels)
+  door = door_after(steps, wood, levels)
   sold = door.revealed()
   for place in places {
     some((outcome, given)) = door.inspect(place) else continue
@@ -248,7 +253,7 @@ test "a result puts each single cause under the right heading, with its figure" 
 
     if not sheltering.is_empty() { sheltering = "Sheltered by:{sheltering}" }
     if not turning.is_empty() { turning = "Flame turned by:{turning}" }
-    parts = [joint_credit(steps, outcome, given.singly), sheltering, turning]
+    parts = [joint_credit(steps, wood, outcome, given.singly), sheltering, turning]
     expect credit_on(page, sold) == parts.filter(part => not part.is_empty()).join(" ")
     expect page.frame.text().contains("{outcome.grade.name}, ${outcome.price()}")
   }
@@ -330,7 +335,7 @@ test "a pot behind the bricks gives nothing away" {
   // The hidden jar spoils the urn, whose neck is in view.
   screens = ["shelf G3, urn G3", "shelf G3, urn G3, jar H3"].map(steps => {
     layout = loaded(steps).layout
-    var page = Sheet.new(), door = Opening.new(layout)
+    var page = Sheet.new(), door = Opening.new(layout, :mixed)
     for _ in 0..2 { door.take_down_row() }
     draw(edit page, door, at("G3"))
     page.frame.runs()
@@ -339,15 +344,15 @@ test "a pot behind the bricks gives nothing away" {
   expect screens[0] == screens[1]
 }
 
-fn door_after(steps: [(Piece, Place)], rows_down: Size) -> Opening {
-  var door = Opening.new(loaded_by(steps).layout)
+fn door_after(steps: [(Piece, Place)], wood: Wood, rows_down: Size) -> Opening {
+  var door = Opening.new(loaded_by(steps).layout, wood)
   for _ in 0..rows_down { door.take_down_row() }
   door
 }
 
 test "an urn's neck above the bricks isn't captioned as no pots" {
   var page = Sheet.new()
-  draw(edit page, door_after([(:shelf, at("G3")), (:pot(urn), at("G3"))], 2), at("G3"))
+  draw(edit page, door_after([(:shelf, at("G3")), (:pot(urn), at("G3"))], :mixed, 2), at("G3"))
   expect page.frame.text().contains("B▲")
   expect page.frame.text().lines()[panel_line + 2].trim() == "No pot is in full view yet."
 }
@@ -357,14 +362,17 @@ type RowsDown = Int where 0 <= it <= levels
 test "the pots that the screen isn't given are wholly behind the bricks" (
   seed: Int,
   rows_down: RowsDown,
+  wood: Wood,
 ) {
   for steps in full_loads(seed) {
-    pictures = [loaded_by(steps).layout, door_after(steps, rows_down).in_sight()].map(layout => {
-      var page = Sheet.new()
-      picture.draw_load(edit page, layout)
-      picture.draw_bricks(edit page, levels - rows_down)
-      page.frame.runs()
-    })
+    pictures = [loaded_by(steps).layout, door_after(steps, wood, rows_down).in_sight()].map(
+      layout => {
+        var page = Sheet.new()
+        picture.draw_load(edit page, layout)
+        picture.draw_bricks(edit page, levels - rows_down)
+        page.frame.runs()
+      }
+    )
 
     expect pictures[0] == pictures[1]
   }
@@ -385,6 +393,7 @@ test "the screen is the same whatever the covered pots come out as" (
   seed: Int,
   rows_down: RowsDown,
   cursor: Place,
+  wood: Wood,
 ) {
   set_time_limit(120s)
   for steps in full_loads(seed) {
@@ -395,7 +404,7 @@ test "the screen is the same whatever the covered pots come out as" (
       else => (piece, place)
     })
 
-    expect unmarked_screen(door_after(steps, rows_down), cursor)
-      == unmarked_screen(door_after(reglazed, rows_down), cursor)
+    expect unmarked_screen(door_after(steps, wood, rows_down), cursor)
+      == unmarked_screen(door_after(reglazed, wood, rows_down), cursor)
   }
 }

@@ -1,4 +1,4 @@
-import ./flame { follow }
+import ./flame { Wood, follow }
 import ./helpers { loaded, loaded_by }
 import ./kiln { Piece }
 
@@ -30,11 +30,12 @@ test "pots stand on the floor and on shelves, and shelves on posts" {
 test "any load can be drawn, with each pot's mark in view" (
   attempts: List<(Piece, Place)>,
   element: Element,
+  wood: Wood,
 ) {
   layout = loaded_by(attempts).layout
   var sheet = Sheet.new()
   draw_walls(edit sheet, bays)
-  draw_draft(edit sheet, layout, follow(layout, element), element)
+  draw_draft(edit sheet, layout, follow(layout, wood, element), element)
   draw_load(edit sheet, layout)
   marks = Glaze.all.sum(glaze => sheet.frame.text().count(glaze_mark(glaze)))
   expect marks == places.count(place => layout.pot_at(place) is not none)

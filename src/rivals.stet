@@ -2,6 +2,7 @@
 // several times, fire those kilns, and keep the move that did best.
 import random { Rng }
 import ./firing { outcomes, takings }
+import ./flame { Wood }
 import ./game { Game, Move, is_legal }
 import ./pots { Potter }
 
@@ -22,7 +23,7 @@ table spite(potter: Potter) -> Int {
 
 type Candidate { move: Move, score: Int = 0 }
 
-pub fn choose(game: Game, skill: Skill, edit rng: Rng) -> Move {
+pub fn choose(game: Game, wood: Wood, skill: Skill, edit rng: Rng) -> Move {
   claim is_legal(game, result)
 
   var candidates = game.legal_moves().map(move => Candidate { move })
@@ -33,7 +34,9 @@ pub fn choose(game: Game, skill: Skill, edit rng: Rng) -> Move {
 
     tries = skill.loadings.ceil_div(candidates.size)
     for edit candidate in candidates {
-      for _ in 0..tries { candidate.score += imagine(game, candidate.move, edit rng) }
+      for _ in 0..tries {
+        candidate.score += imagine(game, wood, candidate.move, edit rng)
+      }
     }
 
     candidates.sort_by(candidate => -candidate.score)
@@ -44,14 +47,14 @@ pub fn choose(game: Game, skill: Skill, edit rng: Rng) -> Move {
 }
 
 // Plays this move and then random ones to the end, and returns how well the mover does.
-fn imagine(game: Game, move: Move, edit rng: Rng) -> Int {
+fn imagine(game: Game, wood: Wood, move: Move, edit rng: Rng) -> Int {
   var future = copy game, next = move
   loop {
     future.play(next) catch reason { panic("a legal move was refused: {reason}") }
     next = rng.choice(future.legal_moves()) else break
   }
 
-  sold = outcomes(future.kiln.layout)
+  sold = outcomes(future.kiln.layout, wood)
   mover = game.mover()
   Potter.all.sum(potter => takings(sold, potter) * if potter == mover { 4 } else { -spite(mover) })
 }

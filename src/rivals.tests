@@ -8,13 +8,13 @@ fn takings_against(skill: Skill, seed: Int) -> List<Int> {
     move = if game.mover() is :you {
       rng.choice(game.legal_moves()) else panic("you have no move")
     } else {
-      choose(game, skill, edit rng)
+      choose(game, :mixed, skill, edit rng)
     }
 
     game.play(move)
   }
 
-  Potter.all.map(potter => takings(outcomes(game.kiln.layout), potter))
+  Potter.all.map(potter => takings(outcomes(game.kiln.layout, :mixed), potter))
 }
 
 test "rivals play whole games by the rules, and the same seed repeats a game" {

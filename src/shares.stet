@@ -1,6 +1,6 @@
 // Exactly how heat and ash divide, as NOTES.md words it. Only claims use this. It asks what each
 // level receives, where flame.stet sends each stream on, and it has its own copy of every number.
-import ./flame { Element }
+import ./flame { Element, Wood }
 import ./grid { filler, is_empty, is_solid }
 import ./layout { Layout, bays, levels }
 
@@ -98,16 +98,27 @@ pub spec fn after_drift(layout: Layout, element: Element, bay: Int, streams: [In
   )
 }
 
+pub spec fn at_the_door(wood: Wood, element: Element) -> [Int] {
+  match (wood, element) {
+    (:mixed, :heat) => [70, 70, 60, 50, 40]
+    (:mixed, :ash) => [10, 20, 30, 40, 40]
+    (:oak, :heat) => [85, 85, 80, 60, 40]
+    (:oak, :ash) => [10, 10, 20, 30, 40]
+    (:pine, :heat) => [40, 50, 60, 70, 80]
+    (:pine, :ash) => [30, 35, 45, 50, 40]
+    (:apple, :heat) => [40, 60, 60, 40, 20]
+    (:apple, :ash) => [30, 30, 30, 30, 30]
+  }
+}
+
 // What comes into this bay on each level. Bay -1 is the chimney.
-pub spec fn streams_into(layout: Layout, element: Element, bay: Int) -> [Int] {
+pub spec fn streams_into(layout: Layout, wood: Wood, element: Element, bay: Int) -> [Int] {
   claim result.size == levels
   decreases bays - bay
 
-  if bay >= bays - 1 {
-    return if element is :heat { [70, 70, 60, 50, 40] } else { [10, 20, 30, 40, 40] }
-  }
+  if bay >= bays - 1 { return at_the_door(wood, element) }
 
-  arriving = streams_into(layout, element, bay + 1)
+  arriving = streams_into(layout, wood, element, bay + 1)
   after_drift(layout, element, bay + 1, past_pots(layout, element, bay + 1, arriving))
 }
 
@@ -118,16 +129,22 @@ pub spec fn looks_alike(one: Layout, other: Layout, bay: Int) -> Bool {
       or every level in 0..levels { one.pots[bay][level]?.shape == other.pots[bay][level]?.shape })
 }
 
-// What comes into a bay depends only on the shelves, and on the shapes nearer the door. Owners and
-// glazes play no part, and nor does any pot beside or behind.
-pub proof fn only_shapes_ahead_matter(one: Layout, other: Layout, element: Element, bay: Int) {
+// What comes into a bay depends only on the wood, the shelves, and the shapes nearer the door.
+// Owners and glazes play no part, and nor does any pot beside or behind.
+pub proof fn only_shapes_ahead_matter(
+  one: Layout,
+  other: Layout,
+  wood: Wood,
+  element: Element,
+  bay: Int,
+) {
   require every ahead in bay + 1..bays { looks_alike(one, other, ahead) }
-  claim streams_into(one, element, bay) == streams_into(other, element, bay)
+  claim streams_into(one, wood, element, bay) == streams_into(other, wood, element, bay)
   decreases bays - bay
 
   if bay < bays - 1 {
-    only_shapes_ahead_matter(one, other, element, bay + 1)
-    arriving = streams_into(one, element, bay + 1)
+    only_shapes_ahead_matter(one, other, wood, element, bay + 1)
+    arriving = streams_into(one, wood, element, bay + 1)
     prove looks_alike(one, other, bay + 1)
     prove every from in 0..levels {
       every to in 0..levels {

@@ -3,6 +3,7 @@ import extra/term_ui as ui
 import extra/tui { Run, Style }
 import ./app { App }
 import ./firing { fire }
+import ./flame { Wood }
 import ./layout { Layout, bays }
 import ./ledger_screen
 import ./loading_screen
@@ -58,7 +59,7 @@ fn paint(app: App) -> Sheet {
   match app.stage {
     _ if app.is_showing_rules => rules_screen.draw(edit page, app.skill)
     :loading => loading_screen.draw(edit page, app)
-    :firing(tick) => draw_firing(edit page, app.game.kiln.layout, tick)
+    :firing(tick) => draw_firing(edit page, app.game.kiln.layout, app.wood, tick)
     :opening(door) => opening_screen.draw(edit page, door, app.cursor)
     :ledger(door) => ledger_screen.draw(edit page, app.game, door.revealed())
   }
@@ -67,10 +68,10 @@ fn paint(app: App) -> Sheet {
   page
 }
 
-fn draw_firing(edit page: Sheet, layout: Layout, tick: Size) {
+fn draw_firing(edit page: Sheet, layout: Layout, wood: Wood, tick: Size) {
   page.line(1, 0, [run("The door is bricked up, and the fire is lit.", gold)])
   picture.draw_walls(edit page, bays)
-  picture.draw_fire(edit page, layout, fire(layout), tick)
+  picture.draw_fire(edit page, layout, fire(layout, wood), tick)
   picture.draw_load(edit page, layout, shade: 30)
   page.center(picture.panel_line + 2, [
     run("The flame divides through whatever gaps remain.", faint),

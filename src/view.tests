@@ -139,7 +139,7 @@ fn Player.fire_kiln(edit self) {
 test "each Enter takes down a row, and shows that level's prices and no others" {
   var player = first_player()
   player.fire_kiln()
-  sold = outcomes(player.app.game.kiln.layout)
+  sold = outcomes(player.app.game.kiln.layout, :mixed)
   for rows_down in 0..=5 {
     screen = player.press("\r")
     in_view = sold.filter(outcome => outcome.place.level >= 5 - rows_down)
@@ -155,7 +155,7 @@ test "the arrows go through every pot's result" {
   var player = first_player()
   player.fire_kiln()
   _ = player.press("\r".repeat(6))
-  sold = outcomes(player.app.game.kiln.layout)
+  sold = outcomes(player.app.game.kiln.layout, :mixed)
   key = each(left, right)
   var screens = ""
   for _ in sold { screens += player.press(key) }
@@ -262,8 +262,8 @@ test "no keys at any time break a screen" (seed: Int, choices: Choices) {
 }
 
 // Returns a player at the end of the loading, in the game that this seed deals.
-fn player_after(seed: Int, steps: [(Piece, Place)]) -> Player {
-  var app = App { ..App.new(seed), is_showing_rules: false }
+fn player_after(seed: Int, steps: [(Piece, Place)], wood: Wood) -> Player {
+  var app = App { ..App.new(seed), wood, is_showing_rules: false }
   for (piece, place) in steps {
     app.game.play(Move { piece, place }) catch reason { panic("a move was refused: {reason}") }
   }
@@ -302,11 +302,12 @@ test "nothing happens while the terminal is too small, except that q quits" (
   seed: Int,
   is_loaded: Bool,
   enters: Enters,
+  wood: Wood,
 ) {
   set_time_limit(120s)
 
   // This starts on the rules, on anyone's turn, at the fire, at any row or at the ledger.
-  var player = player_after(seed, if is_loaded { random_load(seed) } else { [] })
+  var player = player_after(seed, if is_loaded { random_load(seed) } else { [] }, wood)
   player.app.is_showing_rules = enters == 9
   before = player.look("\r".repeat(enters % 9))
   events = player.session.active_events().filter(event => event is not :key(:char('q'), _))
@@ -330,11 +331,15 @@ test "nothing happens while the terminal is too small, except that q quits" (
 
 type RowsDown = Int where 0 <= it < levels
 
-test "no key shows anything of the results behind the bricks" (seed: Int, rows_down: RowsDown) {
+test "no key shows anything of the results behind the bricks" (
+  seed: Int,
+  rows_down: RowsDown,
+  wood: Wood,
+) {
   set_time_limit(120s)
   steps = random_load(seed)
-  var one = player_after(seed, steps)
-  var other = player_after(seed, with_hidden_swapped(steps, rows_down))
+  var one = player_after(seed, steps, wood)
+  var other = player_after(seed, with_hidden_swapped(steps, rows_down), wood)
 
   // The pots' glazes are in plain view until the fire has cooled.
   _ = one.press("\r")
@@ -349,7 +354,8 @@ test "swapping the hidden pots often changes their prices, so that a leak would 
   changes = List.filled_by(20, seed => {
     steps = random_load(seed)
     prices = [copy steps, with_hidden_swapped(steps, rows_down)].map(load => {
-      outcomes(player_after(seed, load).app.game.kiln.layout).map(outcome => outcome.price())
+      outcomes(player_after(seed, load, :mixed).app.game.kiln.layout, :mixed)
+        .map(outcome => outcome.price())
     })
 
     prices[0] != prices[1]
@@ -358,14 +364,17 @@ test "swapping the hidden pots often changes their prices, so that a leak would 
   expect changes.count(has_changed => has_changed) >= 5
 }
 
-test "each row tells of a pot in full view, or says only that there's none yet" (seed: Int) {
+test "each row tells of a pot in full view, or says only that there's none yet" (
+  seed: Int,
+  wood: Wood,
+) {
   set_time_limit(120s)
   steps = random_load(seed)
-  var player = player_after(seed, steps)
+  var player = player_after(seed, steps, wood)
   _ = player.press("\r\r")
   for rows_down in 1..=levels {
     panel = player.press("\r").lines()[picture.panel_line..sheet.rows - 1].join("").trim()
-    in_full_view = Model(steps).pots().filter(((foot, _)) => foot.level + rows_down >= levels)
+    in_full_view = Model(steps, wood).pots().filter(((foot, _)) => foot.level + rows_down >= levels)
     if in_full_view.is_empty() {
       expect panel == "No pot is in full view yet."
     } else {
@@ -374,12 +383,15 @@ test "each row tells of a pot in full view, or says only that there's none yet" 
   }
 }
 
-test "each potter's column in the ledger has their pots' prices, and adds them up" (seed: Int) {
+test "each potter's column in the ledger has their pots' prices, and adds them up" (
+  seed: Int,
+  wood: Wood,
+) {
   set_time_limit(120s)
   steps = random_load(seed)
-  var player = player_after(seed, steps)
+  var player = player_after(seed, steps, wood)
   lines = player.press("\r".repeat(8)).lines().map(line => line.pad_end(80).char_list())
-  model = Model(steps)
+  model = Model(steps, wood)
   for seat, potter in Potter.all {
     column =
       lines[4..20].flat_map(line => copy line[2 + 26 * seat..][..26]).map(char => "{char}").join("")
