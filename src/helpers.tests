@@ -13,7 +13,16 @@ pub fn at(label: Str) -> Place {
   places.first_where(place => place.label() == label) else panic("there's no place {label}")
 }
 
-// Loads a kiln from a list such as "cup A1, shelf A2".
+fn named_pot(name: Str) -> Pot? {
+  [owner, glaze, shape] = name.words().list() else return none
+  Pot {
+    owner: try Potter.from_name(owner),
+    glaze: try Glaze.from_name(glaze),
+    shape: try Shape.from_name(shape),
+  }
+}
+
+// Loads a kiln from a list such as "cup A1, shelf A2, mei ash urn B2".
 pub fn loaded(steps: Str) -> Kiln {
   var kiln = Kiln.new()
   for step in steps.split(',') {
@@ -26,7 +35,7 @@ pub fn loaded(steps: Str) -> Kiln {
       "urn" => :pot(urn)
       "ash urn" => :pot(Pot { ..urn, glaze: :ash })
       "shelf" => :shelf
-      else => panic("{name} isn't a piece")
+      else => :pot(named_pot(name) else panic("{name} isn't a piece"))
     }
 
     kiln.place(piece, at(label)) catch reason { panic("{step} was refused: {reason}") }

@@ -3,7 +3,7 @@
 import ./flame { Element, Wood }
 import ./kiln { Piece }
 import ./layout { Place }
-import ./pots { Grade, Pot }
+import ./pots { Glaze, Grade, Pot, Shape }
 
 pub type Model {
   wood: Wood,
@@ -149,4 +149,18 @@ pub fn Model.keeping(self, kept: [Place]) -> Model {
   var sparse = copy self
   sparse.filled.retain(((bay, _), (_, level)) => kept.has(Place { bay, level }))
   sparse
+}
+
+// The pot that fills an order. The first that's met keeps a tie.
+pub fn Model.fills(self, glaze: Glaze, shape: Shape) -> (Place, Pot)? {
+  var best: (Place, Pot)? = none, to_beat = 0
+  for (place, pot) in @pots() {
+    if pot.glaze != glaze or pot.shape != shape { continue }
+    if @grade_and_price(place, pot).0 is :spoiled | :plain { continue }
+    amount = @amount(place, pot)
+    is_better = if glaze is :celadon { amount < to_beat } else { amount > to_beat }
+    if best is none or is_better { (best, to_beat) = ((place, pot), amount) }
+  }
+
+  best
 }
