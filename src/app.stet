@@ -6,6 +6,7 @@ import ./game { Game, Move, is_legal }
 import ./kiln { Piece, is_added }
 import ./layout { Bay, Layout, Level, Place, places }
 import ./opening { Opening }
+import ./orders { Order }
 import ./rivals { Skill }
 
 // How many seeds a new game is drawn from.
@@ -22,6 +23,7 @@ pub data App {
   is_showing_rules: Bool = true,
   game: Game,
   wood: Wood = :mixed,
+  orders: List<Order> = [],
   rng: Rng,
   skill: Skill = :apprentice,
   cursor: Place = Place { bay: 0, level: 0 },
@@ -129,7 +131,9 @@ pub fn App.place_piece(edit self) {
 pub fn App.play_rival(edit self) {
   claim @game.hand(:you) == (old @game).hand(:you)
 
-  if @is_rivals_turn() { @play(rivals.choose(@game, @wood, @skill, edit @rng)) }
+  if @is_rivals_turn() {
+    @play(rivals.choose(@game, @wood, @orders, @skill, edit @rng))
+  }
 }
 
 fn App.play(edit self, move: Move) {

@@ -1,9 +1,10 @@
 // How the computer's potters choose. For each move they imagine the rest of the loading
 // several times, fire those kilns, and keep the move that did best.
 import random { Rng }
-import ./firing { outcomes, takings }
+import ./firing { outcomes }
 import ./flame { Wood }
 import ./game { Game, Move, is_legal }
+import ./orders { Order, Sale }
 import ./pots { Potter }
 
 // A rival notices only so many of its moves, and imagines about `loadings` loadings each time that
@@ -14,7 +15,7 @@ pub table Skill | moves_noticed: Size? | loadings: Int {
   master        | none                 | 120
 }
 
-// What a coin in another potter's takings is worth, where one's own is worth 4. Mei minds her own
+// What a coin in another potter's earnings is worth, where one's own is worth 4. Mei minds her own
 // pots, and Bruno will give up a little to spoil someone else's.
 table spite(potter: Potter) -> Int {
   :bruno       => 2
@@ -23,7 +24,7 @@ table spite(potter: Potter) -> Int {
 
 type Candidate { move: Move, score: Int = 0 }
 
-pub fn choose(game: Game, wood: Wood, skill: Skill, edit rng: Rng) -> Move {
+pub fn choose(game: Game, wood: Wood, orders: [Order], skill: Skill, edit rng: Rng) -> Move {
   claim is_legal(game, result)
 
   var candidates = game.legal_moves().map(move => Candidate { move })
@@ -35,7 +36,7 @@ pub fn choose(game: Game, wood: Wood, skill: Skill, edit rng: Rng) -> Move {
     tries = skill.loadings.ceil_div(candidates.size)
     for edit candidate in candidates {
       for _ in 0..tries {
-        candidate.score += imagine(game, wood, candidate.move, edit rng)
+        candidate.score += imagine(game, wood, orders, candidate.move, edit rng)
       }
     }
 
@@ -47,14 +48,14 @@ pub fn choose(game: Game, wood: Wood, skill: Skill, edit rng: Rng) -> Move {
 }
 
 // Plays this move and then random ones to the end, and returns how well the mover does.
-fn imagine(game: Game, wood: Wood, move: Move, edit rng: Rng) -> Int {
+fn imagine(game: Game, wood: Wood, orders: [Order], move: Move, edit rng: Rng) -> Int {
   var future = copy game, next = move
   loop {
     future.play(next) catch reason { panic("a legal move was refused: {reason}") }
     next = rng.choice(future.legal_moves()) else break
   }
 
-  sold = outcomes(future.kiln.layout, wood)
+  sale = Sale(outcomes(future.kiln.layout, wood), orders)
   mover = game.mover()
-  Potter.all.sum(potter => takings(sold, potter) * if potter == mover { 4 } else { -spite(mover) })
+  Potter.all.sum(potter => sale.earnings(potter) * if potter == mover { 4 } else { -spite(mover) })
 }
