@@ -160,10 +160,14 @@ pub fn App.stoke(edit self) {
 
 pub fn App.let_cool(edit self) {
   claim if old @stage is :firing(_) {
-    @stage is :opening(door) and door.is_of(@game.kiln.layout, @wood) and door.rows_down == 0
+    @stage is :opening(door)
+      and door.is_of(@game.kiln.layout, @wood, @orders)
+      and door.rows_down == 0
   }
 
-  if @stage is :firing(_) { @stage = :opening(Opening.new(@game.kiln.layout, @wood)) }
+  if @stage is :firing(_) {
+    @stage = :opening(Opening.new(@game.kiln.layout, @wood, @orders))
+  }
 }
 
 // Takes down a row, and points at the best pot behind it.

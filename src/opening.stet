@@ -3,25 +3,21 @@
 import ./firing { Credit, Outcome, are_outcomes, credit, is_outcome, outcomes }
 import ./flame { Wood }
 import ./layout { Layout, Place, bays, levels }
+import ./orders { Order, Sale }
 import ./pots { Pot }
 
-pub type Opening {
-  layout: Layout,
-  wood: Wood,
-  results: List<Outcome>,
-  pub readonly rows_down: Size = 0,
-}
+pub type Opening { layout: Layout, wood: Wood, sale: Sale, pub readonly rows_down: Size = 0 }
   claim @rows_down <= levels
-  claim are_outcomes(@layout, @wood, 0, @results)
+  claim are_outcomes(@layout, @wood, 0, @sale.sold)
 
-pub spec fn Opening.is_of(self, layout: Layout, wood: Wood) -> Bool {
-  @layout == layout and @wood == wood
+pub spec fn Opening.is_of(self, layout: Layout, wood: Wood, orders: [Order]) -> Bool {
+  @layout == layout and @wood == wood and @sale.is_for(orders)
 }
 
-pub fn Opening.new(layout: Layout, wood: Wood) -> Opening {
-  claim result.is_of(layout, wood) and result.rows_down == 0
+pub fn Opening.new(layout: Layout, wood: Wood, orders: [Order]) -> Opening {
+  claim result.is_of(layout, wood, orders) and result.rows_down == 0
 
-  Opening { layout, wood, results: outcomes(layout, wood) }
+  Opening { layout, wood, sale: Sale(outcomes(layout, wood), orders) }
 }
 
 pub fn Opening.is_done(self) -> Bool { @rows_down == levels }
@@ -29,7 +25,7 @@ pub fn Opening.is_done(self) -> Bool { @rows_down == levels }
 // The bricks come off from the top.
 pub fn Opening.take_down_row(edit self) {
   claim @rows_down == min(old @rows_down + 1, levels)
-  claim @layout == old @layout and @wood == old @wood and @results == old @results
+  claim @layout == old @layout and @wood == old @wood and @sale == old @sale
 
   if not @is_done() { @rows_down += 1 }
 }
@@ -38,7 +34,15 @@ pub fn Opening.take_down_row(edit self) {
 pub fn Opening.revealed(self) -> List<Outcome> {
   claim are_outcomes(@layout, @wood, levels - @rows_down, result)
 
-  @results.filter(outcome => outcome.place.level >= levels - @rows_down)
+  @sale.sold.filter(outcome => outcome.place.level >= levels - @rows_down)
+}
+
+// A hidden pot may beat any that's in view, so the orders wait for the last row.
+pub fn Opening.settled(self) -> Sale? {
+  claim (result is none) == (@rows_down < levels)
+  claim if result is some(sale) { sale == @sale and are_outcomes(@layout, @wood, 0, sale.sold) }
+
+  if @is_done() { @sale } else { none }
 }
 
 // The shelves, and the pots that show above the bricks. An urn's neck shows a row before its foot.

@@ -3,6 +3,7 @@ import extra/tui { Run }
 import ./firing { Cause, Credit, Outcome, Together, takings }
 import ./layout { Place, bays, levels }
 import ./opening { Opening }
+import ./orders { Order }
 import ./picture { fired_colors, grade_color, left_of, line_under, panel_line, potter_color }
 import ./pots { Potter, color_name }
 import ./sheet { Sheet, faint, gold, run }
@@ -45,7 +46,8 @@ pub fn draw(edit sheet: Sheet, opening: Opening, cursor: Place) {
   picture.draw_bricks(edit sheet, levels - opening.rows_down)
   if opening.inspect(cursor) is some((outcome, given)) {
     picture.draw_cursor(edit sheet, cursor, 1, gold)
-    for at, line in story(outcome, given) { sheet.line(1, panel_line + at, line) }
+    filled = opening.settled()?.order_filled_at(cursor)
+    for at, line in story(outcome, given, filled) { sheet.line(1, panel_line + at, line) }
   } else {
     waiting = if opening.rows_down == 0 {
       "The kiln has cooled. The bricks tick quietly."
@@ -57,9 +59,9 @@ pub fn draw(edit sheet: Sheet, opening: Opening, cursor: Place) {
   }
 }
 
-fn story(outcome: Outcome, given: Credit) -> List<List<Run>> {
+fn story(outcome: Outcome, given: Credit, filled: Order? = none) -> List<List<Run>> {
   pot = outcome.pot
-  lines: List<List<Run>> = [
+  var lines: List<List<Run>> = [
     [
       run("{outcome.place.label()}, {pot.title()}: ", potter_color(pot.owner)),
       run("{color_name(pot.glaze, outcome.grade)}, "),
@@ -73,6 +75,7 @@ fn story(outcome: Outcome, given: Credit) -> List<List<Run>> {
     ],
   ]
 
+  if filled is some(order) { lines[0].push(run("  Fills the order: +${order.pay}", gold)) }
   lines + fitted_lines(given)
 }
 

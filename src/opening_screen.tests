@@ -4,7 +4,7 @@ import ./helpers { at, full_loads, loaded, loaded_by, random_load, urn }
 import ./kiln { Piece }
 import ./layout { places }
 import ./model { Model }
-import ./pots { Glaze, Pot }
+import ./pots { Glaze, Pot, Shape }
 import ./sheet { columns, width }
 
 fn words(lines: [List<Run>]) -> List<Text> {
@@ -335,7 +335,7 @@ test "a pot behind the bricks gives nothing away" {
   // The hidden jar spoils the urn, whose neck is in view.
   screens = ["shelf G3, urn G3", "shelf G3, urn G3, jar H3"].map(steps => {
     layout = loaded(steps).layout
-    var page = Sheet.new(), door = Opening.new(layout, :mixed)
+    var page = Sheet.new(), door = Opening.new(layout, :mixed, [])
     for _ in 0..2 { door.take_down_row() }
     draw(edit page, door, at("G3"))
     page.frame.runs()
@@ -344,8 +344,13 @@ test "a pot behind the bricks gives nothing away" {
   expect screens[0] == screens[1]
 }
 
-fn door_after(steps: [(Piece, Place)], wood: Wood, rows_down: Size) -> Opening {
-  var door = Opening.new(loaded_by(steps).layout, wood)
+fn door_after(
+  steps: [(Piece, Place)],
+  wood: Wood,
+  rows_down: Size,
+  orders: [Order] = [],
+) -> Opening {
+  var door = Opening.new(loaded_by(steps).layout, wood, orders)
   for _ in 0..rows_down { door.take_down_row() }
   door
 }
@@ -389,6 +394,11 @@ fn unmarked_screen(door: Opening, cursor: Place) -> List<List<Run>> {
   }))
 }
 
+// An order for each kind of pot, each with its own pay.
+fn every_order() -> List<Order> {
+  List.filled_by(9, i => Order { glaze: Glaze.all[i / 3], shape: Shape.all[i % 3], pay: 20 + i })
+}
+
 test "the screen is the same whatever the covered pots come out as" (
   seed: Int,
   rows_down: RowsDown,
@@ -404,7 +414,46 @@ test "the screen is the same whatever the covered pots come out as" (
       else => (piece, place)
     })
 
-    expect unmarked_screen(door_after(steps, wood, rows_down), cursor)
-      == unmarked_screen(door_after(reglazed, wood, rows_down), cursor)
+    expect unmarked_screen(door_after(steps, wood, rows_down, every_order()), cursor)
+      == unmarked_screen(door_after(reglazed, wood, rows_down, every_order()), cursor)
+  }
+}
+
+test "an order is settled only when the last row is down" {
+  load = "you ash jar C1, shelf D3, jar D3, shelf G2, ash urn G2"
+  order = Order { glaze: :ash, shape: :jar, pay: 40 }
+  var door = Opening.new(loaded(load).layout, :pine, [order])
+  for (rows_down, label, headline, amount) in [
+    (3, "D3", "D3, Mei's jar: jade glass, prize, $40", 38),
+    (4, "D3", "D3, Mei's jar: jade glass, prize, $40", 38),
+    (5, "D3", "D3, Mei's jar: jade glass, prize, $40", 38),
+    (5, "C1", "C1, your jar: jade glass, prize, $40  Fills the order: +$40", 66),
+  ] {
+    while door.rows_down < rows_down { door.take_down_row() }
+    var page = Sheet.new()
+    draw(edit page, door, at(label))
+    screen = page.frame.text()
+    expect screen.lines()[panel_line].trim() == headline
+    expect screen.contains("It got {amount} ash.") and screen.contains("order") == (label == "C1")
+  }
+}
+
+test "just the plain model's pots are said to fill orders, each with its pay" (
+  seed: Int,
+  wood: Wood,
+) {
+  set_time_limit(120s)
+  steps = random_load(seed)
+  (door, model) = (door_after(steps, wood, levels, every_order()), Model(steps, wood))
+  for (place, pot) in model.pots() {
+    var page = Sheet.new()
+    draw(edit page, door, place)
+    screen = page.frame.text()
+    (_, pay) = screen.lines()[panel_line].trim().cut_text("Fills the order: +$")
+    if model.fills(pot.glaze, pot.shape) == (place, pot) {
+      expect pay == "{20 + 3 * Int(pot.glaze) + Int(pot.shape)}"
+    } else {
+      expect pay is none
+    }
   }
 }
