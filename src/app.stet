@@ -2,15 +2,12 @@
 import random { Rng }
 import ./firing { recipe }
 import ./flame { Element, Wood }
-import ./game { Game, Move, is_legal }
+import ./game { Game, Move, is_legal, seeds }
 import ./kiln { Piece, is_added }
 import ./layout { Bay, Layout, Level, Place, places }
 import ./opening { Opening }
 import ./orders { Order }
 import ./rivals { Skill }
-
-// How many seeds a new game is drawn from.
-pub const seeds = 1 << 48
 
 // How many frames the fire is shown for.
 const firing_ticks = 70

@@ -4,6 +4,9 @@ import ./kiln { Kiln, Piece, Refusal, is_added, is_bare, is_kept_out_by, may_go 
 import ./layout { Bay, Layout, Place, bays, places }
 import ./pots { Glaze, Pot, Potter, Shape }
 
+// How many seeds a new game is drawn from.
+pub const seeds = 1 << 48
+
 const shelves_each = 3
 const bays_open_at_first = 2
 
@@ -50,8 +53,9 @@ pub type Game {
   pub readonly is_over: Bool = false,
 }
 
-// Everyone gets the same pieces, and the seed decides who goes first.
-pub fn Game.new(edit rng: Rng) -> Game {
+// Everyone gets the same pieces, and the seed decides who goes first unless that's given.
+pub fn Game.new(edit rng: Rng, first: Potter? = none) -> Game {
+  claim first is none or result.first == first
   claim is_bare(result.kiln.layout) and result.turns_taken == 0 and not result.is_over
   claim every potter: Potter {
     hand = result.hands[Int(potter)]
@@ -67,7 +71,7 @@ pub fn Game.new(edit rng: Rng) -> Game {
   Game {
     kiln: Kiln.new(),
     hands: [hand_of(:you, wares), hand_of(:mei, wares), hand_of(:bruno, wares)],
-    first: Potter.all[rng.below(3)],
+    first: first else Potter.all[rng.below(3)],
   }
 }
 

@@ -6,7 +6,8 @@ import io
 import screen_io { ScreenIo }
 import terminal
 import extra/term_ui as ui
-import ./app { App, seeds }
+import ./app { App }
+import ./game { seeds }
 import ./view
 
 // Load a wood-fired kiln against two computer potters.
