@@ -7,18 +7,23 @@ import ./kiln { Piece, is_added }
 import ./layout { Bay, Layout, Level, Place, places }
 import ./opening { Opening }
 import ./orders { Order }
+import ./pots { Potter }
 import ./rivals { Skill }
+import ./season { Season }
 
 // How many frames the fire is shown for.
 const firing_ticks = 70
 
-pub type Stage = loading | firing(tick: Size) | opening(Opening) | ledger(Opening)
+pub type Stage = season_page | loading | firing(tick: Size) | opening(Opening) | ledger(Opening)
 
 pub data App {
   stage: Stage = :loading,
   // The game waits while the rules cover it.
   is_showing_rules: Bool = true,
   game: Game,
+  // The firings before this one, if it's part of a season.
+  season: Season? = none,
+  // On the season page, this is the wood that Enter would pick.
   wood: Wood = :mixed,
   orders: List<Order> = [],
   rng: Rng,
@@ -38,6 +43,43 @@ pub fn App.new(seed: Int) -> App {
   var app = App { game, rng }
   app.prepare_turn()
   app
+}
+
+// Starts at the page that comes after the season's finished firings.
+pub fn App.in_season(season: Season) -> App {
+  var app = App {
+    stage: :season_page,
+    game: season.deal(),
+    season,
+    wood: if season.wood_picker() is :you {
+      season.unused_woods()[0]
+    } else {
+      season.rivals_wood()
+    },
+    orders: season.orders(),
+    rng: season.reply_rng(0),
+  }
+
+  app.prepare_turn()
+  app
+}
+
+pub fn App.is_season_over(self) -> Bool { @season is some(season) and season.is_over() }
+
+// Returns who is picking the wood, or none if this isn't the time for that.
+pub fn App.wood_picker(self) -> Potter? {
+  if @stage is :season_page and not @is_season_over() { @season?.wood_picker() } else { none }
+}
+
+pub fn App.next_wood(edit self, step: Int) {
+  if @wood_picker() != :you { return }
+  unused = @season?.unused_woods() else return
+  at = unused.find(@wood) else panic("a wood that has burned was offered")
+  @wood = unused[(at + step).floor_mod(unused.size)]
+}
+
+pub fn App.start_loading(edit self) {
+  if @wood_picker() is not none { @stage = :loading }
 }
 
 pub fn App.is_your_turn(self) -> Bool { not @game.is_over and @game.mover() is :you }
@@ -128,9 +170,9 @@ pub fn App.place_piece(edit self) {
 pub fn App.play_rival(edit self) {
   claim @game.hand(:you) == (old @game).hand(:you)
 
-  if @is_rivals_turn() {
-    @play(rivals.choose(@game, @wood, @orders, @skill, edit @rng))
-  }
+  if not @is_rivals_turn() { return }
+  if @season is some(season) { @rng = season.reply_rng(@game.turns_taken) }
+  @play(rivals.choose(@game, @wood, @orders, @skill, edit @rng))
 }
 
 fn App.play(edit self, move: Move) {
@@ -194,3 +236,21 @@ pub fn App.flip_ledger(edit self) {
 }
 
 pub fn App.start_again(edit self) { self = App { ..App.new(@rng.below(seeds)), skill: @skill } }
+
+// Goes from the takings to the season page. That's the one time that a firing is paid for, since
+// there's no way back.
+pub fn App.finish_firing(edit self) {
+  :ledger(door) = @stage else return
+  sale = door.settled() else return
+  var season = copy (@season else return)
+  season.finish_firing(@wood, sale.sold)
+  @turn_to(season)
+}
+
+pub fn App.start_new_season(edit self) {
+  if @season is some(season) and season.is_over() { @turn_to(season.next()) }
+}
+
+fn App.turn_to(edit self, season: Season) {
+  self = App { ..App.in_season(season), is_showing_rules: false, skill: @skill }
+}

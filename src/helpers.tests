@@ -1,9 +1,11 @@
 // Short ways to write places, pots and kilns in tests.
 import random
+import ./firing { Outcome, takings }
 import ./game { Game }
 import ./kiln { Kiln, Piece }
 import ./layout { Place, places }
-import ./pots { Glaze, Pot, Potter, Shape }
+import ./pots { Glaze, Grade, Pot, Potter, Shape }
+import ./season { Season }
 
 pub const cup = Pot { owner: :you, shape: :cup, glaze: :celadon }
 pub const jar = Pot { owner: :mei, shape: :jar, glaze: :ash }
@@ -88,4 +90,31 @@ pub fn crammed_load(seed: Int) -> List<(Piece, Place)> {
 
 pub fn full_loads(seed: Int) -> List<List<(Piece, Place)>> {
   [random_load(seed), crammed_load(seed)]
+}
+
+fn sold_as(pot: Pot, grade: Grade) -> Outcome {
+  Outcome { place: at("A1"), pot, amount: 0, shield: none, grade }
+}
+
+// Finishes a firing with these takings, in which these potters fill the copper, ash and celadon
+// orders. Spoiled urns, at $5 each, make up the sums.
+pub fn sell(edit season: Season, sums: [Int], fillers: [Potter?]) {
+  var sold = List<Outcome>()
+  for order in season.orders() {
+    owner = fillers[Int(order.glaze)] else continue
+    sold.push(sold_as(Pot { owner, glaze: order.glaze, shape: order.shape }, :prize))
+  }
+
+  for owner in Potter.all {
+    while takings(sold, owner) < sums[Int(owner)] {
+      sold.push(sold_as(Pot { owner, glaze: :ash, shape: :urn }, :spoiled))
+    }
+  }
+
+  season.finish_firing(season.rivals_wood(), sold)
+}
+
+// The lines of a screen, with single spaces between their words.
+pub fn plain_lines(screen: Str) -> List<Text> {
+  screen.lines().map(line => line.words().list().join(" "))
 }

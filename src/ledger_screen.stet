@@ -9,7 +9,7 @@ const column_width = 26
 const total_line = 19
 
 pub fn draw(edit sheet: Sheet, game: Game, sold: [Outcome]) {
-  sheet.center(1, [run(verdict(sold), gold)])
+  sheet.center(1, [run(verdict("firing", potter => takings(sold, potter)), gold)])
   for seat, potter in Potter.all {
     x = 2 + seat * column_width
     rule = "─".repeat(column_width - 3)
@@ -50,21 +50,15 @@ fn draw_sale(edit sheet: Sheet, x: Int, y: Int, outcome: Outcome) {
   sheet.line(x, y + 1, [run("▜▛ ", foot), run(color_name(pot.glaze, outcome.grade), faint)])
 }
 
-// Potters who tie share the win.
-fn winners(sold: [Outcome]) -> List<Potter> {
-  Potter.all.filter(
-    potter => Potter.all.all(other => takings(sold, potter) >= takings(sold, other))
-  )
-}
-
-fn verdict(sold: [Outcome]) -> Text {
-  best = winners(sold)
-  amount = takings(sold, best[0])
+// Says who won the firing or the season. Potters who tie share the win.
+pub fn verdict(contest: Str, made: fn(Potter) -> Int) -> Text {
+  best = Potter.all.filter(potter => Potter.all.all(other => made(potter) >= made(other)))
+  amount = made(best[0])
   match best {
-    [:you] => "You win the firing with ${amount}!"
+    [:you] => "You win the {contest} with ${amount}!"
     [rival] =>
-      "{rival.title} wins the firing with ${amount}, ${amount - takings(sold, :you)} more than you."
-    [one, other] => "{one.title} and {other.title} share the firing, with ${amount} each."
-    else => "All three share the firing, with ${amount} each."
+      "{rival.title} wins the {contest} with ${amount}, ${amount - made(:you)} more than you."
+    [one, other] => "{one.title} and {other.title} share the {contest}, with ${amount} each."
+    else => "All three share the {contest}, with ${amount} each."
   }
 }

@@ -4,13 +4,15 @@ import ./pots { Grade, Pot }
 
 // One cup each for you, Mei and Bruno.
 fn verdict_for(grades: [Grade]) -> Text {
-  verdict(Potter.all.map(owner => Outcome {
+  sold = Potter.all.map(owner => Outcome {
     place: at("A1"),
     pot: Pot { owner, shape: :cup, glaze: :ash },
     amount: 0,
     shield: none,
     grade: grades[Int(owner)],
-  }))
+  })
+
+  verdict("firing", potter => takings(sold, potter))
 }
 
 test "the largest takings win, and a tie is shared" {

@@ -111,12 +111,15 @@ pub fn Season.orders(self) -> List<Order> {
   })
 }
 
-fn Season.shape_ordered(self, glaze: Glaze) -> Shape {
-  dealt = @deal()
+pub fn Season.shapes_dealt(self, glaze: Glaze) -> List<Shape> {
+  @deal()
     .hand(:you)
     .filter_map(piece => if piece is :pot(pot) and pot.glaze == glaze { pot.shape } else { none })
+}
+
+fn Season.shape_ordered(self, glaze: Glaze) -> Shape {
   var rng = rng_for(@seed, :shape, @sales.size, Int(glaze))
-  rng.choice(dealt) else panic("no pot was dealt with {glaze}")
+  rng.choice(@shapes_dealt(glaze)) else panic("no pot was dealt with {glaze}")
 }
 
 // The pay that this glaze's last order left. It's added to the next, or has lapsed if there's none.

@@ -1,28 +1,5 @@
-import ./firing { outcomes, takings }
-import ./helpers { at }
-import ./pots { Grade, Pot }
-
-fn sold_as(pot: Pot, grade: Grade) -> Outcome {
-  Outcome { place: at("A1"), pot, amount: 0, shield: none, grade }
-}
-
-// Finishes a firing with these takings, in which these potters fill the copper, ash and celadon
-// orders. Spoiled urns, at $5 each, make up the sums.
-fn Season.sell(edit self, sums: [Int], fillers: [Potter?]) {
-  var sold = List<Outcome>()
-  for order in @orders() {
-    owner = fillers[Int(order.glaze)] else continue
-    sold.push(sold_as(Pot { owner, glaze: order.glaze, shape: order.shape }, :prize))
-  }
-
-  for owner in Potter.all {
-    while takings(sold, owner) < sums[Int(owner)] {
-      sold.push(sold_as(Pot { owner, glaze: :ash, shape: :urn }, :spoiled))
-    }
-  }
-
-  @finish_firing(@rivals_wood(), sold)
-}
+import ./helpers { sell }
+import ./pots { Pot }
 
 fn Season.pays(self) -> List<Int> { @orders().map(order => Int(order.pay)) }
 
@@ -34,17 +11,17 @@ test "a whole season, in which you load first" {
   expect season.turn_order() == [:you, :mei, :bruno]
   expect season.wood_picker() == :bruno and season.unused_woods().size == 4
 
-  season.sell([100, 90, 110], [:you, none, :mei])
+  sell(edit season, [100, 90, 110], [:you, none, :mei])
   expect season.purses() == [120, 110, 110] and season.pays() == [20, 40, 20]
   expect season.turn_order() == [:mei, :bruno, :you]
   expect season.wood_picker() == :bruno and season.unused_woods().size == 3
 
-  season.sell([80, 100, 120], [:mei, none, :mei])
+  sell(edit season, [80, 100, 120], [:mei, none, :mei])
   expect season.purses() == [200, 250, 230] and season.pays() == [20, 60, 20]
   expect season.turn_order() == [:bruno, :you, :mei]
   expect season.wood_picker() == :you and season.unused_woods().size == 2
 
-  season.sell([110, 100, 90], [:mei, :you, none])
+  sell(edit season, [110, 100, 90], [:mei, :you, none])
   expect season.is_over() and season.purses() == [370, 370, 320] and season.pays() == []
   expect Glaze.all.map(glaze => season.unpaid(glaze)) == [0, 0, 20]
 }

@@ -10,6 +10,7 @@ import ./loading_screen
 import ./opening_screen
 import ./picture
 import ./rules_screen
+import ./season_screen
 import ./sheet { Sheet, faint, gold, night, run }
 
 // Long enough to see where each rival's piece lands.
@@ -33,6 +34,7 @@ pub fn show(edit app: App) {
 fn show_game(edit app: App) {
   match app.stage {
     _ if app.is_showing_rules => rules_keys(edit app)
+    :season_page => season_keys(edit app)
     :loading => loading_keys(edit app)
     :firing(_) => firing_keys(edit app)
     :opening(_) => opening_keys(edit app)
@@ -58,6 +60,8 @@ fn paint(app: App) -> Sheet {
   var page = Sheet.new()
   match app.stage {
     _ if app.is_showing_rules => rules_screen.draw(edit page, app.skill)
+    :season_page =>
+      season_screen.draw(edit page, app.season else panic("there's no season"), app.wood)
     :loading => loading_screen.draw(edit page, app)
     :firing(tick) => draw_firing(edit page, app.game.kiln.layout, app.wood, tick)
     :opening(door) => opening_screen.draw(edit page, door, app.cursor)
@@ -81,6 +85,11 @@ fn draw_firing(edit page: Sheet, layout: Layout, wood: Wood, tick: Size) {
 fn key_hints(app: App) -> List<Run> {
   hints: List<(Str, Str)> = match app.stage {
     _ if app.is_showing_rules => [("Enter", "play"), ("Tab", "change their skill")]
+    :season_page => match app.wood_picker() {
+      none => [("n", "new season")]
+      some(:you) => [("↑↓", "wood"), ("Enter", "pick it and start loading")]
+      some(_) => [("Enter", "start loading")]
+    }
     :loading if app.game.is_over => [
       ("Enter", "brick up the door and light the fire"),
       ("f", "heat/ash"),
@@ -95,7 +104,10 @@ fn key_hints(app: App) -> List<Run> {
     :firing(_) => [("Enter", "let it cool")]
     :opening(door) if door.is_done() => [("Enter", "see the takings"), ("←→", "pots")]
     :opening(_) => [("Enter", "take down a row"), ("←→", "pots")]
-    :ledger(_) => [("Enter", "back to the kiln"), ("n", "new firing")]
+    :ledger(_) => [
+      ("Enter", "back to the kiln"),
+      ("n", if app.season is none { "new firing" } else { "season page" }),
+    ]
   }
 
   (hints + [("?", "rules"), ("q", "quit")]).flat_map(((key, action)) => [
@@ -107,6 +119,13 @@ fn key_hints(app: App) -> List<Run> {
 fn rules_keys(edit app: App) {
   if ui.is_pressed(:tab) { app.next_skill() }
   if ui.is_pressed(:enter) or ui.is_pressed(:escape) { app.is_showing_rules = false }
+}
+
+fn season_keys(edit app: App) {
+  if ui.is_pressed(:left) or ui.is_pressed(:up) { app.next_wood(-1) }
+  if ui.is_pressed(:right) or ui.is_pressed(:down) { app.next_wood(1) }
+  if ui.is_pressed(:enter) { app.start_loading() }
+  if ui.is_pressed(:char('n')) { app.start_new_season() }
 }
 
 fn loading_keys(edit app: App) {
@@ -146,5 +165,7 @@ fn opening_keys(edit app: App) {
 
 fn ledger_keys(edit app: App) {
   if ui.is_pressed(:enter) { app.flip_ledger() }
-  if ui.is_pressed(:char('n')) { app.start_again() }
+  if ui.is_pressed(:char('n')) {
+    if app.season is none { app.start_again() } else { app.finish_firing() }
+  }
 }

@@ -1,13 +1,15 @@
 // A Session runs the view with no terminal.
 import ./firing { outcomes }
 import ./game { Move }
-import ./helpers { at, random_load }
+import ./helpers { at, plain_lines, random_load }
 import ./kiln { Piece }
-import ./layout { Place, levels }
+import ./layout { Place, levels, places }
 import ./model { Model }
 import ./pots { Glaze, Pot, Potter, Shape }
+import ./season { Season }
 
 const up = "\x1b[A"
+const down = "\x1b[B"
 const right = "\x1b[C"
 const left = "\x1b[D"
 
@@ -401,4 +403,99 @@ test "each potter's column in the ledger has their pots' prices, and adds them u
     expect column.words().filter_map(word => (try word.strip_prefix("$")).to_int())
       == prices.sorted().reversed() + List.filled(6 - fired.size, 0) + [prices.sum()]
   }
+}
+
+// Returns a player at the first season page.
+fn season_player(seed: Int) -> Player {
+  var player = Player { app: App.in_season(Season.new(seed)), session: ui.Session.new((80, 24)) }
+  _ = player.press("\r")
+  player
+}
+
+fn seed_where_wood_is_picked_by(picker: Potter) -> Int {
+  var seed = 0
+  while Season.new(seed).wood_picker() != picker { seed += 1 }
+  seed
+}
+
+test "you pick the wood by the arrows and Enter" {
+  var player = season_player(seed_where_wood_is_picked_by(:you))
+  for (keys, wood) in [
+    ("n"[..], "mixed"),
+    (up, "apple"),
+    (left, "pine"),
+    (right, "apple"),
+    (down, "mixed"),
+  ] {
+    screen = player.press(keys)
+    expect screen.contains("You pick the wood.") and screen.contains("▶ {wood}")
+  }
+
+  expect player.press("{down}\r").contains("Round 1") and player.app.wood == :oak
+}
+
+test "you see a rival's wood and can't change it, and nobody loads before Enter" {
+  rival = each(Potter.mei, :bruno)
+  var player = season_player(seed_where_wood_is_picked_by(rival))
+  (before, wood) = (player.press(""), player.app.wood)
+  expect before.contains("{rival.title} picks {wood.name}.")
+  expect player.press("{down}n") == before and player.wait(10s) == before
+  expect player.press("\r").contains("Round 1")
+  expect player.app.wood == wood and player.app.game.turns_taken == 0
+}
+
+fn model_of(app: App) -> Model {
+  layout = app.game.kiln.layout
+  var steps = List<(Piece, Place)>()
+  for place in places {
+    if layout.shelves[place.bay][place.level] { steps.push((:shelf, place)) }
+    if layout.pot_at(place) is some(pot) { steps.push((:pot(pot), place)) }
+  }
+
+  Model(steps, app.wood)
+}
+
+test "a season's money and pay are the plain model's, however often you go back to the kiln" (
+  seed: Int,
+) {
+  set_time_limit(120s)
+  var player = season_player(seed), money = [0, 0, 0], pays = [20, 20, 20], burned = List<Wood>()
+  for firing in 1..=3 {
+    page = player.press("")
+    expect page.contains("Firing {firing} of 3")
+    for wood in Wood.all { expect page.contains(wood.name) == not burned.has(wood) }
+    _ = player.press("{down}\r")
+    burned.push(player.app.wood)
+    player.fire_kiln()
+
+    model = model_of(player.app)
+    for (place, pot) in model.pots() {
+      money[Int(pot.owner)] += model.grade_and_price(place, pot).1
+    }
+
+    for nth, glaze in Glaze.all {
+      shape = player.app.orders[nth].shape
+      expect page.contains("{glaze.name} {shape.name} ${pays[nth]}")
+      if model.fills(glaze, shape) is some((_, pot)) {
+        money[Int(pot.owner)] += replace(edit pays[nth], 0)
+      }
+
+      pays[nth] += 20
+    }
+
+    expect player.press("\rn".repeat(6) + "\r".repeat(2 * firing - 1)).contains("Takings")
+    (you, mei, bruno) = (money[0], money[1], money[2])
+    expect plain_lines(player.press("n")).has(
+      if firing < 3 {
+        "Money You ${you} Mei ${mei} Bruno ${bruno}"
+      } else {
+        "Money ${you} ${mei} ${bruno}"
+      }
+    )
+  }
+
+  last_page = player.press("")
+  expect last_page.contains("the season") and player.press("\r{down}?\t\r") == last_page
+  expect plain_lines(player.press("n")).has("Money You $0 Mei $0 Bruno $0")
+  expect player.app.skill == :journeyman and player.app.season?.seed != seed
 }
