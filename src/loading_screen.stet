@@ -12,6 +12,11 @@ import ./sheet { Sheet, bad, chalk, faint, gold, good, run }
 pub fn draw(edit sheet: Sheet, app: App) {
   sheet.line(1, 0, heading(app))
   draw_kiln(edit sheet, app)
+  if app.season is not none {
+    orders = app.orders.map(order => "{glaze_mark(order.glaze)} {order.title()}").join("  ")
+    picture.write_on_floor(edit sheet, "Wood: {app.wood.name}   Orders: {orders}")
+  }
+
   sheet.line(1, panel_line, your_hand(app))
   if app.proposal() is some(move) {
     sheet.line(1, panel_line + 1, [run(advice(move.piece), faint)])

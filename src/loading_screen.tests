@@ -2,6 +2,7 @@ import ./game { Move }
 import ./helpers { at, loaded, loaded_by, random_load }
 import ./layout { Level, bays }
 import ./model { Model }
+import ./season { Season }
 
 fn words(runs: [Run]) -> Text { runs.map(part => part.text).join("").trim() }
 
@@ -88,4 +89,40 @@ test "you're told when your pieces have nowhere to go" {
   }
 
   expect was_stuck
+}
+
+test "a season's loading shows the wood, its flow and forecast, and each order with its pay" (
+  seed: Int,
+  wood: Wood,
+) {
+  var season = Season.new(seed)
+  season.finish_firing(if wood is :oak { :pine } else { :oak }, [])
+  var app = App { ..App.in_season(season), wood }, page = Sheet.new()
+  var steps = List<(Piece, Place)>()
+  while app.is_rivals_turn() {
+    move = app.game.legal_moves().last() else panic("the mover is stuck")
+    app.game.play(move)
+    steps.push((move.piece, move.place))
+  }
+
+  app.pick(0)
+  draw(edit page, app)
+  lines = page.frame.text().lines()
+  shapes = app.orders.map(order => order.shape.name)
+  expect lines[panel_line - 1].trim()
+    == "Wood: {wood.name}   Orders: ▲ copper {shapes[0]} $40  ∴ ash {shapes[1]} $40  "
+      + "○ celadon {shapes[2]} $40"
+
+  :pot(pot) = app.choices()[0] else panic("your first piece isn't a pot")
+  model = Model(steps + [(:pot(pot), app.cursor)], wood)
+  expect lines[panel_line + 2].contains(": {model.got(app.cursor, pot)}: ")
+  for level, heat in model.streams(:heat, bays - 1) {
+    expect lines[line_under(level) - 2].trim().ends_with(" {heat}")
+  }
+}
+
+test "loading outside a season says nothing of wood or orders" {
+  var page = Sheet.new()
+  draw(edit page, App.new(8))
+  expect not page.frame.text().contains(each("Wood", "Orders"))
 }

@@ -94,6 +94,10 @@ pub fn draw_walls(edit sheet: Sheet, open_bays: Int) {
   }
 }
 
+pub fn write_on_floor(edit sheet: Sheet, text: Str) {
+  sheet.stamp(inside_left, floor_line, text.pad_end(inside_right - inside_left), brick)
+}
+
 // Returns the heat or ash at a cell, blended between places so that streams have soft edges.
 fn strength_at(layout: Layout, flow: Flow, x: Int, y: Int) -> Int {
   (bay, across) = ((x - inside_left) / bay_width, (x - inside_left) % bay_width)

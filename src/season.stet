@@ -67,6 +67,8 @@ pub fn Season.next(self) -> Season {
   Season.new(rng.below(seeds))
 }
 
+pub fn Season.is_last_firing(self) -> Bool { @sales.size == firings - 1 }
+
 pub fn Season.is_over(self) -> Bool { @sales.size == firings }
 
 pub fn Season.turn_order(self) -> List<Potter> {

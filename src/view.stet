@@ -65,7 +65,13 @@ fn paint(app: App) -> Sheet {
     :loading => loading_screen.draw(edit page, app)
     :firing(tick) => draw_firing(edit page, app.game.kiln.layout, app.wood, tick)
     :opening(door) => opening_screen.draw(edit page, door, app.cursor)
-    :ledger(door) => ledger_screen.draw(edit page, app.game, door.revealed())
+    :ledger(door) => {
+      sale = door.settled() else panic("the takings were shown before the door was down")
+      ledger_screen.draw(edit page, app.game, sale)
+      if app.season is some(season) {
+        ledger_screen.draw_orders(edit page, sale, season.is_last_firing())
+      }
+    }
   }
 
   page.center(sheet.rows - 1, key_hints(app))
