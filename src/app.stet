@@ -9,6 +9,7 @@ import ./opening { Opening }
 import ./orders { Order }
 import ./pots { Potter }
 import ./rivals { Skill }
+import ./saved { Saved, Step }
 import ./season { Season }
 
 // How many frames the fire is shown for.
@@ -35,6 +36,8 @@ pub data App {
   shown: Element = :heat,
   // Each potter's latest move.
   last_moves: [Move?; 3] = [none; 3],
+  // All that has been done since the season or the single game began.
+  steps: List<Step> = [],
 }
 
 pub fn App.new(seed: Int) -> App {
@@ -79,7 +82,9 @@ pub fn App.next_wood(edit self, step: Int) {
 }
 
 pub fn App.start_loading(edit self) {
-  if @wood_picker() is not none { @stage = :loading }
+  if @wood_picker() is none { return }
+  @stage = :loading
+  @steps.push(:wood(@wood))
 }
 
 pub fn App.is_your_turn(self) -> Bool { not @game.is_over and @game.mover() is :you }
@@ -178,6 +183,7 @@ pub fn App.play_rival(edit self) {
 fn App.play(edit self, move: Move) {
   @last_moves[Int(@game.mover())] = move
   @game.play(move) catch reason { panic("a legal move was refused: {reason}") }
+  @steps.push(:piece(move))
   @prepare_turn()
 }
 
@@ -211,8 +217,9 @@ pub fn App.let_cool(edit self) {
 
 // Takes down a row, and points at the best pot behind it.
 pub fn App.take_down_row(edit self) {
-  if edit @stage is :opening(door) {
+  if edit @stage is :opening(door) and not door.is_done() {
     door.take_down_row()
+    @steps.push(:row)
     best = door.revealed().max_by(outcome => (-outcome.place.level, outcome.price()))
     if best is some(outcome) { @cursor = outcome.place }
   }
@@ -244,13 +251,55 @@ pub fn App.finish_firing(edit self) {
   sale = door.settled() else return
   var season = copy (@season else return)
   season.finish_firing(@wood, sale.sold)
-  @turn_to(season)
+  @turn_to(season, @steps + [:next_firing])
 }
 
 pub fn App.start_new_season(edit self) {
-  if @season is some(season) and season.is_over() { @turn_to(season.next()) }
+  if @season is some(season) and season.is_over() { @turn_to(season.next(), []) }
 }
 
-fn App.turn_to(edit self, season: Season) {
-  self = App { ..App.in_season(season), is_showing_rules: false, skill: @skill }
+fn App.turn_to(edit self, season: Season, take steps: List<Step>) {
+  self = App { ..App.in_season(season), is_showing_rules: false, skill: @skill, steps }
+}
+
+// Returns what's to be saved, which is nothing outside a season.
+pub fn App.saved(self) -> Saved? {
+  Saved { seed: try @season?.seed, skill: @skill, steps: @steps }
+}
+
+// The rules don't allow this step of a saved season. The first is number 1.
+pub data IllegalStep { number: Int }
+
+// Takes the saved steps again, and waits on the rules page.
+pub fn App.resume(saved: Saved) -> App {
+  var app = App.in_season(Season.new(saved.seed))
+  for at, step in saved.steps {
+    app.retake(step)
+    if app.steps.size == at { fail IllegalStep { number: at + 1 } }
+  }
+
+  App { ..app, is_showing_rules: true, skill: saved.skill }
+}
+
+// Takes a step as the keys would. One that the rules don't allow isn't added to `steps`.
+fn App.retake(edit self, step: Step) {
+  match step {
+    :wood(wood) => if @wood_picker() is not none and @season?.woods.has(wood) == false {
+      @wood = wood
+      @start_loading()
+    }
+    :piece(move) => if @stage is :loading and @game.legal_moves().has(move) {
+      if @is_your_turn() { @cursor = move.place }
+      @play(move)
+    }
+    :row => {
+      @light_fire()
+      @let_cool()
+      @take_down_row()
+    }
+    :next_firing => {
+      @flip_ledger()
+      @finish_firing()
+    }
+  }
 }

@@ -1,5 +1,6 @@
 // Short ways to write places, pots and kilns in tests.
 import random
+import ./app { App }
 import ./firing { Outcome, takings }
 import ./game { Game }
 import ./kiln { Kiln, Piece }
@@ -117,4 +118,31 @@ pub fn sell(edit season: Season, sums: [Int], fillers: [Potter?]) {
 // The lines of a screen, with single spaces between their words.
 pub fn plain_lines(screen: Str) -> List<Text> {
   screen.lines().map(line => line.words().list().join(" "))
+}
+
+// Takes the next step of a season. You pick the second wood, and take each place that's offered.
+pub fn take_step(edit app: App) {
+  match app.stage {
+    :season_page => {
+      app.next_wood(1)
+      app.start_loading()
+    }
+    :loading if app.is_your_turn() => app.place_piece()
+    :loading if app.is_rivals_turn() => app.play_rival()
+    :opening(door) if door.is_done() => {
+      app.flip_ledger()
+      app.finish_firing()
+    }
+    else => {
+      app.light_fire()
+      app.let_cool()
+      app.take_down_row()
+    }
+  }
+}
+
+pub fn whole_season(seed: Int) -> App {
+  var app = App.in_season(Season.new(seed))
+  while not app.is_season_over() { take_step(edit app) }
+  app
 }
