@@ -38,6 +38,9 @@ pub data App {
   last_moves: [Move?; 3] = [none; 3],
   // All that has been done since the season or the single game began.
   steps: List<Step> = [],
+  // The last save that was tried.
+  last_save: Saved? = none,
+  has_save_failed: Bool = false,
 }
 
 pub fn App.new(seed: Int) -> App {
@@ -250,6 +253,8 @@ pub fn App.finish_firing(edit self) {
   :ledger(door) = @stage else return
   sale = door.settled() else return
   var season = copy (@season else return)
+
+  // allow(slow-guard): it looks through two woods at most
   season.finish_firing(@wood, sale.sold)
   @turn_to(season, @steps + [:next_firing])
 }

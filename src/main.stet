@@ -1,32 +1,38 @@
-// kiln [--seed N]
+// kiln [--seed N] [--season FILE]
 //
 // Places in the Shared Kiln: load a wood-fired kiln against two computer potters.
 import cli
 import io
+import json
 import screen_io { ScreenIo }
 import terminal
 import extra/term_ui as ui
-import ./app { App }
+import ./app { App, IllegalStep }
 import ./game { seeds }
+import ./season_file
 import ./view
 
 // Load a wood-fired kiln against two computer potters.
 data Options {
-  seed: Int?,  // repeat a deal, and the rivals' replies to the same moves
+  seed: Int?,         // repeat a deal, and the rivals' replies to the same moves
+  season: cli.File?,  // play a season of three firings that's saved in FILE, or go on with it
 }
 
-Options is cli.Cli { seed as "--seed N" }
+Options is cli.Cli { seed as "--seed N", season as "--season FILE" }
 
 // How long the program has to finish after a signal such as SIGTERM.
 const time_to_stop = 5s
 
 // Takes over the terminal, runs the view until it ends, and then puts the terminal back.
-fn run_on_screen(edit app: App) -> ui.Ending {
+fn run_on_screen(edit app: App, file: Path?) -> ui.Ending {
   (ending, received) = terminal.full_screen(time_to_stop, screen => with ScreenIo = screen.io() {
     ui.run(
       edit app,
       ui.Options { uses_mouse: false, uses_alt: false },
-      (edit draft, edit provider) => with ui.View = edit provider { view.show(edit draft) },
+      (edit draft, edit provider) => with ui.View = edit provider {
+        view.show(edit draft)
+        if file is some(path) { season_file.keep(path, edit draft) }
+      },
     )
   })
 
@@ -35,10 +41,25 @@ fn run_on_screen(edit app: App) -> ui.Ending {
   ending
 }
 
-fn main() -> u8 {
+pub fn main() -> u8 {
   options = cli.read<Options>("kiln") catch e { return cli.report(e) }
-  var app = App.new(options.seed else Random.below(seeds))
-  ending = run_on_screen(edit app) catch e {
+  seed = options.seed else Random.below(seeds)
+  file = options.season?.path()
+  var app = match file {
+    none => App.new(seed)
+    some(path) => season_file.open(path, seed) catch e {
+      return match e {
+        io.Error(failure) =>
+          io.report(1, "kiln: can't read or create {path.display()}: {failure.reason}")
+        json.Error(mistake) =>
+          io.report(1, "kiln: {path.display()} doesn't hold a season: {mistake}")
+        IllegalStep(step) =>
+          io.report(1, "kiln: {path.display()} breaks the rules at step {step.number}")
+      }
+    }
+  }
+
+  ending = run_on_screen(edit app, file) catch e {
     return io.report(1, "kiln: can't use the terminal: {e}")
   }
 

@@ -11,7 +11,7 @@ import ./opening_screen
 import ./picture
 import ./rules_screen
 import ./season_screen
-import ./sheet { Sheet, faint, gold, night, run }
+import ./sheet { Sheet, bad, faint, gold, night, run }
 
 // Long enough to see where each rival's piece lands.
 const rival_pause = 700ms
@@ -74,8 +74,21 @@ fn paint(app: App) -> Sheet {
     }
   }
 
+  if app.has_save_failed { draw_not_saved(edit page, app) }
   page.center(sheet.rows - 1, key_hints(app))
   page
+}
+
+// This goes at the end of the line above the keys, unless a result's causes could reach that far.
+fn draw_not_saved(edit page: Sheet, app: App) {
+  y = if app.stage is :opening(_) and not app.is_showing_rules {
+    picture.panel_line
+  } else {
+    sheet.rows - 2
+  }
+
+  notice = [run(" Not saved ", bad, is_selected: true)]
+  page.line(sheet.columns - sheet.width(notice), y, notice)
 }
 
 fn draw_firing(edit page: Sheet, layout: Layout, wood: Wood, tick: Size) {

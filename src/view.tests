@@ -499,3 +499,25 @@ test "a season's money and pay are the plain model's, however often you go back 
   expect plain_lines(player.press("n")).has("Money You $0 Mei $0 Bruno $0")
   expect player.app.skill == :journeyman and player.app.season?.seed != seed
 }
+
+test "every screen of a season has room to say that it's not saved" (seed: Int) {
+  set_time_limit(120s)
+  var player = season_player(seed)
+  while not player.app.is_season_over() {
+    if player.app.stage is :loading and player.app.is_rivals_turn() {
+      player.app.play_rival()
+    } else {
+      _ = player.press(if player.app.stage is :ledger(_) { "n" } else { "\r" })
+    }
+
+    expect_room_for_notice(player.app)
+  }
+
+  expect_room_for_notice(App { ..player.app, is_showing_rules: true })
+}
+
+fn expect_room_for_notice(app: App) {
+  warned = paint(App { ..app, has_save_failed: true }).frame.text()
+  expect warned.contains(" Not saved")
+  expect plain_lines(warned.replace("Not saved", "")) == plain_lines(paint(app).frame.text())
+}

@@ -1,0 +1,116 @@
+// These tests run the real main with --season, on a simulated machine that has a disk.
+import json
+import extra/tui
+import server/scenarios { HostProcess, becomes_true, read_file, start_command, write_file }
+import ./app { App }
+import ./helpers { whole_season }
+import ./main as program
+import ./saved { Saved }
+
+fn on_a_machine(scene: fn()) { scenarios.run(program.main, autostart: false, scene) }
+
+fn screen(kiln: HostProcess) -> Text {
+  var pane = tui.Pane.new(80, 24, 0)
+  _ = pane.push(kiln.terminal_output().bytes)
+  pane.frame(0).text()
+}
+
+// Types the keys, and waits for the screen to show the text.
+fn press(kiln: HostProcess, keys: Str, expected: Str) {
+  kiln.type_text(keys)
+  expect becomes_true(5s, () => screen(kiln).contains(expected))
+}
+
+fn start(arguments: Str) -> HostProcess {
+  kiln = start_command(arguments, has_terminal: true)
+  press(kiln, "", "Your rivals' skill")
+  kiln
+}
+
+fn saved_in(file: Str) -> Saved {
+  json.decode_saved<Saved>(read_file(file) else panic("{file} is missing"))
+}
+
+fn good_save() -> Text {
+  json.encode(whole_season(8).saved() else panic("it isn't a season"))
+}
+
+test "a season is saved as it starts, and goes on after a kill, whatever the seed" with scenarios {
+  on_a_machine(() => {
+    first = start("--season a --seed 8")
+    expect saved_in("a") == Saved { seed: 8, skill: :apprentice, steps: [] }
+    press(first, "\t\r", "Firing 1 of 3")
+    expect saved_in("a").skill == :journeyman
+    press(first, "\r", "Your turn")
+    left_at = screen(first)
+    first.signal(:kill)
+
+    second = start("--season a --seed 9")
+    press(second, "\r", left_at)
+    steps = saved_in("a").steps.size
+    second.type_text("\rq")
+    expect second.wait_for_exit(1s) == 0
+    expect saved_in("a").seed == 8 and saved_in("a").steps.size == steps + 1
+  })
+}
+
+test "coming back to a finished season shows its last page, and n starts another" with scenarios {
+  on_a_machine(() => {
+    write_file("a", good_save())
+    kiln = start("--season a")
+    press(kiln, "\r", "the season")
+    expect read_file("a") == good_save()
+    press(kiln, "n", "Firing 1 of 3")
+    expect saved_in("a").seed != 8 and saved_in("a").steps.is_empty()
+  })
+}
+
+test "a file that can't be used is named, and it and the terminal are untouched" with scenarios {
+  good = good_save()
+  floating = good.replace(`"level":0`, `"level":4`)
+  on_a_machine(() => {
+    files: List<(Str, Str?)> = [
+      ("greeting", "hello"),
+      ("nothing", ""),
+      ("half", good.first_bytes(good.size / 2)),
+      ("floating", floating),
+      ("bare", `{}`),
+      ("absent/file", none),
+    ]
+    for (file, contents) in files {
+      if contents is some(text) { write_file(file, text) }
+      kiln = start_command("--season {file}", has_terminal: true)
+      expect kiln.wait_for_exit(1s) == 1
+      expect kiln.stderr().contains(file) and not kiln.terminal_output().contains("\x1b")
+      expect read_file(file) == contents
+    }
+  })
+}
+
+test "play goes on when a save fails, and the next that succeeds has every step" with scenarios {
+  on_a_machine(() => {
+    kiln = start("--season a --seed 8")
+    scenarios.set_disk_fault(:full)
+    press(kiln, "\r\r", "Not saved")
+    press(kiln, "", "Your turn")
+    expect screen(kiln).contains("Not saved") and saved_in("a").steps.is_empty()
+
+    scenarios.set_disk_fault(:ok)
+    press(kiln, "\r", "Mei is choosing")
+    expect not screen(kiln).contains("Not saved")
+    expect App.resume(saved_in("a")).game.hand(:you).size == 8
+  })
+}
+
+test "two games in one file leave the whole season of the last to save" with scenarios {
+  on_a_machine(() => {
+    (one, other) = (start("--season a --seed 8"), start("--season a"))
+    one.type_text("\r\r")
+    press(other, "\t\r\r", "Your turn")
+    press(one, "", "Your turn")
+    expect App.resume(saved_in("a")).is_your_turn()
+    press(one, "\r", "Mei is choosing")
+    resumed = App.resume(saved_in("a"))
+    expect resumed.skill == :apprentice and resumed.game.hand(:you).size == 8
+  })
+}
