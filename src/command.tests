@@ -114,3 +114,47 @@ test "two games in one file leave the whole season of the last to save" with sce
     expect resumed.skill == :apprentice and resumed.game.hand(:you).size == 8
   })
 }
+
+// Takes one step, by Enter wherever that will do, and waits for it to be saved.
+fn step(kiln: HostProcess, file: Str) {
+  before = saved_in(file)
+  app = App.resume(before)
+  kiln.type_text(match app.stage {
+    :loading if app.is_rivals_turn() => ""
+    :loading if app.game.is_over => "\r\r\r"
+    :opening(door) if door.is_done() => "\r\r\rn"
+    else => "\r"
+  })
+
+  expect becomes_true(1s, () => saved_in(file) != before)
+  expect saved_in(file).steps.size == before.steps.size + 1
+}
+
+fn quit(kiln: HostProcess) {
+  kiln.type_text("q")
+  expect kiln.wait_for_exit(1s) == 0
+}
+
+test "quitting after every step gives the same season as playing through" with scenarios {
+  set_time_limit(240s)
+  run_as_written()  // A lost key or save would rightly put the two seasons out of step.
+  on_a_machine(() => {
+    through = start("--season a --seed 8")
+    press(through, "\t\t\r", "Firing 1 of 3")
+    while saved_in("a").steps.count(taken => taken is :next_firing) < 3 { step(through, "a") }
+
+    var piecemeal = start("--season b --seed 8")
+    piecemeal.type_text("\t\t")
+    for _ in saved_in("a").steps {
+      quit(piecemeal)
+      piecemeal = start("--season b --seed 9")
+      piecemeal.type_text("\r")
+      step(piecemeal, "b")
+    }
+
+    quit(piecemeal)
+    expect saved_in("a").skill == :master and read_file("a") == read_file("b")
+    press(through, "", "the season")
+    press(start("--season b --seed 9"), "\r", screen(through))
+  })
+}
