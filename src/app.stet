@@ -21,6 +21,8 @@ pub data App {
   stage: Stage = :loading,
   // The game waits while the rules cover it.
   is_showing_rules: Bool = true,
+  // Whether the rules are turned to their second page.
+  is_explaining_seasons: Bool = false,
   game: Game,
   // The firings before this one, if it's part of a season.
   season: Season? = none,
@@ -151,6 +153,11 @@ pub fn App.jump_to_free_place(edit self) {
 // Returns the next of these places, and goes round to the first after the last.
 fn next_after(among: [Place], from: Place) -> Place? {
   among.first_where(place => (place.bay, place.level) > (from.bay, from.level)) else among.first()
+}
+
+pub fn App.flip_rules(edit self) {
+  @is_showing_rules = not @is_showing_rules
+  @is_explaining_seasons = false
 }
 
 pub fn App.next_skill(edit self) { @skill = Skill.all[(Int(@skill) + 1) % Skill.all.size] }

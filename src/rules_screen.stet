@@ -17,6 +17,33 @@ const rules = """
   Whoever's pots fetch the most wins. Later pots can make or ruin earlier ones.
   """
 
+const seasons = """
+  Start with --season FILE to play three firings, each with a fresh deal and
+  the next potter loading first. Your money is your takings plus your orders.
+  The most money wins the season, and ties share it.
+
+  Wood: before each firing the poorest potter picks the wood, which decides the
+  heat and ash that enter at the door. Ties go to the latest in the turn order.
+  No wood burns twice in a season.
+
+  Orders: each firing has one for each glaze, for one shape. Only a fine or
+  prize pot of that glaze and shape can fill it, and the best one does: most
+  heat for copper, most ash for ash, least heat for celadon. Ties go to the pot
+  nearer the back, then the lower. Orders are settled when the last row is down.
+
+  An order pays $20 on top of the pot's price. If nobody fills it, all its pay
+  is added to that glaze's next order, or lapses after the third firing.
+
+  Leaving: the season is saved in FILE after every step, so quit when you like,
+  and come back with the same FILE. If a save fails, the screen says so until a
+  later step is saved.
+  """
+
+pub fn draw_seasons(edit sheet: Sheet) {
+  sheet.center(0, [run("S E A S O N S", gold)])
+  for at, line in seasons.lines() { sheet.line(1, 2 + at, [run(line)]) }
+}
+
 pub fn draw(edit sheet: Sheet, skill: Skill) {
   sheet.center(0, [run("P L A C E S   I N   T H E   S H A R E D   K I L N", gold)])
   for at, line in rules.lines() { sheet.line(1, 2 + at, [run(line)]) }
@@ -39,7 +66,11 @@ pub fn draw(edit sheet: Sheet, skill: Skill) {
 
   worths = Shape.all.map(shape => "{shape.name} ${shape.worth}").join(", ")
   factors = Grade.all.map(grade => "{grade.name} ×{grade.price_factor}").join(", ")
-  sheet.line(1, 19, [run("Prices: "), run("{worths}; {factors}", faint)])
+  sheet.line(1, 18, [run("Prices: "), run("{worths}; {factors}", faint)])
+  sheet.line(1, 19, [
+    run("Seasons: "),
+    run("three firings, with woods and orders, and the most money wins", faint),
+  ])
 
   skills = Skill.all.map(
     each_skill => run(

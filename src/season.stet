@@ -10,7 +10,7 @@ import ./pots { Glaze, Potter, Shape }
 pub const firings = 3
 
 // What each firing adds to each glaze's order.
-pub const new_pay = 20
+const new_pay = 20
 
 pub type Season {
   pub readonly seed: Int,

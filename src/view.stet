@@ -41,7 +41,7 @@ fn show_game(edit app: App) {
     :ledger(_) => ledger_keys(edit app)
   }
 
-  if ui.is_pressed(:char('?')) { app.is_showing_rules = not app.is_showing_rules }
+  if ui.is_pressed(:char('?')) { app.flip_rules() }
 
   ui.canvas((edit frame) => {
     for y in 0..frame.rows {
@@ -59,6 +59,7 @@ fn show_game(edit app: App) {
 fn paint(app: App) -> Sheet {
   var page = Sheet.new()
   match app.stage {
+    _ if app.is_explaining_seasons => rules_screen.draw_seasons(edit page)
     _ if app.is_showing_rules => rules_screen.draw(edit page, app.skill)
     :season_page =>
       season_screen.draw(edit page, app.season else panic("there's no season"), app.wood)
@@ -103,7 +104,12 @@ fn draw_firing(edit page: Sheet, layout: Layout, wood: Wood, tick: Size) {
 
 fn key_hints(app: App) -> List<Run> {
   hints: List<(Str, Str)> = match app.stage {
-    _ if app.is_showing_rules => [("Enter", "play"), ("Tab", "change their skill")]
+    _ if app.is_explaining_seasons => [("Enter", "play"), ("s", "back")]
+    _ if app.is_showing_rules => [
+      ("Enter", "play"),
+      ("Tab", "change their skill"),
+      ("s", "seasons"),
+    ]
     :season_page => match app.wood_picker() {
       none => [("n", "new season")]
       some(:you) => [("↑↓", "wood"), ("Enter", "pick it and start loading")]
@@ -136,8 +142,9 @@ fn key_hints(app: App) -> List<Run> {
 }
 
 fn rules_keys(edit app: App) {
-  if ui.is_pressed(:tab) { app.next_skill() }
-  if ui.is_pressed(:enter) or ui.is_pressed(:escape) { app.is_showing_rules = false }
+  if not app.is_explaining_seasons and ui.is_pressed(:tab) { app.next_skill() }
+  if ui.is_pressed(:char('s')) { app.is_explaining_seasons = not app.is_explaining_seasons }
+  if ui.is_pressed(:enter) or ui.is_pressed(:escape) { app.flip_rules() }
 }
 
 fn season_keys(edit app: App) {

@@ -521,3 +521,12 @@ fn expect_room_for_notice(app: App) {
   expect warned.contains(" Not saved")
   expect plain_lines(warned.replace("Not saved", "")) == plain_lines(paint(app).frame.text())
 }
+
+test "s on the rules page explains seasons, and the rules always open at their first page" {
+  var player = first_player()
+  expect player.press("s?").contains("s seasons")
+  expect player.press("s\t").contains("--season FILE") and player.app.skill == :apprentice
+  expect player.press("s").contains("S H A R E D")
+  expect player.press(each("s\r", "s?")).contains("Your turn")
+  expect player.press("?").contains("S H A R E D")
+}
