@@ -44,21 +44,21 @@ fn run_on_screen(edit app: App, file: Path?) -> ui.Ending {
 pub fn main() -> u8 {
   options = cli.read<Options>("kiln") catch e { return cli.report(e) }
   seed = options.seed else Random.below(seeds)
-  file = options.season?.path()
-  var app = match file {
-    none => App.new(seed)
-    some(path) => season_file.open(path, seed) catch e {
-      return match e {
-        io.Error(failure) =>
-          io.report(1, "kiln: can't read or create {path.display()}: {failure.reason}")
-        json.Error(mistake) =>
-          io.report(1, "kiln: {path.display()} doesn't hold a season: {mistake}")
-        IllegalStep(step) =>
-          io.report(1, "kiln: {path.display()} breaks the rules at step {step.number}")
-      }
+  path = options.season?.path() else return play(App.new(seed), none)
+  (app, file) = (season_file.open(path, seed), season_file.full_path(path)) catch e {
+    name = path.display()
+    return match e {
+      io.Error(failure) => io.report(1, "kiln: can't read or create {name}: {failure.reason}")
+      json.Error(mistake) => io.report(1, "kiln: {name} doesn't hold a season: {mistake}")
+      IllegalStep(step) => io.report(1, "kiln: {name} breaks the rules at step {step.number}")
     }
   }
 
+  play(app, file)
+}
+
+// Returns the exit code.
+fn play(take app: App, file: Path?) -> u8 {
   ending = run_on_screen(edit app, file) catch e {
     return io.report(1, "kiln: can't use the terminal: {e}")
   }

@@ -1,6 +1,7 @@
 // Reads and writes a season's file. No other module may use files.
 import io
 import json
+import system
 import ./app { App }
 import ./saved { Saved }
 import ./season { Season }
@@ -24,6 +25,10 @@ fn create(file: Path, seed: Int) -> App {
   io.save_new(file, json.encode(saved))
   App { ..app, last_save: saved }
 }
+
+// Returns the full path of a file that exists. If the working folder is removed and put back, a
+// relative path still leads into the one that was removed, and no save could ever succeed.
+pub fn full_path(file: Path) -> Path { system.any_path(io.real_path(file)) }
 
 // Saves the whole season, if it has changed since that was last tried.
 pub fn keep(file: Path, edit app: App) {

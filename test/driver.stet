@@ -14,11 +14,12 @@ pub fn wait_for(terminal: net.Conn, edit screen: tui.Pane, text: Str, keys: Str 
   }
 }
 
-// Starts the program, lets `play` type into it from the rules page on, and quits.
-pub fn with_program<E>(arguments: [Text], play: fn(net.Conn, edit tui.Pane) fails E) {
+// Starts the program in this folder, lets `play` type into it from the rules page on, and quits.
+pub fn with_program<E>(folder: Path, arguments: [Text], play: fn(net.Conn, edit tui.Pane) fails E) {
   program = Env.get("PROGRAM") else panic("PROGRAM isn't set")
   command = exec.any_command(["{program}"] + arguments)
   options = exec.Start {
+    folder,
     input: :terminal,
     output: :terminal,
     rows: 24,

@@ -3,8 +3,15 @@ import io
 import ./driver { wait_for, with_program }
 
 fn main() {
+  lose_folder(".", "seasons/a")
+  lose_folder("seasons", "a")
+}
+
+// The program runs in `folder`, from where `file` is the path of seasons/a.
+fn lose_folder(folder: Path, file: Str) {
+  io.remove_tree("seasons")
   io.make_folders("seasons")
-  with_program(["--season", "seasons/a", "--seed", "8"], (terminal, edit screen) => {
+  with_program(folder, ["--season", file, "--seed", "8"], (terminal, edit screen) => {
     terminal.add("\r\r".bytes)
     wait_for(terminal, edit screen, "Round 1   Your turn")
 
@@ -19,7 +26,7 @@ fn main() {
     if screen.frame(0).text().contains("Not saved") { panic("it still isn't saved") }
   })
 
-  with_program(["--season", "seasons/a"], (terminal, edit screen) => {
+  with_program(folder, ["--season", file], (terminal, edit screen) => {
     terminal.add("\r".bytes)
     wait_for(terminal, edit screen, "Enter place")
     shown = screen.frame(0).text()

@@ -2,7 +2,7 @@
 import ./driver { wait_for, with_program }
 
 fn main() {
-  with_program([], (terminal, edit screen) => {
+  with_program(".", [], (terminal, edit screen) => {
     terminal.add("\t\t\r".bytes)
     wait_for(terminal, edit screen, "Your turn")
     terminal.add("\r".bytes)
