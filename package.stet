@@ -8,3 +8,5 @@ limits src/main.stet
   // The opening's screen has to get its results from an Opening, which knows what's uncovered.
   only src/opening, src/loading_screen, src/rivals may use src/firing.outcomes, src/firing.Firing.outcome
   only src/opening may use src/firing.credit
+  // A firing is paid for in one place.
+  only src/app may use src/season.Season.finish_firing

@@ -245,6 +245,8 @@ pub fn App.inspect_next(edit self, step: Int) {
 
 // Once the door is down, switches between the kiln and the ledger.
 pub fn App.flip_ledger(edit self) {
+  claim @season == old @season and @steps == old @steps
+
   @stage = match @stage {
     :opening(door) if door.is_done() => :ledger(door)
     :ledger(door) => :opening(door)
@@ -257,6 +259,16 @@ pub fn App.start_again(edit self) { self = App { ..App.new(@rng.below(seeds)), s
 // Goes from the takings to the season page. That's the one time that a firing is paid for, since
 // there's no way back.
 pub fn App.finish_firing(edit self) {
+  claim match (old @stage, old @season) {
+    (:ledger(door), some(before)) if door.is_done() => @stage is :season_page
+      and @season is some(after)
+      and after.sales.last() is some(sale)
+      and after.sales == before.sales + [sale]
+      and after.woods == before.woods + [old @wood]
+      and door.settled()?.sold == sale.sold
+    else => @season == old @season
+  }
+
   :ledger(door) = @stage else return
   sale = door.settled() else return
   var season = copy (@season else return)
@@ -283,7 +295,7 @@ pub fn App.saved(self) -> Saved? {
 pub data IllegalStep { number: Int }
 
 // Takes the saved steps again, and waits on the rules page.
-pub fn App.resume(saved: Saved) -> App {
+pub fn App.resume(saved: Saved) -> App uses nothing {
   var app = App.in_season(Season.new(saved.seed))
   for at, step in saved.steps {
     app.retake(step)

@@ -80,5 +80,26 @@ pub fn Sale.order_pay(self, potter: Potter) -> Int {
   })
 }
 
+// The price of each of a potter's pots, and the pay of each order that one of them fills.
+pub spec fn owed_to(sale: Sale, potter: Potter) -> Int {
+  sale.sold.filter(outcome => outcome.pot.owner == potter).sum(outcome => outcome.price())
+    + sale.settlements
+      .filter(settled => settled.filled_by is some(best) and best.pot.owner == potter)
+      .sum(settled => settled.order.pay)
+}
+
 // All that a potter makes in the firing.
-pub fn Sale.earnings(self, potter: Potter) -> Int { takings(@sold, potter) + @order_pay(potter) }
+pub fn Sale.earnings(self, potter: Potter) -> Int {
+  claim result == owed_to(self, potter)
+
+  takings(@sold, potter) + @order_pay(potter)
+}
+
+// No order's pay is lost, or goes to two potters.
+pub proof fn every_dollar_is_accounted_for(sale: Sale) {
+  claim sale.order_pay(:you)
+      + sale.order_pay(:mei)
+      + sale.order_pay(:bruno)
+      + sale.unfilled().sum(order => order.pay)
+    == sale.settlements.sum(settled => settled.order.pay)
+}

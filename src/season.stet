@@ -4,7 +4,7 @@ import random { Rng }
 import ./firing { Outcome }
 import ./flame { Wood }
 import ./game { Game, seeds }
-import ./orders { Order, Sale }
+import ./orders { Order, Sale, owed_to }
 import ./pots { Glaze, Potter, Shape }
 
 pub const firings = 3
@@ -133,7 +133,11 @@ pub fn Season.unpaid(self, glaze: Glaze) -> Size {
   if settled.filled_by is none { settled.order.pay } else { 0 }
 }
 
-pub fn Season.money(self, potter: Potter) -> Int { @sales.sum(sale => sale.earnings(potter)) }
+pub fn Season.money(self, potter: Potter) -> Int {
+  claim result == @sales.sum(sale => owed_to(sale, potter))
+
+  @sales.sum(sale => sale.earnings(potter))
+}
 
 pub fn Season.wood_picker(self) -> Potter {
   // The poorest picks, and ties go to the latest in the turn order.
