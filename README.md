@@ -3,22 +3,42 @@
 A placement game for the terminal. You and two computer potters, Mei and Bruno, load one wood-fired kiln from the back to the door, a pot or a shelf at a time. Copper wants fierce heat, ash glaze wants drifting ash, and celadon wants shelter behind a bigger pot. Every pot turns flame toward some pots and away from others. Then the door comes down a row at a time, and whoever's pots fetch the most wins.
 
     stet build
-    tmp/main              # a new deal
-    tmp/main --seed 8     # the same deal every time
+    tmp/main                 # a new deal
+    tmp/main --seed 8        # the same deal every time
+    tmp/main --season FILE   # three firings, saved in FILE
 
 It needs a terminal of at least 80 by 24, and waits while the terminal is smaller. The first page gives the rules and the prices.
 
 | Key | What it does |
 |-|-|
 | Tab, or 1 to 7 | Picks a piece. On the rules page, Tab changes your rivals' skill |
-| Arrows | Move the piece. After the firing, they go through the pots' results |
+| Arrows | Move the piece, or choose the wood. After the firing, they go through the pots' results |
 | Space | Jumps to the next place where the piece fits |
-| Enter | Places it. Later it lights the fire, takes down a row and shows the takings |
+| Enter | Starts the loading from a season page, and places the piece. Later it lights the fire, takes down a row and shows the takings |
 | f | Shows heat or ash |
-| n | Starts a new firing, from the takings |
+| n | Starts a new firing, from the takings. In a season it goes to the season page, and from the last page it starts a new season |
+| s | Explains seasons, on the rules page |
 | ? and q | Show the rules, and quit |
 
 A tip: the fire is at the door, so whatever is loaded later stands between your pot and the flame. Place celadon early, and watch which urns your rivals still hold.
+
+## Seasons
+`--season FILE` plays three firings, each with a fresh deal. The seed decides who loads first, and each later firing starts with the next potter round. Your money is your takings plus your orders. The most money wins the season, and ties share it. A season page comes before each firing, and another after the last.
+
+**Wood.** On that page the poorest potter picks the wood, and ties go to the latest in that firing's turn order. No wood burns twice in a season, and a single game always burns mixed. This is what enters at the door, from level 1 up:
+
+| Wood | Heat | Ash |
+|-|-|-|
+| mixed | 70 70 60 50 40 | 10 20 30 40 40 |
+| oak | 85 85 80 60 40 | 10 10 20 30 40 |
+| pine | 40 50 60 70 80 | 30 35 45 50 40 |
+| apple | 40 60 60 40 20 | 30 30 30 30 30 |
+
+**Orders.** Each firing has one order for each glaze, for a shape that was dealt with it. They're written on the kiln's floor while you load. Only a fine or prize pot of that glaze and shape can fill one, and the best does: most heat for copper, most ash for ash, least heat for celadon. Ties go to the pot nearer the back, then the lower. Orders are settled when the last row is down. One pays $20 on top of the pot's price. If nobody fills it, all its pay is added to that glaze's next order, or lapses after the third firing.
+
+**Leaving and coming back.** The season is saved as it starts, and after each step: a wood, a piece, a row, a new firing or a change of skill. If FILE exists, `--seed` is ignored, and Enter on the rules page goes on from the last step. If FILE can't be read or created, or doesn't hold a season that the rules allow, the program names it, exits with 1 and leaves it untouched. If a later save fails, play goes on, and the screen says "Not saved" until one succeeds.
+
+FILE is JSON, and holds just the seed, the skill and the steps. The steps are taken again when you come back, and each is checked against the rules.
 
 ## Which pots a result names
 A pot's amount is its heat, or its ash for an ash glaze. Other pots are named in one of two ways.
@@ -42,15 +62,24 @@ The proofs cover every call that returns. That the program never panics or hangs
 - A rival's choice is a legal move. Rivals never play from your hand, or you from theirs.
 
 **Firing**
-- The heat and ash on every level of every bay are exactly what the shares in NOTES.md give. None is made or lost: all that enters a bay is kept by its pots or goes on.
-- What enters a bay depends only on the shelves, and on the shapes of the pots nearer the door. A firing is given nothing but the layout, and can't use the clock or luck.
+- The heat and ash on every level of every bay are exactly what the wood's figures above and the shares in NOTES.md give. None is made or lost: all that enters a bay is kept by its pots or goes on.
+- What enters a bay depends only on the wood, the shelves, and the shapes of the pots nearer the door. A firing is given nothing but the layout and the wood, and can't use the clock or luck.
 - Each pot gets exactly one result. Its amount is what that layout gives it, and it's shielded exactly when the rules say so. Its grade comes from its glaze and those two alone. Where each grade begins, and what it fetches, are only tested.
 - More heat never lowers a copper pot's price or raises a celadon pot's, and more ash never lowers an ash pot's.
 
 **Results**
 - The pots found singly, or together, are exactly those that "Which pots a result names" describes, with exactly those figures. Each is nearer the fire than the pot that it affected, and none is listed twice.
 - When the other pots changed a pot's amount by 2 or more, a change in that direction is found, singly or together.
-- The opening is of the kiln that was loaded. It hands the screen one true result for each pot whose foot is uncovered, and no other result. The only pots that it gives the screen to draw are those that show above the bricks. What's then drawn is only tested.
+- The opening is of the kiln that was loaded, with its wood and its orders. It hands the screen one true result for each pot whose foot is uncovered, and no other result. The only pots that it gives the screen to draw are those that show above the bricks. What's then drawn is only tested.
+
+**Seasons**
+- An order goes to the best fine or prize pot of its glaze and shape, with ties broken as above. It's unfilled only if there's no such pot.
+- The opening gives the screen what became of the orders exactly when the last row is down.
+- A potter's money is the price of each of their pots and the pay of each order that they filled, over the finished firings. Leaving the takings for the season page adds exactly one firing, with the pots that were opened, and going between the kiln and the takings adds none.
+- Each firing has one order for each glaze. Its pay is $20 for each firing so far, less what that glaze's orders have already paid. A firing's pay all goes to the potters whose pots filled its orders, or is left unfilled, and what lapses is exactly what was never paid.
+- A season finishes three firings at most, and no two of them with the same wood. A rival picks an unused one.
+- Each firing starts with the next potter round. The wood is the poorest potter's to pick, and ties go to the latest in the turn order.
+- A season's seed, skill and steps read back from their JSON as they were written. Opening FILE only reads it, or creates it by a call that refuses a name that's taken.
 
 The claims read the kiln through src/grid.stet, and the flame through src/shares.stet. The game calls neither, so keep them apart from the code that they judge.
 
@@ -59,4 +88,7 @@ The claims read the kiln through src/grid.stet, and the flame through src/shares
 - The grades, prices and takings, which pot is given as a shield, and that causes are listed strongest first. Whole games are compared with a plain model, in src/model.tests.
 - That the opening's screen gives nothing away. Kilns that differ only in the covered pots' glazes have to look the same, colors and all. The build also stops that screen from asking the firing for results, by the limits in package.stet.
 - The wording of results and refusals, the ledger, the other screens and the keys, including which piece you're holding.
-- How well the rivals play.
+- That leaving and coming back changes nothing. Whole seasons are played twice, once straight through and once with a save and a return after every step.
+- That a damaged or illegal file is refused, that each step is saved, and what a kill, a power cut or a failed save does.
+- That an order's shape was dealt, and that the wood and the orders on the screens are the ones that are burned and paid. Who wins the season.
+- How well the rivals play, for prices and for orders.
