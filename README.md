@@ -77,7 +77,7 @@ The proofs cover every call that returns. That the program never panics or hangs
 - The opening gives the screen what became of the orders exactly when the last row is down.
 - A potter's money is the price of each of their pots and the pay of each order that they filled, over the finished firings. Leaving the takings for the season page adds exactly one firing, with the pots that were opened, and going between the kiln and the takings adds none.
 - Each firing has one order for each glaze. Its pay is $20 for each firing so far, less what that glaze's orders have already paid. A firing's pay all goes to the potters whose pots filled its orders, or is left unfilled, and what lapses is exactly what was never paid.
-- A season finishes three firings at most, and no two of them with the same wood. A rival picks an unused one.
+- A season finishes three firings at most, and no two of them with the same wood. That's checked each time a firing is finished. A rival's pick is an unused wood.
 - Each firing starts with the next potter round. The wood is the poorest potter's to pick, and ties go to the latest in the turn order.
 - A season's seed, skill and steps read back from their JSON as they were written. Opening FILE only reads it, or creates it by a call that refuses a name that's taken.
 
