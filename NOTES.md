@@ -1,7 +1,7 @@
 # Notes
 
 ## Open questions
-- In a season, does the takings page still name a winner of the firing, and by what? The ticket doesn't say. For now it does, and counts orders as well as takings, so that it names whoever gained the most money.
+- May the leaders be shown for the finished kiln? They'd be the very pots that fill the orders, which rule 12 forbids telling, and the ticket doesn't name that rule. So for now all three say "hidden" once the kiln is loaded, and while you hold a piece at a place where it would end the loading. Showing them there would take a change to rule 12.
 
 ## Rules that must always hold
 1. Nothing floats, and no two things share a place: each pot stands on the floor or a shelf, and each shelf on posts.
@@ -19,6 +19,7 @@
 13. No wood burns twice in a season.
 14. Leaving and coming back changes nothing: the same choices bring the same deals, orders and rivals' replies. Being killed loses one step at most.
 15. A file that doesn't hold a season that the rules allow is never played from, and is left untouched.
+16. A pot that's shown as leading an order is the best fine or prize pot of that glaze and shape in the kiln as it's drawn, and the figure is its own.
 
 ## Other rules
 - The kiln is 9 bays long and 5 levels high. Two bays are open in the first round, and one more opens each round. Gaps further back stay open for as long as they can be reached. The seed decides who goes first.
@@ -41,6 +42,8 @@
 - Nothing is saved outside a season, and q quits at once.
 - A rival picks an unused wood at random, by the seed. Whoever picks, the wood becomes a step at the Enter that starts the loading.
 - An order's shape is that of one of the two pots dealt with its glaze, each as likely as the other.
+- During a season's loading, each order shows its leader: the pot that would fill it if nothing more were loaded, or "none". A piece that you hold counts where it fits, and not where it's refused. The figure is the one that grades the pot, whichever of heat and ash the picture shows.
+- In a season, the takings page names the firing's winner by takings and orders together.
 - The sums above the opening door are takings alone. A firing's takings and orders show as money on the next season page.
 - Lighting the fire and turning to the takings aren't steps. So you come back to the loaded kiln if no row was down, and to the open kiln if you left at the takings. Turning to the season's last page is a step.
 - The seed of a new season comes from the seed of the one before it.
