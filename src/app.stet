@@ -4,7 +4,7 @@ import ./firing { recipe }
 import ./flame { Element, Wood }
 import ./game { Game, Move, is_legal, seeds }
 import ./kiln { Piece, is_added }
-import ./layout { Bay, Layout, Level, Place, places }
+import ./layout { Bay, Level, Place, places }
 import ./opening { Opening }
 import ./orders { Order }
 import ./pots { Potter }
@@ -109,14 +109,17 @@ pub fn App.proposal(self) -> Move? {
   Move { piece: @choices()[@choice], place: @cursor }
 }
 
-// The layout with your piece in place, or none if it can't go there.
-pub fn App.preview(self) -> Layout? {
+// The game as Enter would leave it, or none if your piece can't go there.
+pub fn App.preview(self) -> Game? {
   move = try @proposal()
   if @game.refusal(move) is not none { return none }
-  var kiln = copy @game.kiln
-  kiln.place(move.piece, move.place) catch reason { panic("a legal move was refused: {reason}") }
-  kiln.layout
+  var game = copy @game
+  game.play(move) catch reason { panic("a legal move was refused: {reason}") }
+  game
 }
+
+// The game that the loading screen draws, which has your piece in place if it fits.
+pub fn App.as_drawn(self) -> Game { @preview() else @game }
 
 // Where the piece that you're holding may go.
 pub fn App.free_places(self) -> List<Place> {

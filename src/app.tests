@@ -1,5 +1,5 @@
 import json
-import ./helpers { at, take_step, whole_season }
+import ./helpers { at, random_load, take_step, whole_season }
 import ./pots { Pot }
 
 fn App.save(self) -> Saved { @saved() else panic("it isn't a season") }
@@ -92,4 +92,22 @@ test "a pot is refused if it stands on nothing, is in a closed bay or isn't the 
   step = Step.piece(Move { piece: :pot(Pot { ..pot, owner }), place: at(label) })
   expect refused_step(good, 1, step)
     == if owner == dealt.first and label == "A1" { none } else { 2 }
+}
+
+test "the game that's drawn is the one that Enter would leave" (seed: Int, cursor: Place) {
+  var app = App.new(seed)
+  for (piece, place) in random_load(seed) {
+    if app.is_your_turn() {
+      app.pick(app.choices().find(piece) else panic("it isn't in your hand"))
+    }
+
+    for held_at in [place, cursor] {
+      var held = App { ..app, cursor: held_at }
+      drawn = held.as_drawn()
+      held.place_piece()
+      expect drawn == held.game
+    }
+
+    app.play(Move { piece, place })
+  }
 }

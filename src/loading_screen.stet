@@ -24,7 +24,7 @@ pub fn draw(edit sheet: Sheet, app: App) {
       sheet.line(1, panel_line + 2, [run("{move.place.label()}: {reason.message()}", bad)])
     }
 
-    if app.preview() is some(preview) {
+    if app.preview()?.kiln.layout is some(preview) {
       sheet.line(1, panel_line + 2, forecast(preview, app.wood, move.place))
       sheet.line(1, panel_line + 3, side_effects(app.game.kiln.layout, preview, app.wood))
     }
@@ -62,7 +62,7 @@ fn heading(app: App) -> List<Run> {
 fn draw_kiln(edit sheet: Sheet, app: App) {
   layout = app.game.kiln.layout
   preview = app.preview()
-  drafted = preview else layout
+  drafted = app.as_drawn().kiln.layout
   picture.draw_walls(edit sheet, app.game.open_bays())
   picture.draw_draft(edit sheet, drafted, follow(drafted, app.wood, app.shown), app.shown)
   for place in app.free_places() {
