@@ -5,6 +5,18 @@ fn new_game(seed: Int) -> Game {
   Game.new(edit rng)
 }
 
+// A game in its fourth round with this kiln, where everyone has three shelves and one pot of each
+// kind. It sets up positions that the order of turns wouldn't allow.
+pub fn game_with(kiln: Kiln, mover: Potter) -> Game {
+  wares = Glaze.all.flat_map(glaze => Shape.all.map(shape => (glaze, shape)))
+  Game {
+    kiln,
+    hands: [hand_of(:you, wares), hand_of(:mei, wares), hand_of(:bruno, wares)],
+    first: mover,
+    turns_taken: 9,
+  }
+}
+
 fn pots_in(hand: [Piece]) -> List<Pot> {
   hand.filter_map(piece => if piece is :pot(pot) { pot } else { none })
 }

@@ -5,17 +5,19 @@ import ./firing { fire, outcomes, recipe }
 import ./flame { Wood, follow }
 import ./kiln { Piece }
 import ./layout { Layout, Place }
+import ./orders { Sale }
 import ./picture { glaze_mark, grade_color, left_of, line_under, panel_line, potter_color }
 import ./pots { Glaze, Potter }
-import ./sheet { Sheet, bad, chalk, faint, gold, good, run }
+import ./sheet { Sheet, bad, chalk, columns, faint, gold, good, run }
+
+// Each order keeps its column while its leader changes. The widest is "▲urn $60 Bruno A1 105".
+const first_order_column = 13
+const order_width = 23
 
 pub fn draw(edit sheet: Sheet, app: App) {
   sheet.line(1, 0, heading(app))
   draw_kiln(edit sheet, app)
-  if app.season is not none {
-    orders = app.orders.map(order => "{glaze_mark(order.glaze)} {order.title()}").join("  ")
-    picture.write_on_floor(edit sheet, "Wood: {app.wood.name}   Orders: {orders}")
-  }
+  if app.season is not none { draw_orders(edit sheet, app) }
 
   sheet.line(1, panel_line, your_hand(app))
   if app.proposal() is some(move) {
@@ -85,6 +87,33 @@ fn draw_kiln(edit sheet: Sheet, app: App) {
     if move.piece is :shelf { 2 } else { 1 },
     if preview is none { bad } else { good },
   )
+}
+
+// How the orders would be settled if nothing more were loaded. It's none for a finished kiln, since
+// that would tell who fills them before the door is down.
+fn leaders(app: App) -> Sale? {
+  drawn = app.as_drawn()
+  if drawn.is_over { none } else { Sale(outcomes(drawn.kiln.layout, app.wood), app.orders) }
+}
+
+// Writes the wood on the floor, and then each order with the pot that leads it.
+fn draw_orders(edit sheet: Sheet, app: App) {
+  picture.write_on_floor(edit sheet, 0, " {app.wood.name} wood".pad_end(columns))
+  sale = leaders(app)
+  for at, order in app.orders {
+    wanted = "{glaze_mark(order.glaze)}{order.shape.name} ${order.pay} "
+    x = first_order_column + at * order_width
+    picture.write_on_floor(edit sheet, x, wanted)
+
+    beside = x + wanted.char_count()
+    if sale?.settlements[at].filled_by is some(leader) {
+      owner = leader.pot.owner
+      label = "{owner.title} {leader.place.label()} {leader.amount}"
+      picture.write_on_floor(edit sheet, beside, label, potter_color(owner))
+    } else {
+      picture.write_on_floor(edit sheet, beside, if sale is none { "hidden" } else { "none" })
+    }
+  }
 }
 
 // How a pot would come out if nothing more were loaded. Its color and price wait for the opening.

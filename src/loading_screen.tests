@@ -1,10 +1,21 @@
-import ./game { Move }
-import ./helpers { at, loaded, loaded_by, random_load }
+import ./game { Move, game_with }
+import ./kiln { Kiln }
+import ./orders { Order }
+import ./pots { Pot, Shape }
+import ./helpers { at, loaded, loaded_by, plain_lines, random_load, take_step }
 import ./layout { Level, bays }
 import ./model { Model }
 import ./season { Season }
 
 fn words(runs: [Run]) -> Text { runs.map(part => part.text).join("").trim() }
+
+fn screen_of(app: App) -> Text {
+  var page = Sheet.new()
+  draw(edit page, app)
+  page.frame.text()
+}
+
+fn floor_of(app: App) -> Text { plain_lines(screen_of(app))[panel_line - 1] }
 
 test "the forecast gives the amount and the grade" {
   expect words(forecast(loaded("urn I1").layout, :mixed, at("I1")))
@@ -109,12 +120,14 @@ test "a season's loading shows the wood, its flow and forecast, and each order w
   draw(edit page, app)
   lines = page.frame.text().lines()
   shapes = app.orders.map(order => order.shape.name)
-  expect lines[panel_line - 1].trim()
-    == "Wood: {wood.name}   Orders: ▲ copper {shapes[0]} $40  ∴ ash {shapes[1]} $40  "
-      + "○ celadon {shapes[2]} $40"
 
   :pot(pot) = app.choices()[0] else panic("your first piece isn't a pot")
   model = Model(steps + [(:pot(pot), app.cursor)], wood)
+  led = app.orders.map(order => model.leader(order.glaze, order.shape))
+  expect floor_of(app)
+    == "{wood.name} wood ▲{shapes[0]} $40 {led[0]} ∴{shapes[1]} $40 {led[1]} "
+      + "○{shapes[2]} $40 {led[2]}"
+
   expect lines[panel_line + 2].contains(": {model.got(app.cursor, pot)}: ")
   for level, heat in model.streams(:heat, bays - 1) {
     expect lines[line_under(level) - 2].trim().ends_with(" {heat}")
@@ -122,7 +135,94 @@ test "a season's loading shows the wood, its flow and forecast, and each order w
 }
 
 test "loading outside a season says nothing of wood or orders" {
-  var page = Sheet.new()
-  draw(edit page, App.new(8))
-  expect not page.frame.text().contains(each("Wood", "Orders"))
+  expect not screen_of(App.new(8)).contains(each("Wood", "Orders", "wood", "$", "none", "hidden"))
+}
+
+// A season's loading with this kiln, and $20 orders for these shapes in copper, ash and celadon.
+fn loading(kiln: Kiln, wood: Wood, shapes: [Shape], mover: Potter) -> App {
+  App {
+    ..App.in_season(Season.new(8)),
+    stage: :loading,
+    game: game_with(kiln, mover),
+    wood,
+    orders: Glaze.all.map(glaze => Order { glaze, shape: shapes[Int(glaze)], pay: 20 }),
+  }
+}
+
+fn App.hold(edit self, piece: Piece, place: Place) {
+  @pick(@choices().find(piece) else panic("it isn't in your hand"))
+  @cursor = place
+}
+
+fn your(glaze: Glaze, shape: Shape) -> Piece { :pot(Pot { owner: :you, shape, glaze }) }
+
+test "nobody leads in an empty kiln" {
+  expect floor_of(loading(Kiln.new(), :mixed, [:urn, :jar, :cup], :mei))
+    == "mixed wood ▲urn $20 none ∴jar $20 none ○cup $20 none"
+}
+
+test "a pot leads if the wood makes it fine, and only the order for its own shape" {
+  kiln = loaded("mei copper urn A1")
+  (wood, leader) = each((Wood.mixed, "Mei A1 62"[..]), (:oak, "Mei A1 75"), (:pine, "none"))
+  expect floor_of(loading(kiln, wood, [:urn, :jar, :cup], :bruno))
+    == "{wood.name} wood ▲urn $20 {leader} ∴jar $20 none ○cup $20 none"
+  expect floor_of(loading(kiln, each(Wood.all), [:cup, :jar, :cup], :bruno))
+    .ends_with(" wood ▲cup $20 none ∴jar $20 none ○cup $20 none")
+}
+
+test "the piece that you hold counts where it fits, and not where it's refused" {
+  var app = loading(loaded("mei copper urn A1"), :mixed, [:urn, :jar, :cup], :you)
+  holds: List<(Piece, Str, Str)> = [
+    (your(:copper, :urn), "B1", "You B1 64"),
+    (your(:copper, :urn), "B3", "Mei A1 62"),
+    (your(:celadon, :cup), "B1", "Mei A1 68"),
+    (:shelf, "A3", "Mei A1 67"),
+    (:shelf, "B2", "none"),
+  ]
+  for (piece, label, leader) in holds {
+    app.hold(piece, at(label))
+    expect floor_of(app) == "mixed wood ▲urn $20 {leader} ∴jar $20 none ○cup $20 none"
+  }
+
+  app.hold(your(:copper, :urn), at("B1"))
+  app.place_piece()
+  expect screen_of(app).contains("Mei is choosing")
+  expect floor_of(app) == "mixed wood ▲urn $20 You B1 64 ∴jar $20 none ○cup $20 none"
+}
+
+test "each leader has the figure that grades it, whether the picture shows heat or ash" {
+  kiln = loaded("mei celadon cup A1, bruno ash urn B1, you celadon cup C1")
+  var waiting = loading(kiln, :apple, [:urn, :urn, :cup], each(Potter.mei, :bruno))
+  var holding = loading(kiln, :apple, [:urn, :urn, :cup], :you)
+  holding.hold(your(:copper, :urn), at("D1"))
+  for _ in 0..2 {
+    expect floor_of(waiting) == "apple wood ▲urn $20 none ∴urn $20 Bruno B1 40 ○cup $20 Mei A1 5"
+    expect floor_of(holding) == "apple wood ▲urn $20 none ∴urn $20 Bruno B1 29 ○cup $20 Mei A1 3"
+    waiting.flip_shown()
+    holding.flip_shown()
+  }
+}
+
+test "of two pots with the same figure, the one nearer the back leads" {
+  kiln = loaded("shelf A3, mei ash jar A3, you ash jar B1")
+  expect outcomes(kiln.layout, :oak).map(outcome => outcome.amount) == [30, 30]
+  expect floor_of(loading(kiln, :oak, [:urn, :jar, :cup], :bruno))
+    == "oak wood ▲urn $20 none ∴jar $20 Mei A3 30 ○cup $20 none"
+}
+
+test "the leaders are hidden once the kiln is loaded, and while you hold the piece that ends it" {
+  // Everyone places all nine pieces, so you're last if Mei is first.
+  var seed = 0
+  while Season.new(seed).first != :mei { seed += 1 }
+  var app = App.in_season(Season.new(seed))
+  app.start_loading()
+  while not app.as_drawn().is_over {
+    expect not floor_of(app).contains("hidden")
+    take_step(edit app)
+  }
+
+  expect app.is_your_turn() and floor_of(app).count("hidden") == 3
+  expect not floor_of(App { ..app, cursor: at("A1") }).contains("hidden")
+  app.place_piece()
+  expect app.game.is_over and floor_of(app).count("hidden") == 3
 }

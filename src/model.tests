@@ -164,3 +164,9 @@ pub fn Model.fills(self, glaze: Glaze, shape: Shape) -> (Place, Pot)? {
 
   best
 }
+
+// What's written beside an order while the kiln is being loaded.
+pub fn Model.leader(self, glaze: Glaze, shape: Shape) -> Text {
+  (place, pot) = @fills(glaze, shape) else return "none"
+  "{pot.owner.title} {place.label()} {@amount(place, pot)}"
+}

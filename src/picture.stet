@@ -94,8 +94,8 @@ pub fn draw_walls(edit sheet: Sheet, open_bays: Int) {
   }
 }
 
-pub fn write_on_floor(edit sheet: Sheet, text: Str) {
-  sheet.stamp(inside_left, floor_line, text.pad_end(inside_right - inside_left), brick)
+pub fn write_on_floor(edit sheet: Sheet, x: Int, text: Str, block: Rgb = brick) {
+  sheet.stamp(x, floor_line, text, block)
 }
 
 // Returns the heat or ash at a cell, blended between places so that streams have soft edges.
