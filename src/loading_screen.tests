@@ -1,9 +1,10 @@
+import random
 import ./game { Move, game_with }
 import ./kiln { Kiln }
 import ./orders { Order }
 import ./pots { Pot, Shape }
 import ./helpers { at, loaded, loaded_by, plain_lines, random_load, take_step }
-import ./layout { Level, bays }
+import ./layout { Level, bays, places }
 import ./model { Model }
 import ./season { Season }
 
@@ -225,4 +226,71 @@ test "the leaders are hidden once the kiln is loaded, and while you hold the pie
   expect not floor_of(App { ..app, cursor: at("A1") }).contains("hidden")
   app.place_piece()
   expect app.game.is_over and floor_of(app).count("hidden") == 3
+}
+
+// What the floor should say of the kiln that these steps load, in a season's first firing.
+fn modeled_floor(app: App, steps: [(Piece, Place)], is_finished: Bool) -> Text {
+  model = Model(steps, app.wood)
+  orders = app.orders.map(order => {
+    leader = if is_finished { "hidden" } else { model.leader(order.glaze, order.shape) }
+    "{glaze_mark(order.glaze)}{order.shape.name} $20 {leader}"
+  })
+
+  "{app.wood.name} wood {orders.join(" ")}"
+}
+
+test "the leaders are the plain model's on every turn, until they'd tell who fills the orders" (
+  seed: Int,
+  wood: Wood,
+) {
+  set_time_limit(120s)
+  var rng = random.new(seed)
+  var app = App { ..App.in_season(Season.new(seed)), stage: :loading, wood }
+  var steps = List<(Piece, Place)>()
+  while rng.choice(app.game.legal_moves()) is some(move) {
+    (before, is_yours) = (modeled_floor(app, steps, false), app.is_your_turn())
+    if is_yours {
+      refused = places.filter(place => not app.game.legal_moves().has(Move { ..move, place }))
+      app.hold(move.piece, rng.choice(refused) else panic("it fits everywhere"))
+    }
+
+    expect floor_of(app) == before
+
+    if is_yours { app.hold(move.piece, move.place) }
+    while_held = floor_of(app)
+    app.game.play(move)
+    steps.push((move.piece, move.place))
+    after = modeled_floor(app, steps, is_finished: app.game.legal_moves().is_empty())
+    expect while_held == if is_yours { after } else { before }
+  }
+
+  expect floor_of(app) == modeled_floor(app, steps, is_finished: true)
+}
+
+test "coming back shows the same leaders, whatever you hold and wherever" {
+  // As near as the turns allow to Mei's copper urn alone on A1: Bruno has had to place a shelf.
+  order = Order { glaze: :copper, shape: :urn, pay: 20 }
+  var seed = 0
+  while Season.new(seed).first != :mei or not Season.new(seed).orders().has(order) { seed += 1 }
+  var staying = App.in_season(Season.new(seed))
+  staying.wood = :mixed
+  staying.start_loading()
+  for move in [
+    Move { piece: :pot(Pot { owner: :mei, shape: :urn, glaze: :copper }), place: at("A1") },
+    Move { piece: :shelf, place: at("A3") },
+  ] {
+    staying.game.play(move)
+    staying.steps.push(:piece(move))
+  }
+
+  var back = App.resume(staying.saved() else panic("it isn't a season"))
+  for piece in staying.choices() {
+    for place in places {
+      staying.hold(piece, place)
+      back.hold(piece, place)
+      expect floor_of(back) == floor_of(staying)
+    }
+  }
+
+  expect floor_of(back).contains("▲urn $20 Mei A1 67")
 }

@@ -1,10 +1,13 @@
 // A Session runs the view with no terminal.
+import codec
+import sha256
 import ./firing { outcomes }
-import ./game { Move }
-import ./helpers { at, plain_lines, random_load }
+import ./game { Move, game_with }
+import ./helpers { at, loaded, plain_lines, random_load }
 import ./kiln { Piece }
 import ./layout { Place, levels, places }
 import ./model { Model }
+import ./orders { Order }
 import ./pots { Glaze, Pot, Potter, Shape }
 import ./season { Season }
 
@@ -529,4 +532,44 @@ test "s on the rules page explains seasons, and the rules always open at their f
   expect player.press("s").contains("S H A R E D")
   expect player.press(each("s\r", "s?")).contains("Your turn")
   expect player.press("?").contains("S H A R E D")
+}
+
+test "the longest orders and leaders show whole, also beside a failed save" {
+  var season = Season.new(8)
+  for wood in [Wood.oak, :pine] { season.finish_firing(wood, []) }
+  kiln =
+    loaded("bruno ash jar B1, urn A1, shelf A3, bruno celadon cup A3, shelf A5, bruno ash urn B3")
+  shapes: List<Shape> = [:urn, :jar, :cup]
+  app = App {
+    ..App.in_season(season),
+    stage: :loading,
+    is_showing_rules: false,
+    game: game_with(kiln, :mei),
+    wood: :mixed,
+    orders: season.orders().map(order => Order { ..order, shape: shapes[Int(order.glaze)] }),
+    has_save_failed: each(false, true),
+  }
+
+  var player = Player { app, session: ui.Session.new((80, 24)) }
+  screen = player.press("")
+  expect screen.contains("Not saved") == player.app.has_save_failed
+  expect screen.lines()[picture.panel_line - 1].trim()
+    == "mixed wood  ▲urn $60 Bruno A1 117  ∴jar $60 Bruno B1 44   ○cup $60 Bruno A3 13"
+  expect player.app.orders.map(order => model_of(player.app).leader(order.glaze, order.shape))
+    == ["Bruno A1 117", "Bruno B1 44", "Bruno A3 13"]
+}
+
+test "the loading screens of seed 8 are as they were before there were leaders, colors and all" {
+  var app = App { ..App.new(8), is_showing_rules: false }, screens = ""
+  loop {
+    for part in paint(app).frame.runs().flat_map(line => line) {
+      screens += "{part.text}{part.style}"
+    }
+
+    if app.game.is_over { break }
+    if app.is_your_turn() { app.place_piece() } else { app.play_rival() }
+  }
+
+  // If you mean to change how a single game's loading looks, put the new digest here.
+  expect codec.hex(sha256.sha256(screens)).first_bytes(16) == "f31276fafb5e59a2"
 }
