@@ -36,6 +36,14 @@ A tip: the fire is at the door, so whatever is loaded later stands between your 
 
 **Orders.** Each firing has one order for each glaze, for a shape that was dealt with it. They're written on the kiln's floor while you load. Only a fine or prize pot of that glaze and shape can fill one, and the best does: most heat for copper, most ash for ash, least heat for celadon. Ties go to the pot nearer the back, then the lower. Orders are settled when the last row is down. One pays $20 on top of the pot's price. If nobody fills it, all its pay is added to that glaze's next order, or lapses after the third firing.
 
+**Leaders.** While you load, the floor gives the wood, and then each order with the pot that leads it:
+
+    mixed wood  ▲urn $20 Mei A1 62     ∴jar $40 none          ○cup $20 You C1 6
+
+▲ is copper, ∴ is ash and ○ is celadon. So the order for a copper urn pays $20, and Mei's pot on A1 would fill it, with 62 heat, if nothing more were loaded. The figure is ash for an ash glaze, and heat for the others. "none" means that no pot would fill it. A piece that you hold counts where it fits, as in the flow numbers, so the pot in your hand can lead. Later pieces can change any leader, by beating it or by changing the flame that reaches it.
+
+Who really fills an order isn't told until the last row is down. So all three say "hidden" once the kiln is loaded, and while you hold a piece where it would end the loading.
+
 **Leaving and coming back.** The season is saved as it starts, and after each step: a wood, a piece, a row, a new firing or a change of skill. If FILE exists, `--seed` is ignored, and Enter on the rules page goes on from the last step. If FILE can't be read or created, or doesn't hold a season that the rules allow, the program names it, exits with 1 and leaves it untouched. If a later save fails, play goes on, and the screen says "Not saved" until one succeeds.
 
 FILE is JSON, and holds just the seed, the skill and the steps. The steps are taken again when you come back, and each is checked against the rules.

@@ -22,21 +22,22 @@ const seasons = """
   the next potter loading first. Your money is your takings plus your orders.
   The most money wins the season, and ties share it.
 
-  Wood: before each firing the poorest potter picks the wood, which decides the
-  heat and ash that enter at the door. Ties go to the latest in the turn order.
-  No wood burns twice in a season.
+  Wood: before each firing the poorest potter picks one that hasn't burned yet,
+  and so sets the heat and ash. Ties go to the latest in the turn order.
 
-  Orders: each firing has one for each glaze, for one shape. Only a fine or
-  prize pot of that glaze and shape can fill it, and the best one does: most
-  heat for copper, most ash for ash, least heat for celadon. Ties go to the pot
-  nearer the back, then the lower. Orders are settled when the last row is down.
+  Orders: each firing has one for each glaze, for one shape. When the last row
+  is down, the best fine or prize pot of that glaze and shape fills it: most
+  heat for ▲ copper, most ash for ∴ ash, least heat for ○ celadon. Ties go to
+  the pot nearer the back, then the lower. It pays $20 on top of the price.
+  Unfilled pay goes to that glaze's next order, or lapses at the season's end.
 
-  An order pays $20 on top of the pot's price. If nobody fills it, all its pay
-  is added to that glaze's next order, or lapses after the third firing.
+  Leaders: "▲urn $20 Mei A1 62" says that Mei's pot on A1, with 62 heat (or ash
+  for ∴), would fill the copper urn order if nothing more were loaded. If no
+  pot would, it says "none". A piece that you hold counts where it fits. Later
+  pieces can change the leaders, and those of a finished kiln are "hidden".
 
-  Leaving: the season is saved in FILE after every step, so quit when you like,
-  and come back with the same FILE. If a save fails, the screen says so until a
-  later step is saved.
+  Leaving: FILE is saved after every step, so quit when you like, and come back
+  with the same FILE. If a save fails, the screen says so until one succeeds.
   """
 
 pub fn draw_seasons(edit sheet: Sheet) {
