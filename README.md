@@ -83,6 +83,7 @@ The proofs cover every call that returns. That the program never panics or hangs
 **Seasons**
 - An order goes to the best fine or prize pot of its glaze and shape, with ties broken as above. It's unfilled only if there's no such pot.
 - The opening gives the screen what became of the orders exactly when the last row is down.
+- The leader that's found for an order is the pot that would fill it, by the same rule, and its figure is its own. The kiln that's judged has your held piece in place exactly when that move is legal, and is the one that Enter would leave. The leaders are withheld exactly when that kiln's loading is over. Writing them on the floor, and drawing that kiln, are only tested.
 - A potter's money is the price of each of their pots and the pay of each order that they filled, over the finished firings. Leaving the takings for the season page adds exactly one firing, with the pots that were opened, and going between the kiln and the takings adds none.
 - Each firing has one order for each glaze. Its pay is $20 for each firing so far, less what that glaze's orders have already paid. A firing's pay all goes to the potters whose pots filled its orders, or is left unfilled, and what lapses is exactly what was never paid.
 - A season finishes three firings at most, and no two of them with the same wood. That's checked each time a firing is finished. A rival's pick is an unused wood.
@@ -99,4 +100,5 @@ The claims read the kiln through src/grid.stet, and the flame through src/shares
 - That leaving and coming back changes nothing. Whole seasons are played twice, once straight through and once with a save and a return after every step.
 - That a damaged or illegal file is refused, that each step is saved, and what a kill, a power cut or a failed save does.
 - That an order's shape was dealt, and that the wood and the orders on the screens are the ones that are burned and paid. Who wins the season.
+- How the leaders are written, and that they fit. The floor is compared with the plain model on every turn of whole games.
 - How well the rivals play, for prices and for orders.

@@ -119,7 +119,15 @@ pub fn App.preview(self) -> Game? {
 }
 
 // The game that the loading screen draws, which has your piece in place if it fits.
-pub fn App.as_drawn(self) -> Game { @preview() else @game }
+pub fn App.as_drawn(self) -> Game {
+  claim if @proposal() is some(move) and is_legal(@game, move) {
+    is_added(@game.kiln.layout, result.kiln.layout, move.piece, @cursor)
+  } else {
+    result == @game
+  }
+
+  @preview() else @game
+}
 
 // Where the piece that you're holding may go.
 pub fn App.free_places(self) -> List<Place> {
@@ -177,6 +185,9 @@ pub fn App.place_piece(edit self) {
   } else {
     @game == old @game
   }
+
+  // What you were shown is what you get.
+  claim @game == (old self).as_drawn()
 
   // You never play from a rival's hand.
   claim @game.hand(:mei) == (old @game).hand(:mei)

@@ -1,11 +1,11 @@
 // What's shown while the kiln is being loaded.
 import extra/tui { Run }
 import ./app { App }
-import ./firing { fire, outcomes, recipe }
+import ./firing { are_outcomes, fire, outcomes, recipe }
 import ./flame { Wood, follow }
 import ./kiln { Piece }
 import ./layout { Layout, Place }
-import ./orders { Sale }
+import ./orders { Sale, is_fair }
 import ./picture { glaze_mark, grade_color, left_of, line_under, panel_line, potter_color }
 import ./pots { Glaze, Potter }
 import ./sheet { Sheet, bad, chalk, columns, faint, gold, good, run }
@@ -92,6 +92,16 @@ fn draw_kiln(edit sheet: Sheet, app: App) {
 // How the orders would be settled if nothing more were loaded. It's none for a finished kiln, since
 // that would tell who fills them before the door is down.
 fn leaders(app: App) -> Sale? {
+  claim (result is none) == app.as_drawn().is_over
+  claim if result is some(sale) {
+    are_outcomes(app.as_drawn().kiln.layout, app.wood, 0, sale.sold)
+      and sale.is_for(app.orders)
+      and every settled in sale.settlements { is_fair(sale.sold, settled) }
+  }
+
+  // The kiln that will be fired is never settled here.
+  claim if app.game.is_over { result is none }
+
   drawn = app.as_drawn()
   if drawn.is_over { none } else { Sale(outcomes(drawn.kiln.layout, app.wood), app.orders) }
 }
