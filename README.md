@@ -59,7 +59,7 @@ If both apply, the "together" line comes first. If neither does, the result says
 The limit is that one small cause that goes the right way may stand for a larger joint one, which is then left out. And credit can't be shared exactly, so the figures needn't add up to the whole change.
 
 ## What's proved
-The proofs cover every call that returns. That the program never panics or hangs is only tested.
+The proofs are about the answers that the rules give. That each key asks for the right one, that the screens draw it, and that the program never panics or hangs are only tested.
 
 **Loading**
 - Every pot stands on the floor or a shelf, and every shelf has something to stand its posts on. No pot overlaps another pot, a shelf or the roof, and no shelves overlap.
@@ -78,17 +78,19 @@ The proofs cover every call that returns. That the program never panics or hangs
 **Results**
 - The pots found singly, or together, are exactly those that "Which pots a result names" describes, with exactly those figures. Each is nearer the fire than the pot that it affected, and none is listed twice.
 - When the other pots changed a pot's amount by 2 or more, a change in that direction is found, singly or together.
-- The opening is of the kiln that was loaded, with its wood and its orders. It hands the screen one true result for each pot whose foot is uncovered, and no other result. The only pots that it gives the screen to draw are those that show above the bricks. What's then drawn is only tested.
+- The kiln that's opened is the one that was loaded, with its wood and its orders. While the door comes down, the screen is given one true result for each pot whose foot is uncovered, and no other result. The only pots that it's given to draw are those that show above the bricks.
 
 **Seasons**
 - An order goes to the best fine or prize pot of its glaze and shape, with ties broken as above. It's unfilled only if there's no such pot.
-- The opening gives the screen what became of the orders exactly when the last row is down.
-- The leader that's found for an order is the pot that would fill it, by the same rule, and its figure is its own. The kiln that's judged has your held piece in place exactly when that move is legal, and is the one that Enter would leave. The leaders are withheld exactly when that kiln's loading is over. Writing them on the floor, and drawing that kiln, are only tested.
+- The screen is told who filled the orders once the last row is down, and no sooner.
+- An order's leader is the pot that would fill it if nothing more were loaded, and the figure is that pot's own. The piece that you hold counts exactly when you may put it there, just as Enter would place it.
+- The leaders are hidden only when the kiln is loaded, or the piece that you hold would end the loading, and they're always hidden then.
 - A potter's money is the price of each of their pots and the pay of each order that they filled, over the finished firings. Leaving the takings for the season page adds exactly one firing, with the pots that were opened, and going between the kiln and the takings adds none.
-- Each firing has one order for each glaze. Its pay is $20 for each firing so far, less what that glaze's orders have already paid. A firing's pay all goes to the potters whose pots filled its orders, or is left unfilled, and what lapses is exactly what was never paid.
+- Each firing has one order for each glaze. Its pay is $20 for this firing and each earlier one, less what that glaze's orders have already paid. A firing's pay all goes to the potters whose pots filled its orders, or is left unfilled, and what lapses is exactly what was never paid.
 - A season finishes three firings at most, and no two of them with the same wood. That's checked each time a firing is finished. A rival's pick is an unused wood.
-- Each firing starts with the next potter round. The wood is the poorest potter's to pick, and ties go to the latest in the turn order.
-- A season's seed, skill and steps read back from their JSON as they were written. Opening FILE only reads it, or creates it by a call that refuses a name that's taken.
+- Each firing's deal starts with the next potter round. The potter who's named to pick the wood is the poorest, and ties go to the latest in the turn order. That you can't change a rival's pick is only tested.
+- Writing a season's seed, skill and steps as JSON loses nothing of them. Reading FILE back into the same game is only tested.
+- Opening a season never overwrites a file. The saves that follow do replace FILE, whatever it holds by then.
 
 The claims read the kiln through src/grid.stet, and the flame through src/shares.stet. The game calls neither, so keep them apart from the code that they judge.
 
@@ -99,6 +101,7 @@ The claims read the kiln through src/grid.stet, and the flame through src/shares
 - The wording of results and refusals, the ledger, the other screens and the keys, including which piece you're holding.
 - That leaving and coming back changes nothing. Whole seasons are played twice, once straight through and once with a save and a return after every step.
 - That a damaged or illegal file is refused, that each step is saved, and what a kill, a power cut or a failed save does.
-- That an order's shape was dealt, and that the wood and the orders on the screens are the ones that are burned and paid. Who wins the season.
+- That each firing is played with the season's deal for it, and that each order is for a shape in that deal.
+- That the wood and the orders on the screens are the ones that are burned and paid, and who wins the season.
 - How the leaders are written, and that they fit. The floor is compared with the plain model on every turn of whole games.
 - How well the rivals play, for prices and for orders.
