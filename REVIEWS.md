@@ -13,7 +13,7 @@ I saw each of these. NOTES.md or README.md allows them all, but they could hurt 
 
 1. **A save overwrites whatever is in FILE by then, without warning.** I left one game of a new season on its rules page, played a whole firing from the same file in a second terminal, and quit that. One Tab in the first game took the file from 33 steps to none. A season or a text file that's copied over FILE during play is lost the same way. Should a game stop saving, and say so, when FILE has changed under it?
 2. **Quitting doesn't try a failed save again.** I moved FILE's folder away, played a round, put the folder back and pressed q. The screen did say "Not saved", but a save would have worked by then. The program exited with 0 and no message, and the round was lost. Should q try once more, or say what's lost?
-3. **The last piece of a firing is loaded blind.** This is the open question in NOTES.md. The ticket asks for the leaders wherever a held piece fits, and all three say "hidden" when it would end the loading. The last piece was yours in 90 of 300 randomly loaded kilns. It changed who filled an order in 137 of the 300, so it's a move where the leaders matter. The flow numbers and "Would help" and "Would hurt" still show that finished kiln.
+3. **The last piece of a firing is loaded blind.** This is the open question in NOTES.md. The ticket asks for the leaders wherever a held piece fits, and all three say "hidden" when it would end the loading. The last piece was yours in 90 of 300 randomly loaded kilns. Whoever placed it, it changed which pot filled an order, if any, in 137 of the 300, so it's a move where the leaders matter. The flow numbers and "Would help" and "Would hurt" still show that finished kiln.
 4. **Pressing n twice at the third firing's takings wipes the season.** The first n turns to the last page, and the second starts a new season over it in FILE. So you can miss who won, and can't get it back. Should a new season take another key, or ask first?
 5. **A shield can be blamed for heating the pot that it shields.** One result read "It got 77 heat, shielded by C1", and under "Flame turned by:" had "Mei's urn C1 +12". Both are right by the rules, since a shield goes by size and distance alone, but it reads as a contradiction. It happened in 4 of 5,206 results.
 
