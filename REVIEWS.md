@@ -24,3 +24,20 @@ All of it was in the built program, on a terminal.
 - **Damaged files:** empty, cut short, doubled, nested in another, with a field missing, unknown or repeated, a row too many or too few, a wood burned twice and a rival's pot played by you. Each was refused and left untouched.
 - **Paths:** links to a file and to a folder, a dangling link, a pipe, a device, long and non-UTF-8 names, a file removed or replaced in play, a write that fails part way, and no terminal.
 - **Keys:** ten minutes of random keys and pastes while resizing the terminal, a key held down on a rival's turn, and `--seed 8` twice without a season. Nothing panicked, and every save opened again.
+
+## 2027-01-08, a second review, at f84d06f
+One bug, in the colors. The code hasn't changed since the review above, so its bug and its questions still stand.
+
+### Bug: the flow numbers are invisible in a 16-color terminal
+- **Input:** `env -u COLORTERM TERM=xterm tmp/main --seed 8`, then Enter, and wait for your turn. It's the same with TERM set to linux, screen, screen-256color, tmux or rxvt. So a player can meet it at the Linux console, inside GNU screen, or over ssh from a terminal that calls itself xterm.
+- **Right answer:** the 43 heat figures can be read, starting with 72 at A5. The heading says "Numbers show heat flowing from the door", and they're what you choose a place by. README.md asks nothing of the terminal but 80 by 24.
+- **What it did:** it drew all 43 in red on the same red (SGR 31 on 41), so the gaps look blank. After f, 14 of the 43 ash figures were gray on the same gray (90 on 100). They included every figure from 34 to 40, and a prize begins at 36. A season's loading screens have the same fault. I saw the red on red in tmux's capture as well as in my own reading of the output.
+- With full color, xterm-256color, tmux-256color or `NO_COLOR=1`, no figure was the color of its background. In 256 colors a few come close, such as color 95 on 94: 33 digits in 290 screens.
+
+### What I tried
+All of it was in the built program, on a terminal, and found nothing else.
+- **The rest of the loading screen, against a model of my own:** the flow numbers, the dots on free places, the pots and shelves drawn, the forecast, and "Would help" and "Would hurt". That was 6,348 held pieces in 40 seasons, some loaded pots first, shelves first or as near the door as allowed. I also compared the season pages, the winners and the unplaced pots, and checked that the arrows reach every result.
+- **Against the build from before the leaders (0724a0d):** the same keys at each skill. Single games looked the same, colors and all, and seasons saved the same bytes. The old build's finished seasons opened on the same last page.
+- **Rivals:** 24 firings at each skill, against random moves. Mei averaged $148, $173 and $188 from apprentice to master, and Bruno $133, $163 and $179.
+- **Keys and terminals:** Enter and q in one write, Enter as a rival finishes, keypad and function keys, Ctrl-Z, bytes that aren't UTF-8, closing the terminal, and 500 by 200.
+- **Arguments and files:** `-` or nothing as FILE, bad seeds, and a save that's private, hard-linked, or reformatted with CRLF or a byte order mark. A file in UTF-16, with escape codes, with a million open brackets or of 6 GB was refused within seconds.
