@@ -1,4 +1,4 @@
-// These tests run the real main with --season, on a simulated machine that has a disk.
+// These tests run the real main on a simulated machine, which has a disk and an xterm of 16 colors.
 import json
 import extra/tui
 import server/scenarios { HostProcess, becomes_true, read_file, start_command, write_file }
@@ -6,14 +6,17 @@ import ./app { App }
 import ./helpers { whole_season }
 import ./main as program
 import ./saved { Saved }
+import ./xterm { marks_on }
 
 fn on_a_machine(scene: fn()) { scenarios.run(program.main, autostart: false, scene) }
 
-fn screen(kiln: HostProcess) -> Text {
+fn frame_of(kiln: HostProcess) -> tui.Frame {
   var pane = tui.Pane.new(80, 24, 0)
   _ = pane.push(kiln.terminal_output().bytes)
-  pane.frame(0).text()
+  pane.frame(0)
 }
+
+fn screen(kiln: HostProcess) -> Text { frame_of(kiln).text() }
 
 // Types the keys, and waits for the screen to show the text.
 fn press(kiln: HostProcess, keys: Str, expected: Str) {
@@ -156,5 +159,34 @@ test "quitting after every step gives the same season as playing through" with s
     expect saved_in("a").skill == :master and read_file("a") == read_file("b")
     press(through, "", "the season")
     press(start("--season b --seed 9"), "\r", screen(through))
+  })
+}
+
+// The lines inside the kiln, without the levels' numbers or any character that can't be read.
+fn readable_flow(kiln: HostProcess) -> List<Text> {
+  var lines = List.filled(14, List.filled(80, Text(" ")))
+  for mark in marks_on(frame_of(kiln)) {
+    if mark.x > 0 and 2 <= mark.y < 16 and mark.char.is_digit() and mark.contrast >= 3.0 {
+      lines[mark.y - 2][mark.x] = "{mark.char}"
+    }
+  }
+
+  lines.map(line => line.join(""))
+}
+
+test "the flow numbers and the closed bays can be seen in 16 colors" with scenarios {
+  on_a_machine(() => {
+    kiln = start("--seed 8")
+    press(kiln, "\r", "A2: The shelf fits.")
+    heat = readable_flow(kiln)
+    expect heat.sum(line => line.words().count()) == 43
+    expect heat[0].words().first() == "72" and heat[0].words().last() == "40"
+    shading = marks_on(frame_of(kiln)).filter(mark => mark.char == '░' and mark.contrast >= 1.5)
+    expect shading.size == 7 * 8 and shading[0].x == 3 + 2 * 8
+
+    press(kiln, "f", "Numbers show ash")
+    ash = readable_flow(kiln)
+    expect ash.sum(line => line.words().count()) == 43
+    expect ash[3].words().get(5) == "36" and ash[0].words().last() == "40"
   })
 }
