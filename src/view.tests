@@ -1,5 +1,6 @@
 // A Session runs the view with no terminal.
 import codec
+import colors { ColorSupport }
 import sha256
 import ./firing { outcomes }
 import ./game { Move, game_with }
@@ -10,6 +11,7 @@ import ./model { Model }
 import ./orders { Order }
 import ./pots { Glaze, Pot, Potter, Shape }
 import ./season { Season }
+import ./xterm { as_shown, hard_to_see }
 
 const up = "\x1b[A"
 const down = "\x1b[B"
@@ -572,4 +574,56 @@ test "the loading screens of seed 8 are as they were before there were leaders, 
 
   // If you mean to change how a single game's loading looks, put the new digest here.
   expect codec.hex(sha256.sha256(screens)).first_bytes(16) == "f31276fafb5e59a2"
+}
+
+// Sends these keys, and checks the screen as a terminal with these colors shows it.
+fn Player.expect_legible(edit self, keys: Str, palette: ColorSupport) {
+  @session.send_keys(keys, uses_alt: false)
+  frame = @session.render((edit provider) => with ui.View = edit provider { show(edit @app) })
+  expect hard_to_see(as_shown(frame, palette), palette) == []
+}
+
+// Looks at the fire, at each row as it comes down and at the takings.
+fn Player.expect_legible_firing(edit self, palette: ColorSupport) {
+  for keys in ["f", "f", "\r"] { @expect_legible(keys, palette) }
+  for tick in [10, 25, 40, 69] {
+    @app.stage = :firing(tick)
+    @expect_legible("", palette)
+  }
+
+  while @app.stage is not :ledger(_) { @expect_legible("\r", palette) }
+}
+
+test "every page of a season can be read in 16, 256 and full color" {
+  set_time_limit(120s)
+  palette = each(ColorSupport.ansi16, :ansi256, :true_color)
+  var player = season_player(8)
+  player.app.has_save_failed = true
+  for keys in ["?", "s", "\r"] { player.expect_legible(keys, palette) }
+  while not player.app.is_season_over() {
+    player.expect_legible("\r", palette)
+    while not player.app.game.is_over {
+      for keys in ["f", "f"] { player.expect_legible(keys, palette) }
+      if player.app.is_your_turn() { player.app.place_piece() } else { player.app.play_rival() }
+    }
+
+    player.expect_legible_firing(palette)
+    player.expect_legible("n", palette)
+  }
+}
+
+test "any kiln can be read with any wood, from a held piece to the takings" (
+  seed: Int,
+  wood: Wood,
+  cursor: Place,
+) {
+  set_time_limit(120s)
+  palette = [ColorSupport.ansi16, :ansi256, :true_color][seed.floor_mod(3)]
+  steps = random_load(seed)
+  var loading = player_after(seed, steps[..seed.floor_mod(steps.size)], wood)
+  loading.app.cursor = cursor
+  for keys in ["f", "f", " "] { loading.expect_legible(keys, palette) }
+
+  var loaded_up = player_after(seed, steps, wood)
+  loaded_up.expect_legible_firing(palette)
 }

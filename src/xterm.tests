@@ -1,5 +1,6 @@
 // What a player sees in xterm, with its standard colors on black. This is written apart from the
 // game's own sums about colors, so that it can judge them.
+import colors { ColorSupport }
 import extra/tui { Color, Frame }
 
 const first_sixteen = [
@@ -47,22 +48,43 @@ fn luminance(color: [Int; 3]) -> F64 {
 }
 
 // A cell that isn't blank, and the contrast of its character with its background.
-pub data Mark { x: Int, y: Int, char: Char, contrast: F64 }
+pub data Mark { x: Int, y: Int, char: Char, contrast: F64, is_same_color: Bool }
 
 pub fn marks_on(screen: Frame) -> List<Mark> {
   var marks = List<Mark>()
   for y, line in screen.runs() {
     var x = 0
     for part in line {
-      one = luminance(channels(part.style.color, 7)) + 0.05
-      other = luminance(channels(part.style.background, 0)) + 0.05
+      (ink, paper) = (channels(part.style.color, 7), channels(part.style.background, 0))
+      (one, other) = (luminance(ink) + 0.05, luminance(paper) + 0.05)
       contrast = if one > other { one / other } else { other / one }
       for char in part.text.chars {
-        if char != ' ' { marks.push(Mark { x, y, char, contrast }) }
+        if char != ' ' {
+          marks.push(Mark { x, y, char, contrast, is_same_color: ink == paper })
+        }
+
         x += 1
       }
     }
   }
 
   marks
+}
+
+// What's on the screen once a terminal with these colors has been sent the frame.
+pub fn as_shown(frame: Frame, palette: ColorSupport) -> Frame {
+  var display = tui.Display.new(tui.Modes { palette })
+  var pane = tui.Pane.new(80, 24, 0)
+  _ = pane.push(display.draw(frame).bytes)
+  pane.frame(0)
+}
+
+// Lists the letters and figures with less than 3 to 1, and any part of a picture that has vanished.
+// With fewer colors, the posts and the shading need 1.5 to 1, about what the shading has in full.
+pub fn hard_to_see(screen: Frame, palette: ColorSupport) -> List<Mark> {
+  marks_on(screen).filter(mark => {
+    if palette is not :true_color and "░▌▐".contains("{mark.char}") { return mark.contrast < 1.5 }
+    is_picture = "░▌▐▀▄█▛▜▗▖▔▁▏▕‹·▶◀".contains("{mark.char}")
+    if is_picture { mark.is_same_color } else { mark.contrast < 3.0 }
+  })
 }
