@@ -20,6 +20,7 @@
 14. Leaving and coming back changes nothing: the same choices bring the same deals, orders and rivals' replies. Being killed loses one step at most.
 15. A file that doesn't hold a season that the rules allow is never played from, and is left untouched.
 16. A pot that's shown as leading an order is the best fine or prize pot of that glaze and shape in the kiln as it's drawn, and the figure is its own.
+17. Every letter and figure can be read, in 16, 256 and full color.
 
 ## Other rules
 - The kiln is 9 bays long and 5 levels high. Two bays are open in the first round, and one more opens each round. Gaps further back stay open for as long as they can be reached. The seed decides who goes first.
@@ -34,6 +35,7 @@
 - An urn is graded by the stronger of its two levels. Celadon is shielded only if the very next pot toward the door on its level is bigger, and within two bays.
 - While loading, you see the grade that your held pot would get as things stand, and which pots it would move up or down a grade. Rivals' hands are open.
 - That forecast is shown even for the last pot, when it's the final grade. Rule 7 forbids showing a color or price early. It doesn't forbid a forecast of the grade, from which a player can work out the price.
+- A character that's too like its background is lightened or darkened until it isn't, and backgrounds never change. In 16 and 256 colors that goes for the pictures too: the posts and the shading get 1.5 to 1, and the rest 1.1 to 1.
 - A row of the door is a row of bricks. They come off from the top, and each row uncovers one level of pots.
 - Each list in a result names the strongest pot first. Ties go to the pot nearer the back, and then to the lower. Pots are given by owner, shape and place. If those wouldn't all fit, both lists go by place alone, and no name is dropped.
 - A result may name a pot that's still behind the bricks, by owner, shape and place.

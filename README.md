@@ -9,6 +9,8 @@ A placement game for the terminal. You and two computer potters, Mei and Bruno, 
 
 It needs a terminal of at least 80 by 24, and waits while the terminal is smaller. The first page gives the rules and the prices.
 
+In 16, 256 and full color, each letter and figure has a contrast of at least 3 to 1 with its background, as WCAG measures it, and the shading and the posts show. That's judged by xterm's standard colors on black, so a terminal with other colors may give less. `NO_COLOR=1` turns the colors off.
+
 | Key | What it does |
 |-|-|
 | Tab, or 1 to 7 | Picks a piece. On the rules page, Tab changes your rivals' skill |
@@ -99,6 +101,7 @@ The claims read the kiln through src/grid.stet, and the flame through src/shares
 - The grades, prices and takings, which pot is given as a shield, and that causes are listed strongest first. Whole games are compared with a plain model, in src/model.tests.
 - That the opening's screen gives nothing away. Kilns that differ only in the covered pots' glazes have to look the same, colors and all. The build also stops that screen from asking the firing for results, by the limits in package.stet.
 - The wording of results and refusals, the ledger, the other screens and the keys, including which piece you're holding.
+- That every letter and figure can be read, and that the pictures show. Each page of a season is sent to a terminal of 16, 256 and full color, and every character is measured there.
 - That leaving and coming back changes nothing. Whole seasons are played twice, once straight through and once with a save and a return after every step.
 - That a damaged or illegal file is refused, that each step is saved, and what a kill, a power cut or a failed save does.
 - That each firing is played with the season's deal for it, and that each order is for a shape in that deal.

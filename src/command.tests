@@ -1,4 +1,5 @@
 // These tests run the real main on a simulated machine, which has a disk and an xterm of 16 colors.
+import colors { ColorSupport }
 import json
 import extra/tui
 import server/scenarios { HostProcess, becomes_true, read_file, start_command, write_file }
@@ -6,7 +7,7 @@ import ./app { App }
 import ./helpers { whole_season }
 import ./main as program
 import ./saved { Saved }
-import ./xterm { marks_on }
+import ./xterm { hard_to_see, marks_on }
 
 fn on_a_machine(scene: fn()) { scenarios.run(program.main, autostart: false, scene) }
 
@@ -188,5 +189,32 @@ test "the flow numbers and the closed bays can be seen in 16 colors" with scenar
     ash = readable_flow(kiln)
     expect ash.sum(line => line.words().count()) == 43
     expect ash[3].words().get(5) == "36" and ash[0].words().last() == "40"
+  })
+}
+
+test "a whole firing can be read in the colors that the terminal says it has" with scenarios {
+  set_time_limit(120s)
+  run_as_written()  // After a lost key, the firing would rightly stop.
+  terminals: List<(Str, ColorSupport)> = [
+    ("TERM=xterm", :ansi16),
+    ("TERM=xterm-256color", :ansi256),
+    ("COLORTERM=truecolor", :true_color),
+  ]
+  (setting, palette) = each(terminals)
+  scenarios.run(program.main, autostart: false, settings: [setting], () => {
+    kiln = start("--season a --seed 8")
+    var pane = tui.Pane.new(80, 24, 0), seen = 0
+    while not pane.frame(0).text().contains("Takings") {
+      for key in ["f", "f", "\r"] {
+        output = kiln.terminal_output()
+        _ = pane.push(output.bytes[replace(edit seen, output.size)..])
+        expect hard_to_see(pane.frame(0), palette) == []
+        kiln.type_text(key)
+        scenarios.wait(300ms)
+      }
+    }
+
+    expect kiln.terminal_output().contains("38;2;") == (palette is :true_color)
+    expect kiln.terminal_output().contains("38;5;") == (palette is :ansi256)
   })
 }

@@ -1,4 +1,5 @@
 // Which screen is shown, and what each key does.
+import colors { ColorSupport }
 import extra/term_ui as ui
 import extra/tui { Run, Style }
 import ./app { App }
@@ -6,6 +7,7 @@ import ./firing { fire }
 import ./flame { Wood }
 import ./layout { Layout, bays }
 import ./ledger_screen
+import ./legibility { legible }
 import ./loading_screen
 import ./opening_screen
 import ./picture
@@ -18,7 +20,7 @@ const rival_pause = 700ms
 const fire_frame = 80ms
 
 // This runs again after every key or timer, so the state changes only inside a handler.
-pub fn show(edit app: App) {
+pub fn show(edit app: App, palette: ColorSupport) {
   if ui.is_pressed(:char('q')) { ui.quit() }
 
   // The game waits while it can't be seen.
@@ -26,12 +28,12 @@ pub fn show(edit app: App) {
     if columns < sheet.columns or rows < sheet.rows {
       ui.label("Enlarge to {sheet.columns}×{sheet.rows}.")
     } else {
-      show_game(edit app)
+      show_game(edit app, palette)
     }
   })
 }
 
-fn show_game(edit app: App) {
+fn show_game(edit app: App, palette: ColorSupport) {
   match app.stage {
     _ if app.is_showing_rules => rules_keys(edit app)
     :season_page => season_keys(edit app)
@@ -51,7 +53,7 @@ fn show_game(edit app: App) {
     frame.put_frame(
       (frame.columns - sheet.columns) / 2,
       (frame.rows - sheet.rows) / 2,
-      paint(app).frame,
+      legible(paint(app).frame, palette),
     )
   })
 }

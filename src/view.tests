@@ -20,11 +20,14 @@ const left = "\x1b[D"
 
 type Player { app: App, session: ui.Session }
 
-// Sends these keys, and returns the screen.
-fn Player.press(edit self, keys: Str) -> Text {
+// Sends these keys, and returns what's drawn for a terminal with these colors.
+fn Player.render(edit self, keys: Str, palette: ColorSupport = :true_color) -> tui.Frame {
   @session.send_keys(keys, uses_alt: false)
-  @session.render((edit provider) => with ui.View = edit provider { show(edit @app) }).text()
+  @session.render((edit provider) => with ui.View = edit provider { show(edit @app, palette) })
 }
+
+// Sends these keys, and returns the screen.
+fn Player.press(edit self, keys: Str) -> Text { @render(keys).text() }
 
 fn Player.wait(edit self, time: Duration) -> Text {
   @session.advance(time)
@@ -279,10 +282,7 @@ fn player_after(seed: Int, steps: [(Piece, Place)], wood: Wood) -> Player {
 }
 
 // Sends these keys, and returns the screen with its colors.
-fn Player.look(edit self, keys: Str) -> List<List<Run>> {
-  @session.send_keys(keys, uses_alt: false)
-  @session.render((edit provider) => with ui.View = edit provider { show(edit @app) }).runs()
-}
+fn Player.look(edit self, keys: Str) -> List<List<Run>> { @render(keys).runs() }
 
 // The same game, except that a potter's two pots of one shape trade places if both are hidden. The
 // flame is the same, so only the colors and prices behind the bricks can differ.
@@ -578,9 +578,7 @@ test "the loading screens of seed 8 are as they were before there were leaders, 
 
 // Sends these keys, and checks the screen as a terminal with these colors shows it.
 fn Player.expect_legible(edit self, keys: Str, palette: ColorSupport) {
-  @session.send_keys(keys, uses_alt: false)
-  frame = @session.render((edit provider) => with ui.View = edit provider { show(edit @app) })
-  expect hard_to_see(as_shown(frame, palette), palette) == []
+  expect hard_to_see(as_shown(@render(keys, palette), palette), palette) == []
 }
 
 // Looks at the fire, at each row as it comes down and at the takings.

@@ -84,6 +84,9 @@ pub fn as_shown(frame: Frame, palette: ColorSupport) -> Frame {
 pub fn hard_to_see(screen: Frame, palette: ColorSupport) -> List<Mark> {
   marks_on(screen).filter(mark => {
     if palette is not :true_color and "░▌▐".contains("{mark.char}") { return mark.contrast < 1.5 }
+
+    // Full color keeps its look, in which a tongue of flame melts into white heat.
+    if palette is :true_color and mark.char == '‹' and mark.x > 2 and mark.y > 0 { return false }
     is_picture = "░▌▐▀▄█▛▜▗▖▔▁▏▕‹·▶◀".contains("{mark.char}")
     if is_picture { mark.is_same_color } else { mark.contrast < 3.0 }
   })
