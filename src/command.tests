@@ -119,6 +119,46 @@ test "two games in one file leave the whole season of the last to save" with sce
   })
 }
 
+// Places a piece, and waits for your turn in this round.
+fn play_until(kiln: HostProcess, round: Int) { press(kiln, "\r", "Round {round}   Your turn") }
+
+// Goes from a new season's rules page to your first turn.
+fn start_loading(arguments: Str) -> HostProcess {
+  kiln = start(arguments)
+  press(kiln, "\r\r", "Round 1   Your turn")
+  kiln
+}
+
+test "a game that was left waiting doesn't save over another's rounds" with scenarios {
+  on_a_machine(() => {
+    waiting = start("--season a --seed 8")
+    playing = start_loading("--season a")
+    for round in 2..=3 { play_until(playing, round) }
+    quit(playing)
+    left = read_file("a")
+
+    press(waiting, "\t", "Not saved")
+    expect read_file("a") == left
+    press(start("--season a"), "\r", "Round 3   Your turn")
+  })
+}
+
+test "a text in FILE's place is kept, and saving goes on once it has gone" with scenarios {
+  is_put_back = each(true, false)
+  on_a_machine(() => {
+    kiln = start_loading("--season a --seed 8")
+    kept = read_file("a") else panic("it wasn't saved")
+    steps = saved_in("a").steps.size
+    write_file("a", "hello")
+    play_until(kiln, 2)
+    expect screen(kiln).contains("Not saved") and read_file("a") == "hello"
+
+    if is_put_back { write_file("a", kept) } else { scenarios.remove_file("a") }
+    press(kiln, "\r", "Mei is choosing")
+    expect not screen(kiln).contains("Not saved") and saved_in("a").steps.size == steps + 4
+  })
+}
+
 // Takes one step, by Enter wherever that will do, and waits for it to be saved.
 fn step(kiln: HostProcess, file: Str) {
   before = saved_in(file)
