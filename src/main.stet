@@ -2,6 +2,7 @@
 //
 // Places in the Shared Kiln: load a wood-fired kiln against two computer potters.
 import cli
+import file_changes
 import io
 import json
 import screen_io { ScreenIo }
@@ -11,6 +12,9 @@ import ./app { App, IllegalStep }
 import ./game { seeds }
 import ./season_file
 import ./view
+
+// Nothing is written without first looking at what it would replace.
+claim never uses files except [files.read, io.save_new, file_changes.Snapshot.replace_if_unchanged]
 
 // Load a wood-fired kiln against two computer potters.
 data Options {

@@ -1,5 +1,5 @@
 import system { FakeDisk }
-import ./helpers { take_step }
+import ./helpers { take_step, whole_season }
 
 with Fs, Disk, FileInfo, FileControl = FakeDisk.new()
 
@@ -39,4 +39,58 @@ test "whatever fails, the file holds the season so far unless the screen says ot
       expect held == app.saved() or app.has_save_failed
     }
   })
+}
+
+// Two games share a file, which other programs change too.
+type Event =
+  | step(is_second: Bool)
+  | skill(is_second: Bool)
+  | write(List<u8>)
+  | pad
+  | put_back(u8)
+  | delete
+
+type Events = List<Event> where it.size <= 24
+
+test "a save replaces the file exactly if it's missing or is what that game last read or wrote" (
+  events: Events,
+  steps_from_the_end: u8,
+) {
+  run_as_written()  // A disk that fails is tested above.
+
+  // Starting near the end takes in a new firing and a new season.
+  whole = whole_season(8).saved() else panic("it isn't a season")
+  begun = Saved { ..whole, steps: whole.steps[..whole.steps.size - steps_from_the_end % 8] }
+  first: List<u8> = concat([json.encode(begun), "\r\n"])
+  Fs.files["a"] = first
+  var games = [open("a", 8), open("a", 8)], own = [copy first, copy first]
+  var copies: List<List<u8>> = [first]
+  for event in events {
+    before: List<u8>? = copy Fs.files.get("a")
+    match event {
+      :write(bytes) => Fs.files["a"] = bytes
+      :pad => Fs.files["a"] = concat([before else [], " "])
+      :put_back(nth) => Fs.files["a"] = copies[nth % copies.size]
+      :delete => io.remove("a")
+      :step(is_second) | :skill(is_second) => {
+        seat = if is_second { 1 } else { 0 }
+        edit app = games[seat]
+        if event is :skill(_) { app.next_skill() } else { go_on(edit app) }
+        keep("a", edit app)
+
+        after = Fs.files.get("a") else panic("the file is gone")
+        if before is none or before == own[seat] {
+          expect json.decode_saved<Saved>(after) == app.saved() and not app.has_save_failed
+          own[seat] = after
+          copies.push(after)
+        } else {
+          expect after == before and app.has_save_failed
+        }
+      }
+    }
+  }
+}
+
+fn go_on(edit app: App) {
+  if app.is_season_over() { app.start_new_season() } else { take_step(edit app) }
 }
