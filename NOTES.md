@@ -21,6 +21,7 @@
 15. A file that doesn't hold a season that the rules allow is never played from, and is left untouched.
 16. A pot that's shown as leading an order is the best fine or prize pot of that glaze and shape in the kiln as it's drawn, and the figure is its own.
 17. Every letter and figure can be read, in 16, 256 and full color.
+18. A save never replaces something that this game didn't read or write there, short of two saves at the same instant.
 
 ## Other rules
 - The kiln is 9 bays long and 5 levels high. Two bays are open in the first round, and one more opens each round. Gaps further back stay open for as long as they can be reached. The seed decides who goes first.
@@ -51,4 +52,4 @@
 - The seed of a new season comes from the seed of the one before it.
 - A saved season is allowed if each step was legal when it was taken. A rival's wood or move needn't be the one that they'd have chosen.
 - A save that failed is tried again at the next step, and not on quitting.
-- If two games play from one file at once, it holds the whole season of whichever saved last.
+- FILE counts as changed if any byte differs, even if it holds the same season. Bytes that a failed save may have left there count as this game's own.

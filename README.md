@@ -46,7 +46,9 @@ A tip: the fire is at the door, so whatever is loaded later stands between your 
 
 Who really fills an order isn't told until the last row is down. So all three say "hidden" once the kiln is loaded, and while you hold a piece where it would end the loading.
 
-**Leaving and coming back.** The season is saved as it starts, and after each step: a wood, a piece, a row, a new firing or a change of skill. If FILE exists, `--seed` is ignored, and Enter on the rules page goes on from the last step. If FILE can't be read or created, or doesn't hold a season that the rules allow, the program names it, exits with 1 and leaves it untouched. If a later save fails, play goes on, and the screen says "Not saved" until one succeeds.
+**Leaving and coming back.** The season is saved as it starts, and after each step: a wood, a piece, a row, a new firing or a change of skill. If FILE exists, `--seed` is ignored, and Enter on the rules page goes on from the last step. If FILE can't be read or created, or doesn't hold a season that the rules allow, the program names it, exits with 1 and leaves it untouched. If a later save fails, play goes on, and the screen says "Not saved" until one succeeds. Each later step tries again.
+
+A save fails, and leaves FILE untouched, if FILE holds anything but what this game last read or wrote there. So if two games play from one FILE, the first to save keeps it. A missing FILE is created again. Two saves at the same instant may not be told apart, and then one can replace the other.
 
 FILE is JSON, and holds just the seed, the skill and the steps. The steps are taken again when you come back, and each is checked against the rules.
 
@@ -92,7 +94,7 @@ The proofs are about the answers that the rules give. That each key asks for the
 - A season finishes three firings at most, and no two of them with the same wood. That's checked each time a firing is finished. A rival's pick is an unused wood.
 - Each firing's deal starts with the next potter round. The potter who's named to pick the wood is the poorest, and ties go to the latest in the turn order. That you can't change a rival's pick is only tested.
 - Writing a season's seed, skill and steps as JSON loses nothing of them. Reading FILE back into the same game is only tested.
-- Opening a season never overwrites a file. The saves that follow do replace FILE, whatever it holds by then.
+- Opening a season never overwrites a file. A later save goes ahead only if it has just found FILE missing, or holding bytes that the game keeps as its own. That those are the ones that it last read or wrote is only tested.
 
 The claims read the kiln through src/grid.stet, and the flame through src/shares.stet. The game calls neither, so keep them apart from the code that they judge.
 

@@ -106,16 +106,19 @@ test "play goes on when a save fails, and the next that succeeds has every step"
   })
 }
 
-test "two games in one file leave the whole season of the last to save" with scenarios {
+test "of two games that play from one file at once, the first to save keeps it" with scenarios {
   on_a_machine(() => {
     (one, other) = (start("--season a --seed 8"), start("--season a"))
     one.type_text("\r\r")
     press(other, "\t\r\r", "Your turn")
     press(one, "", "Your turn")
     expect App.resume(saved_in("a")).is_your_turn()
-    press(one, "\r", "Mei is choosing")
+    for kiln in [one, other] { press(kiln, "\r", "Mei is choosing") }
+
     resumed = App.resume(saved_in("a"))
-    expect resumed.skill == :apprentice and resumed.game.hand(:you).size == 8
+    (first, second) = if resumed.skill is :apprentice { (one, other) } else { (other, one) }
+    expect resumed.game.hand(:you).size == 8
+    expect not screen(first).contains("Not saved") and screen(second).contains("Not saved")
   })
 }
 

@@ -15,6 +15,7 @@ import ./view
 
 // Nothing is written without first looking at what it would replace.
 claim never uses files except [files.read, io.save_new, file_changes.Snapshot.replace_if_unchanged]
+claim never uses file_changes.Snapshot.replace_if_unchanged except [season_file.save]
 
 // Load a wood-fired kiln against two computer potters.
 data Options {

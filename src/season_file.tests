@@ -1,3 +1,4 @@
+import file_details
 import system { FakeDisk }
 import ./helpers { take_step, whole_season }
 
@@ -39,6 +40,34 @@ test "whatever fails, the file holds the season so far unless the screen says ot
       expect held == app.saved() or app.has_save_failed
     }
   })
+
+  take_step(edit app)
+  keep("a", edit app)
+  expect open("a", 9).saved() == app.saved()
+}
+
+test "a save that failed at any point doesn't stop the next" {
+  run_as_written()
+  var app = open("a", 8)
+  take_step(edit app)
+  Fs.failing_changes = [each(0..12)]
+  keep("a", edit app)
+
+  Fs.failing_changes = []
+  take_step(edit app)
+  keep("a", edit app)
+  expect open("a", 9).saved() == app.saved() and not app.has_save_failed
+}
+
+test "a folder or a pipe in the file's place is left there" {
+  run_as_written()
+  var app = open("a", 8)
+  io.remove("a")
+  if each(true, false) { io.make_folders("a") } else { file_details.make_pipe("a", 0o600) }
+  before = io.stat("a")
+  take_step(edit app)
+  keep("a", edit app)
+  expect app.has_save_failed and io.stat("a") == before
 }
 
 // Two games share a file, which other programs change too.
