@@ -1,5 +1,6 @@
 // These tests run the real main on a simulated machine, which has a disk and an xterm of 16 colors.
 import colors { ColorSupport }
+import io
 import json
 import extra/tui
 import server/scenarios { HostProcess, becomes_true, read_file, start_command, write_file }
@@ -132,6 +133,14 @@ fn start_loading(arguments: Str) -> HostProcess {
   kiln
 }
 
+// What was printed once the terminal had been put back.
+fn last_words(kiln: HostProcess) -> Text {
+  (_, some(after)) = kiln.terminal_output().cut_text("\x1b[?1049l") else panic("it wasn't put back")
+  var pane = tui.Pane.new(200, 24, 0)
+  _ = pane.push(after.bytes)
+  pane.frame(0).text().trim()
+}
+
 test "a game that was left waiting doesn't save over another's rounds" with scenarios {
   on_a_machine(() => {
     waiting = start("--season a --seed 8")
@@ -142,6 +151,10 @@ test "a game that was left waiting doesn't save over another's rounds" with scen
 
     press(waiting, "\t", "Not saved")
     expect read_file("a") == left
+    waiting.type_text("q")
+    expect waiting.wait_for_exit(1s) == 1 and read_file("a") == left
+    expect last_words(waiting)
+      == "kiln: the latest steps weren't saved in a: it was changed during play"
     press(start("--season a"), "\r", "Round 3   Your turn")
   })
 }
@@ -159,6 +172,33 @@ test "a text in FILE's place is kept, and saving goes on once it has gone" with 
     if is_put_back { write_file("a", kept) } else { scenarios.remove_file("a") }
     press(kiln, "\r", "Mei is choosing")
     expect not screen(kiln).contains("Not saved") and saved_in("a").steps.size == steps + 4
+  })
+}
+
+fn rename(from: Path, to: Path) {
+  scenarios.main_host().run_function(() => io.rename(from, to))
+}
+
+test "quitting saves once more if the folder is back, and otherwise says what's lost"
+    with scenarios {
+  (key, is_back) = (each("q", "\x03"), each(true, false))
+  on_a_machine(() => {
+    write_file("saves/other", "")
+    kiln = start_loading("--season saves/a --seed 8")
+    rename("saves", "away")
+    play_until(kiln, 2)
+    if is_back { rename("away", "saves") }
+    kiln.type_text(key)
+    expect kiln.wait_for_exit(1s) == if key != "q" { 130 } else if is_back { 0 } else { 1 }
+    expect last_words(kiln)
+      == if is_back {
+        ""
+      } else {
+        "kiln: the latest steps weren't saved in saves/a: no such file or folder"
+      }
+
+    if not is_back { rename("away", "saves") }
+    press(start("--season saves/a"), "\r", "Round {if is_back { 2 } else { 1 }}   Your turn")
   })
 }
 
