@@ -202,6 +202,71 @@ test "quitting saves once more if the folder is back, and otherwise says what's 
   })
 }
 
+table Mishap  | reason: Str {
+  folder_away | "no such file or folder"
+  overwritten | "it was changed during play"
+  disk_full   | "the disk is full"
+}
+
+// True plays a round, and false starts the mishap or puts it right.
+type Moves = List<Bool> where it.size <= 6
+
+type WayOut = q | control_c | signal(is_hangup: Bool)
+
+test "however the game ends, its steps are all in FILE or it says that they aren't" (
+  are_steps: Moves,
+  mishap: Mishap,
+  way_out: WayOut,
+) with scenarios {
+  set_time_limit(120s)
+  run_as_written()  // The test has to know which saves failed.
+  on_a_machine(() => {
+    write_file("saves/other", "")
+    kiln = start_loading("--season saves/a --seed 8")
+    var kept = saved_in("saves/a"), is_blocked = false, is_unsaved = false, round = 1
+    for is_step in are_steps {
+      if is_step {
+        round += 1
+        play_until(kiln, round)
+        is_unsaved = is_blocked
+        if not is_blocked { kept = saved_in("saves/a") }
+      } else {
+        is_blocked = not is_blocked
+        set_mishap(mishap, is_blocked, kept)
+      }
+    }
+
+    match way_out {
+      :q => kiln.type_text("q")
+      :control_c => kiln.type_text("\x03")
+      :signal(is_hangup) => kiln.signal(if is_hangup { :hup } else { :term })
+    }
+
+    is_lost = is_unsaved and is_blocked
+    expect kiln.wait_for_exit(1s) == match way_out {
+      :q => if is_lost { 1 } else { 0 }
+      :control_c => 130
+      :signal(is_hangup) => if is_hangup { 129 } else { 143 }
+    }
+
+    if is_blocked { set_mishap(mishap, false, kept) }
+    if is_lost {
+      expect last_words(kiln) == "kiln: the latest steps weren't saved in saves/a: {mishap.reason}"
+      expect saved_in("saves/a") == kept
+    } else {
+      expect last_words(kiln) == "" and App.resume(saved_in("saves/a")).game.round() == round
+    }
+  })
+}
+
+fn set_mishap(mishap: Mishap, is_on: Bool, kept: Saved) {
+  match mishap {
+    :folder_away => if is_on { rename("saves", "away") } else { rename("away", "saves") }
+    :overwritten => write_file("saves/a", if is_on { "hello" } else { json.encode(kept) })
+    :disk_full => scenarios.set_disk_fault(if is_on { :full } else { :ok }, optional: true)
+  }
+}
+
 // Takes one step, by Enter wherever that will do, and waits for it to be saved.
 fn step(kiln: HostProcess, file: Str) {
   before = saved_in(file)
