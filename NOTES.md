@@ -22,6 +22,7 @@
 16. A pot that's shown as leading an order is the best fine or prize pot of that glaze and shape in the kiln as it's drawn, and the figure is its own.
 17. Every letter and figure can be read, in 16, 256 and full color.
 18. A save never replaces something that this game didn't read or write there, short of two saves at the same instant.
+19. Quitting never loses a step without telling me.
 
 ## Other rules
 - The kiln is 9 bays long and 5 levels high. Two bays are open in the first round, and one more opens each round. Gaps further back stay open for as long as they can be reached. The seed decides who goes first.
@@ -42,7 +43,7 @@
 - A result may name a pot that's still behind the bricks, by owner, shape and place.
 - An urn's color and price show when its foot is uncovered. Potters who tie share the win.
 - Mei plays for her own takings and orders, and Bruno also likes to spoil other people's. Their skill can be changed at any time, and carries over to the next firing and the next season.
-- Nothing is saved outside a season, and q quits at once.
+- Nothing is saved outside a season, and q never asks before it quits.
 - A rival picks an unused wood at random, by the seed. Whoever picks, the wood becomes a step at the Enter that starts the loading.
 - An order's shape is that of one of the two pots dealt with its glaze, each as likely as the other.
 - During a season's loading, each order shows its leader: the pot that would fill it if nothing more were loaded, or "none". A piece that you hold counts where it fits, and not where it's refused. The figure is the one that grades the pot, whichever of heat and ash the picture shows.
@@ -51,5 +52,6 @@
 - Lighting the fire and turning to the takings aren't steps. So you come back to the loaded kiln if no row was down, and to the open kiln if you left at the takings. Turning to the season's last page is a step.
 - The seed of a new season comes from the seed of the one before it.
 - A saved season is allowed if each step was legal when it was taken. A rival's wood or move needn't be the one that they'd have chosen.
-- A save that failed is tried again at the next step, and not on quitting.
+- A signal or a closed terminal also tries a failed save once more, and prints the same line if it fails. The program then ends by that signal.
+- Quitting after a save that succeeded doesn't look at FILE again.
 - FILE counts as changed if any byte differs, even if it holds the same season. Bytes that a failed save may have left there count as this game's own.

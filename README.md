@@ -46,7 +46,7 @@ A tip: the fire is at the door, so whatever is loaded later stands between your 
 
 Who really fills an order isn't told until the last row is down. So all three say "hidden" once the kiln is loaded, and while you hold a piece where it would end the loading.
 
-**Leaving and coming back.** The season is saved as it starts, and after each step: a wood, a piece, a row, a new firing or a change of skill. If FILE exists, `--seed` is ignored, and Enter on the rules page goes on from the last step. If FILE can't be read or created, or doesn't hold a season that the rules allow, the program names it, exits with 1 and leaves it untouched. If a later save fails, play goes on, and the screen says "Not saved" until one succeeds. Each later step tries again.
+**Leaving and coming back.** The season is saved as it starts, and after each step: a wood, a piece, a row, a new firing or a change of skill. If FILE exists, `--seed` is ignored, and Enter on the rules page goes on from the last step. If FILE can't be read or created, or doesn't hold a season that the rules allow, the program names it, exits with 1 and leaves it untouched. If a later save fails, play goes on, and the screen says "Not saved" until one succeeds. Each later step tries again, and so do q and Ctrl-C. If that last try fails, a line on standard error names FILE and gives the reason, and q exits with 1. Ctrl-C always exits with 130.
 
 A save fails, and leaves FILE untouched, if FILE holds anything but what this game last read or wrote there. So if two games play from one FILE, the first to save keeps it. A missing FILE is created again. Two saves at the same instant may not be told apart, and then one can replace the other.
 
@@ -105,7 +105,7 @@ The claims read the kiln through src/grid.stet, and the flame through src/shares
 - The wording of results and refusals, the ledger, the other screens and the keys, including which piece you're holding.
 - That every letter and figure can be read, and that the pictures show. Each page of a season is sent to a terminal of 16, 256 and full color, and every character is measured there.
 - That leaving and coming back changes nothing. Whole seasons are played twice, once straight through and once with a save and a return after every step.
-- That a damaged or illegal file is refused, that each step is saved, and what a kill, a power cut or a failed save does.
+- That a damaged or illegal file is refused, that each step is saved, what a kill, a power cut or a failed save does, and that quitting saves the latest steps or says that it couldn't.
 - That each firing is played with the season's deal for it, and that each order is for a shape in that deal.
 - That the wood and the orders on the screens are the ones that are burned and paid, and who wins the season.
 - How the leaders are written, and that they fit. The floor is compared with the plain model on every turn of whole games.

@@ -50,9 +50,13 @@ fn run_on_screen(edit app: App, file: Path?) -> ui.Ending {
 pub fn main() -> u8 {
   options = cli.read<Options>("kiln") catch e { return cli.report(e) }
   seed = options.seed else Random.below(seeds)
-  path = options.season?.path() else return play(App.new(seed), none)
-  (app, file) = (season_file.open(path, seed), season_file.full_path(path)) catch e {
-    name = path.display()
+  path = options.season?.path() else {
+    var single_game = App.new(seed)
+    return play(edit single_game, none)
+  }
+
+  name = path.display()
+  var (app, file) = (season_file.open(path, seed), season_file.full_path(path)) catch e {
     return match e {
       io.Error(failure) => io.report(1, "kiln: can't read or create {name}: {failure.reason}")
       json.Error(mistake) => io.report(1, "kiln: {name} doesn't hold a season: {mistake}")
@@ -60,11 +64,17 @@ pub fn main() -> u8 {
     }
   }
 
-  play(app, file)
+  code = play(edit app, file)
+  season_file.close(file, app) catch e {
+    reason: LogLine = if e.reason is :changed { "it was changed during play" } else { "{e.reason}" }
+    return io.report(max(code, 1), "kiln: the latest steps weren't saved in {name}: {reason}")
+  }
+
+  code
 }
 
 // Returns the exit code.
-fn play(take app: App, file: Path?) -> u8 {
+fn play(edit app: App, file: Path?) -> u8 {
   ending = run_on_screen(edit app, file) catch e {
     return io.report(1, "kiln: can't use the terminal: {e}")
   }

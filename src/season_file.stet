@@ -43,6 +43,13 @@ pub fn keep(file: Path, edit app: App) {
   app.last_save = saved
 }
 
+// Tries once more if the last save failed, and fails if the latest steps are lost.
+pub fn close(file: Path, take app: App) {
+  if app.has_save_failed and app.saved() is some(saved) {
+    save(file, json.encode(saved), edit app.own_contents)
+  }
+}
+
 // Fails with `changed`, and leaves the file alone, if it holds anything but one of `own`.
 fn save(file: Path, contents: [u8], edit own: List<List<u8>>) {
   claim before Snapshot.replace_if_unchanged(seen, _, _, _) {
