@@ -70,6 +70,37 @@ test "coming back to a finished season shows its last page, and n starts another
   })
 }
 
+const question = "Start a new season in place of the saved one?"
+
+test "n twice at the last takings asks, and only y then starts a new season" with scenarios {
+  finished = json.decode_saved<Saved>(good_save())
+  on_a_machine(() => {
+    write_file("a", json.encode(Saved {
+      ..finished,
+      steps: finished.steps[..finished.steps.size - 1],
+    }))
+
+    kiln = start("--season a")
+    press(kiln, "\r\r", "Takings")
+    press(kiln, "nn", question)
+    asking = screen(kiln)
+    expect read_file("a") == good_save()
+
+    press(kiln, "ny", "n new season")
+    last_page = screen(kiln)
+    expect not last_page.contains(question) and read_file("a") == good_save()
+    expect last_page.contains("the season") and last_page.contains("Money")
+    expect asking.lines()[..20] == last_page.lines()[..20]
+
+    press(kiln, "n", question)
+    quit(kiln)
+    again = start("--season a")
+    press(again, "\r", last_page)
+    press(again, "ny", "Firing 1 of 3")
+    expect saved_in("a") == Saved { seed: 95840827779800, skill: :apprentice, steps: [] }
+  })
+}
+
 test "a file that can't be used is named, and it and the terminal are untouched" with scenarios {
   good = good_save()
   floating = good.replace(`"level":0`, `"level":4`)
