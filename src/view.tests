@@ -4,12 +4,13 @@ import colors { ColorSupport }
 import sha256
 import ./firing { outcomes }
 import ./game { Move, game_with }
-import ./helpers { at, loaded, plain_lines, random_load }
+import ./helpers { at, loaded, plain_lines, random_load, whole_season }
 import ./kiln { Piece }
 import ./layout { Place, levels, places }
 import ./model { Model }
 import ./orders { Order }
 import ./pots { Glaze, Pot, Potter, Shape }
+import ./saved { Saved }
 import ./season { Season }
 import ./xterm { as_shown, hard_to_see }
 
@@ -503,6 +504,29 @@ test "a season's money and pay are the plain model's, however often you go back 
   expect last_page.contains("the season") and player.press("\r{down}?\t\r") == last_page
   expect plain_lines(player.press("n")).has("Money You $0 Mei $0 Bruno $0")
   expect player.app.skill == :journeyman and player.app.season?.seed != seed
+}
+
+const question = "Start a new season in place of the saved one?"
+
+// The keys that matter here come up most often.
+const any_keys = "nnnnyy\r\r?Ys\t "
+
+test "no keys take a step out of a season, except y while the question is on the screen" (
+  steps_from_the_end: u8,
+  choices: Choices,
+) {
+  set_time_limit(120s)
+  finished = whole_season(8).saved() else panic("it isn't a season")
+  steps = finished.steps
+  begun = Saved { ..finished, steps: steps[..steps.size - steps_from_the_end % 3] }
+  var player = Player { app: App.resume(begun), session: ui.Session.new((80, 24)) }
+  var screen = player.press("\r")
+  for choice in choices {
+    key = "{Char(any_keys[choice % any_keys.size])}"
+    (before, is_agreed) = (player.app.steps, key == "y" and screen.contains(question))
+    screen = player.press(key)
+    expect player.app.steps.first_items(before.size) == if is_agreed { [] } else { before }
+  }
 }
 
 test "every screen of a season has room to say that it's not saved" (seed: Int) {
