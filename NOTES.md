@@ -50,6 +50,7 @@
 - In a season, the takings page names the firing's winner by takings and orders together.
 - The sums above the opening door are takings alone. A firing's takings and orders show as money on the next season page.
 - Lighting the fire and turning to the takings aren't steps. So you come back to the loaded kiln if no row was down, and to the open kiln if you left at the takings. Turning to the season's last page is a step.
+- Asking about a new season isn't a step, so you come back to the last page with no question. Only a plain y answers it. A capital Y, Ctrl-Z or a paste withdraws it, like any other key.
 - The seed of a new season comes from the seed of the one before it.
 - A saved season is allowed if each step was legal when it was taken. A rival's wood or move needn't be the one that they'd have chosen.
 - A signal or a closed terminal also tries a failed save once more, and prints the same line if it fails. The program then ends by that signal.

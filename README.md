@@ -18,7 +18,8 @@ In 16, 256 and full color, each letter and figure has a contrast of at least 3 t
 | Space | Jumps to the next place where the piece fits |
 | Enter | Starts the loading from a season page, and places the piece. Later it lights the fire, takes down a row and shows the takings |
 | f | Shows heat or ash |
-| n | Starts a new firing, from the takings. In a season it goes to the season page, and from the last page it starts a new season |
+| n | Starts a new firing, from the takings. In a season it goes to the season page. On the last page it asks whether to start a new season in place of the saved one |
+| y | Answers yes to that. q and Ctrl-C still quit, and any other key only withdraws the question |
 | s | Explains seasons, on the rules page |
 | ? and q | Show the rules, and quit |
 

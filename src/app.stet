@@ -23,6 +23,8 @@ pub data App {
   is_showing_rules: Bool = true,
   // Whether the rules are turned to their second page.
   is_explaining_seasons: Bool = false,
+  // Whether the last page is asking to start a new season in place of this one.
+  is_asking: Bool = false,
   game: Game,
   // The firings before this one, if it's part of a season.
   season: Season? = none,
@@ -294,6 +296,8 @@ pub fn App.finish_firing(edit self) {
   season.finish_firing(@wood, sale.sold)
   @turn_to(season, @steps + [:next_firing])
 }
+
+pub fn App.ask_for_new_season(edit self) { @is_asking = @is_season_over() }
 
 pub fn App.start_new_season(edit self) {
   if @season is some(season) and season.is_over() { @turn_to(season.next(), []) }

@@ -59,13 +59,13 @@ test "a season is saved as it starts, and goes on after a kill, whatever the see
   })
 }
 
-test "coming back to a finished season shows its last page, and n starts another" with scenarios {
+test "coming back to a finished season shows its last page, and y starts another" with scenarios {
   on_a_machine(() => {
     write_file("a", good_save())
     kiln = start("--season a")
     press(kiln, "\r", "the season")
     expect read_file("a") == good_save()
-    press(kiln, "n", "Firing 1 of 3")
+    press(kiln, "ny", "Firing 1 of 3")
     expect saved_in("a").seed != 8 and saved_in("a").steps.is_empty()
   })
 }
@@ -74,6 +74,7 @@ const question = "Start a new season in place of the saved one?"
 
 test "n twice at the last takings asks, and only y then starts a new season" with scenarios {
   finished = json.decode_saved<Saved>(good_save())
+  (key, code) = each(("q", 0), ("\x03", 130))
   on_a_machine(() => {
     write_file("a", json.encode(Saved {
       ..finished,
@@ -93,7 +94,8 @@ test "n twice at the last takings asks, and only y then starts a new season" wit
     expect asking.lines()[..20] == last_page.lines()[..20]
 
     press(kiln, "n", question)
-    quit(kiln)
+    kiln.type_text(key)
+    expect kiln.wait_for_exit(1s) == code
     again = start("--season a")
     press(again, "\r", last_page)
     press(again, "ny", "Firing 1 of 3")

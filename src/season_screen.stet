@@ -92,6 +92,11 @@ fn draw_end(edit sheet: Sheet, season: Season) {
   draw_row(edit sheet, 18, "Money", by_potter(potter => "${season.money(potter)}"))
 }
 
+// This goes below the last page's result.
+pub fn draw_question(edit sheet: Sheet) {
+  sheet.center(20, [run("Start a new season in place of the saved one?", gold)])
+}
+
 fn by_potter(text: fn(Potter) -> Text) -> List<Run> {
   Potter.all.map(potter => run(text(potter), potter_color(potter)))
 }

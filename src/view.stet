@@ -36,6 +36,7 @@ pub fn show(edit app: App, palette: ColorSupport) {
 fn show_game(edit app: App, palette: ColorSupport) {
   match app.stage {
     _ if app.is_showing_rules => rules_keys(edit app)
+    :season_page if app.is_asking => question_keys(edit app)
     :season_page => season_keys(edit app)
     :loading => loading_keys(edit app)
     :firing(_) => firing_keys(edit app)
@@ -77,6 +78,7 @@ fn paint(app: App) -> Sheet {
     }
   }
 
+  if app.is_asking { season_screen.draw_question(edit page) }
   if app.has_save_failed { draw_not_saved(edit page, app) }
   page.center(sheet.rows - 1, key_hints(app))
   page
@@ -112,6 +114,7 @@ fn key_hints(app: App) -> List<Run> {
       ("Tab", "change their skill"),
       ("s", "seasons"),
     ]
+    :season_page if app.is_asking => [("y", "start it"), ("n", "keep this one")]
     :season_page => match app.wood_picker() {
       none => [("n", "new season")]
       some(:you) => [("↑↓", "wood"), ("Enter", "pick it and start loading")]
@@ -137,7 +140,8 @@ fn key_hints(app: App) -> List<Run> {
     ]
   }
 
-  (hints + [("?", "rules"), ("q", "quit")]).flat_map(((key, action)) => [
+  rules: List<(Str, Str)> = if app.is_asking { [] } else { [("?", "rules")] }
+  (hints + rules + [("q", "quit")]).flat_map(((key, action)) => [
     run(key, gold),
     run(" {action}  ", faint),
   ])
@@ -153,7 +157,20 @@ fn season_keys(edit app: App) {
   if ui.is_pressed(:left) or ui.is_pressed(:up) { app.next_wood(-1) }
   if ui.is_pressed(:right) or ui.is_pressed(:down) { app.next_wood(1) }
   if ui.is_pressed(:enter) { app.start_loading() }
-  if ui.is_pressed(:char('n')) { app.start_new_season() }
+  if ui.is_pressed(:char('n')) { app.ask_for_new_season() }
+}
+
+// This takes every key but the two that quit, so that even ? only withdraws the question.
+fn question_keys(edit app: App) {
+  ui.intercept_keys(event => {
+    match event {
+      :key(:char('q'), :plain) | :key(:char('c'), :ctrl) => return false
+      :key(:char('y'), :plain) => app.start_new_season()
+      else => app.is_asking = false
+    }
+
+    true
+  })
 }
 
 fn loading_keys(edit app: App) {

@@ -502,7 +502,7 @@ test "a season's money and pay are the plain model's, however often you go back 
 
   last_page = player.press("")
   expect last_page.contains("the season") and player.press("\r{down}?\t\r") == last_page
-  expect plain_lines(player.press("n")).has("Money You $0 Mei $0 Bruno $0")
+  expect plain_lines(player.press("ny")).has("Money You $0 Mei $0 Bruno $0")
   expect player.app.skill == :journeyman and player.app.season?.seed != seed
 }
 
@@ -529,6 +529,42 @@ test "no keys take a step out of a season, except y while the question is on the
   }
 }
 
+fn asked_player() -> Player {
+  app = App { ..whole_season(8), is_showing_rules: false }
+  var player = Player { app, session: ui.Session.new((80, 24)) }
+  expect player.press("n").contains(question)
+  player
+}
+
+test "any key but y, q and Ctrl-C only withdraws the question, and so does a paste" {
+  var player = asked_player()
+  last_page = paint(App { ..player.app, is_asking: false }).frame.text()
+  for keys in [
+    "n"[..],
+    "?",
+    "\r",
+    "\t",
+    "Y",
+    "s",
+    up,
+    "\x1b[15~",
+    "\x19",
+    "\x1a",
+    "\x1b[200~y\x1b[201~",
+  ] {
+    expect player.press(keys) == last_page and player.press("y") == last_page
+    expect player.press("n").contains(question) and not player.session.has_quit()
+  }
+}
+
+test "the question can't be answered while the terminal is too small to show it" {
+  var player = asked_player()
+  player.session.resize((60, 20))
+  for keys in ["", "y"] { _ = player.press(keys) }
+  player.session.resize((80, 24))
+  expect player.press("").contains(question)
+}
+
 test "every screen of a season has room to say that it's not saved" (seed: Int) {
   set_time_limit(120s)
   var player = season_player(seed)
@@ -543,6 +579,7 @@ test "every screen of a season has room to say that it's not saved" (seed: Int) 
   }
 
   expect_room_for_notice(App { ..player.app, is_showing_rules: true })
+  expect_room_for_notice(App { ..player.app, is_asking: true })
 }
 
 fn expect_room_for_notice(app: App) {
@@ -632,6 +669,8 @@ test "every page of a season can be read in 16, 256 and full color" {
     player.expect_legible_firing(palette)
     player.expect_legible("n", palette)
   }
+
+  player.expect_legible("n", palette)
 }
 
 test "any kiln can be read with any wood, from a held piece to the takings" (
