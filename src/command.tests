@@ -1,5 +1,6 @@
 // These tests run the real main on a simulated machine, which has a disk and an xterm of 16 colors.
 import colors { ColorSupport }
+import file_details
 import io
 import json
 import extra/tui
@@ -122,6 +123,35 @@ test "a file that can't be used is named, and it and the terminal are untouched"
       expect kiln.stderr().contains(file) and not kiln.terminal_output().contains("\x1b")
       expect read_file(file) == contents
     }
+  })
+}
+
+test "a FILE that isn't a file is refused as what it is, and nothing is touched" with scenarios {
+  (folder, special) = ("it's a folder", "it's a pipe, a socket or a device that can't be used here")
+  kinds: List<(Str, Str)> = [
+    ("saves", folder),
+    ("saves/", folder),
+    ("to_saves", folder),
+    ("pipe", special),
+    ("to_pipe", special),
+  ]
+  on_a_machine(() => {
+    host = scenarios.main_host()
+    host.run_function(() => {
+      io.make_folders("saves")
+      file_details.make_pipe("pipe", 0o600)
+      file_details.make_symlink("saves", "to_saves")
+      file_details.make_symlink("pipe", "to_pipe")
+    })
+
+    changes = host.edit_disk(disk => disk.changes_tried)
+    for (file, reason) in kinds {
+      kiln = start_command("--season {file}", has_terminal: true)
+      expect kiln.wait_for_exit(1s) == 1
+      expect kiln.terminal_output().trim() == "kiln: can't read or create {file}: {reason}"
+    }
+
+    expect host.edit_disk(disk => disk.changes_tried) == changes
   })
 }
 
