@@ -13,6 +13,7 @@ pub fn open(file: Path, seed: Int) -> App {
   claim never uses files except [files.read, io.save_new]
 
   found = io.stat(file) else return create(file, seed)
+  if found.kind is :folder { fail io.error(file, :is_folder) }
 
   // A pipe or a device might never end.
   if found.kind is not :file { fail io.error(file, :not_file) }
