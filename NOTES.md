@@ -1,7 +1,7 @@
 # Notes
 
 ## Open questions
-- May the leaders be shown for the finished kiln? They'd be the very pots that fill the orders, which rule 12 forbids telling, and the ticket doesn't name that rule. So for now all three say "hidden" once the kiln is loaded, and while you hold a piece at a place where it would end the loading. Showing them there would take a change to rule 12.
+None.
 
 ## Rules that must always hold
 1. Nothing floats, and no two things share a place: each pot stands on the floor or a shelf, and each shelf on posts.
@@ -41,6 +41,7 @@
 - A row of the door is a row of bricks. They come off from the top, and each row uncovers one level of pots.
 - Each list in a result names the strongest pot first. Ties go to the pot nearer the back, and then to the lower. Pots are given by owner, shape and place. If those wouldn't all fit, both lists go by place alone, and no name is dropped.
 - A result may name a pot that's still behind the bricks, by owner, shape and place.
+- A shield goes by size and distance alone, so it may also be listed as turning flame toward the pot that it shields.
 - An urn's color and price show when its foot is uncovered. Potters who tie share the win.
 - Mei plays for her own takings and orders, and Bruno also likes to spoil other people's. Their skill can be changed at any time, and carries over to the next firing and the next season.
 - Nothing is saved outside a season, and q never asks before it quits.
@@ -50,7 +51,7 @@
 - In a season, the takings page names the firing's winner by takings and orders together.
 - The sums above the opening door are takings alone. A firing's takings and orders show as money on the next season page.
 - Lighting the fire and turning to the takings aren't steps. So you come back to the loaded kiln if no row was down, and to the open kiln if you left at the takings. Turning to the season's last page is a step.
-- Asking about a new season isn't a step, so you come back to the last page with no question. Only a plain y answers it. A capital Y, Ctrl-Z or a paste withdraws it, like any other key.
+- Asking about a new season isn't a step, so you come back to the last page with no question. Only a plain y answers it. A capital Y, Ctrl-Z or a paste withdraws it, like any other key. A key that the terminal library doesn't know, such as the keypad's 5 without Num Lock, is ignored there as everywhere.
 - The seed of a new season comes from the seed of the one before it.
 - A saved season is allowed if each step was legal when it was taken. A rival's wood or move needn't be the one that they'd have chosen.
 - A signal or a closed terminal also tries a failed save once more, and prints the same line if it fails. The program then ends by that signal.
