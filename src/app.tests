@@ -1,5 +1,5 @@
 import json
-import ./helpers { at, random_load, take_step, whole_season }
+import ./helpers { at, random_moves, take_step, whole_season }
 import ./pots { Pot }
 
 fn App.save(self) -> Saved { @saved() else panic("it isn't a season") }
@@ -96,18 +96,18 @@ test "a pot is refused if it stands on nothing, is in a closed bay or isn't the 
 
 test "the game that's drawn is the one that Enter would leave" (seed: Int, cursor: Place) {
   var app = App.new(seed)
-  for (piece, place) in random_load(seed) {
+  for move in random_moves(seed) {
     if app.is_your_turn() {
-      app.pick(app.choices().find(piece) else panic("it isn't in your hand"))
+      app.pick(app.choices().find(move.piece) else panic("it isn't in your hand"))
     }
 
-    for held_at in [place, cursor] {
+    for held_at in [move.place, cursor] {
       var held = App { ..app, cursor: held_at }
       drawn = held.as_drawn()
       held.place_piece()
       expect drawn == held.game
     }
 
-    app.play(Move { piece, place })
+    app.play(move)
   }
 }

@@ -1,14 +1,15 @@
-import ./helpers { at, full_loads, loaded, loaded_by, random_load }
-import ./kiln { Kiln, Piece }
+import ./game { Move }
+import ./helpers { at, full_kilns, loaded, loaded_by, random_moves }
+import ./kiln { Kiln }
 import ./model { Model }
 
-fn outcome_in(steps: Str, label: Str) -> Outcome {
-  layout = loaded(steps).layout
+fn outcome_in(load: Str, label: Str) -> Outcome {
+  layout = loaded(load).layout
   fire(layout, :mixed).outcome(layout, at(label)) else panic("there's no pot on {label}")
 }
 
-fn named(steps: Str, label: Str) -> List<Text> {
-  causes(loaded(steps).layout, :mixed, outcome_in(steps, label))
+fn named(load: Str, label: Str) -> List<Text> {
+  causes(loaded(load).layout, :mixed, outcome_in(load, label))
     .map(cause => "{cause.place.label()} {cause.change}")
 }
 
@@ -50,7 +51,7 @@ test "the strongest cause is named first" {
   expect named("cup F1, cup G1, urn H1", "F1").map(name => name.first_bytes(2)) == ["H1", "G1"]
 }
 
-test "only a pot nearer the fire is ever a cause" (attempts: List<(Piece, Place)>, wood: Wood) {
+test "only a pot nearer the fire is ever a cause" (attempts: List<Move>, wood: Wood) {
   layout = loaded_by(attempts).layout
   for outcome in outcomes(layout, wood) {
     expect causes(layout, wood, outcome).all(cause => cause.place.bay > outcome.place.bay)
@@ -64,32 +65,31 @@ test "takings add up each potter's own pots" {
 }
 
 test "a pot is named exactly when leaving it out of the load makes a difference" (
-  attempts: List<(Piece, Place)>,
+  attempts: List<Move>,
   wood: Wood,
 ) {
-  var steps = List<(Piece, Place)>(), kiln = Kiln.new()
-  for (piece, place) in attempts {
-    kiln.place(piece, place) catch _ { continue }
-    steps.push((piece, place))
+  var moves = List<Move>(), kiln = Kiln.new()
+  for move in attempts {
+    kiln.place(move.piece, move.place) catch _ { continue }
+    moves.push(move)
   }
 
   for outcome in outcomes(kiln.layout, wood) {
     found = causes(kiln.layout, wood, outcome)
-    for (piece, place) in steps {
-      if piece is :shelf or place == outcome.place { continue }
-      other_load = outcomes(loaded_by(steps.filter(step => step != (piece, place))).layout, wood)
-      without =
-        other_load.first_where(other => other.place == outcome.place) else panic("it's gone")
+    for move in moves {
+      if move.piece is :shelf or move.place == outcome.place { continue }
+      others = outcomes(loaded_by(moves.filter(other => other != move)).layout, wood)
+      without = others.first_where(other => other.place == outcome.place) else panic("it's gone")
       change = outcome.amount - without.amount
-      expect found.filter(cause => cause.place == place).map(cause => cause.change)
+      expect found.filter(cause => cause.place == move.place).map(cause => cause.change)
         == if change.abs() >= 2 { [change] } else { [] }
     }
   }
 }
 
 test "a full kiln's results and takings are the plain model's" (seed: Int, wood: Wood) {
-  for steps in full_loads(seed) {
-    (sold, model) = (outcomes(loaded_by(steps).layout, wood), Model(steps, wood))
+  for moves in full_kilns(seed) {
+    (sold, model) = (outcomes(loaded_by(moves).layout, wood), Model(moves, wood))
     expect sold.map(outcome => (outcome.place, outcome.pot)) == model.pots()
 
     var earned = [0, 0, 0]
@@ -140,8 +140,8 @@ test "a full kiln's results name the pots that the plain model does, in its orde
   seed: Int,
   wood: Wood,
 ) {
-  steps = random_load(seed)
-  (layout, model) = (loaded_by(steps).layout, Model(steps, wood))
+  moves = random_moves(seed)
+  (layout, model) = (loaded_by(moves).layout, Model(moves, wood))
   for outcome in outcomes(layout, wood) {
     expect credit(layout, wood, outcome) == plain_credit(model, outcome.place, outcome.pot)
   }

@@ -1,6 +1,6 @@
-import ./helpers { crammed_load, full_loads, loaded, loaded_by }
-import ./kiln { Piece }
-import ./layout { Place, places }
+import ./game { Move }
+import ./helpers { crammed_moves, full_kilns, loaded, loaded_by }
+import ./layout { places }
 import ./model { Model }
 import ./pots { Pot }
 
@@ -40,11 +40,7 @@ test "the order of loading plays no part" (element: Element, wood: Wood) {
   expect follow(first.layout, wood, element) == follow(second.layout, wood, element)
 }
 
-test "owners and glazes play no part" (
-  attempts: List<(Piece, Place)>,
-  element: Element,
-  wood: Wood,
-) {
+test "owners and glazes play no part" (attempts: List<Move>, element: Element, wood: Wood) {
   layout = loaded_by(attempts).layout
   var plain = copy layout
   for place in places {
@@ -56,15 +52,15 @@ test "owners and glazes play no part" (
 }
 
 test "every stream in a full kiln is the plain model's" (seed: Int, element: Element, wood: Wood) {
-  for steps in full_loads(seed) {
-    (flow, model) = (follow(loaded_by(steps).layout, wood, element), Model(steps, wood))
+  for moves in full_kilns(seed) {
+    (flow, model) = (follow(loaded_by(moves).layout, wood, element), Model(moves, wood))
     for bay in 0..bays { expect flow.arriving[bay][..] == model.streams(element, bay) }
     expect flow.chimney[..] == model.streams(element, -1)
   }
 }
 
 test "crammed kilns have bays with each number of gaps that a pot can leave" {
-  models = List.filled_by(20, seed => Model(crammed_load(seed), :mixed))
+  models = List.filled_by(20, seed => Model(crammed_moves(seed), :mixed))
   count = each(0..levels)
   expect models.any(model => places.any(place => model.gaps(place.bay).size == count))
 }

@@ -2,7 +2,7 @@
 import random
 import ./app { App }
 import ./firing { Outcome, takings }
-import ./game { Game }
+import ./game { Game, Move }
 import ./kiln { Kiln, Piece }
 import ./layout { Place, places }
 import ./pots { Glaze, Grade, Pot, Potter, Shape }
@@ -16,6 +16,8 @@ pub fn at(label: Str) -> Place {
   places.first_where(place => place.label() == label) else panic("there's no place {label}")
 }
 
+pub fn put(piece: Piece, label: Str) -> Move { Move { piece, place: at(label) } }
+
 fn named_pot(name: Str) -> Pot? {
   [owner, glaze, shape] = name.words().list() else return none
   Pot {
@@ -26,10 +28,10 @@ fn named_pot(name: Str) -> Pot? {
 }
 
 // Loads a kiln from a list such as "cup A1, shelf A2, mei ash urn B2".
-pub fn loaded(steps: Str) -> Kiln {
+pub fn loaded(load: Str) -> Kiln {
   var kiln = Kiln.new()
-  for step in steps.split(',') {
-    (name, some(label)) = step.trim().cut_last(' ') else panic("{step} has no place")
+  for entry in load.split(',') {
+    (name, some(label)) = entry.trim().cut_last(' ') else panic("{entry} has no place")
     piece: Piece = match name {
       "cup" => :pot(cup)
       "jar" => :pot(jar)
@@ -41,37 +43,37 @@ pub fn loaded(steps: Str) -> Kiln {
       else => :pot(named_pot(name) else panic("{name} isn't a piece"))
     }
 
-    kiln.place(piece, at(label)) catch reason { panic("{step} was refused: {reason}") }
+    kiln.place(piece, at(label)) catch reason { panic("{entry} was refused: {reason}") }
   }
 
   kiln
 }
 
 // Loads a kiln from generated attempts, and leaves out those that are refused.
-pub fn loaded_by(attempts: [(Piece, Place)]) -> Kiln {
+pub fn loaded_by(attempts: [Move]) -> Kiln {
   var kiln = Kiln.new()
-  for (piece, place) in attempts {
-    kiln.place(piece, place) catch _ {}
+  for move in attempts {
+    kiln.place(move.piece, move.place) catch _ {}
   }
 
   kiln
 }
 
-// Plays a whole game at random, and returns its placements.
-pub fn random_load(seed: Int) -> List<(Piece, Place)> {
-  var rng = random.new(seed), steps = List<(Piece, Place)>()
+// Plays a whole game at random, and returns its moves.
+pub fn random_moves(seed: Int) -> List<Move> {
+  var rng = random.new(seed), moves = List<Move>()
   var game = Game.new(edit rng)
   while rng.choice(game.legal_moves()) is some(move) {
     game.play(move) catch reason { panic("a legal move was refused: {reason}") }
-    steps.push((move.piece, move.place))
+    moves.push(move)
   }
 
-  steps
+  moves
 }
 
 // Packs a kiln from the back with more pieces than a game has, so that some bays have no gap.
-pub fn crammed_load(seed: Int) -> List<(Piece, Place)> {
-  var rng = random.new(seed), steps = List<(Piece, Place)>(), kiln = Kiln.new()
+pub fn crammed_moves(seed: Int) -> List<Move> {
+  var rng = random.new(seed), moves = List<Move>(), kiln = Kiln.new()
   for place in places {
     pot = Pot {
       owner: Potter.all[rng.below(3)],
@@ -82,16 +84,15 @@ pub fn crammed_load(seed: Int) -> List<(Piece, Place)> {
     for piece in [Piece.shelf, :pot(pot)] {
       if rng.below(8) == 0 { continue }
       kiln.place(piece, place) catch _ { continue }
-      steps.push((piece, place))
+      moves.push(Move { piece, place })
     }
   }
 
-  steps
+  moves
 }
 
-pub fn full_loads(seed: Int) -> List<List<(Piece, Place)>> {
-  [random_load(seed), crammed_load(seed)]
-}
+// The moves that load two full kilns, one by a game and one crammed.
+pub fn full_kilns(seed: Int) -> List<List<Move>> { [random_moves(seed), crammed_moves(seed)] }
 
 fn sold_as(pot: Pot, grade: Grade) -> Outcome {
   Outcome { place: at("A1"), pot, amount: 0, shield: none, grade }

@@ -3,7 +3,7 @@ import ./game { Move, game_with }
 import ./kiln { Kiln }
 import ./orders { Order }
 import ./pots { Pot, Shape }
-import ./helpers { at, loaded, loaded_by, plain_lines, random_load, take_step }
+import ./helpers { at, loaded, loaded_by, plain_lines, put, random_moves, take_step }
 import ./layout { Level, bays, places }
 import ./model { Model }
 import ./season { Season }
@@ -36,10 +36,10 @@ test "each forecast in a game says just what the plain model gives the pot" (
   seed: Int,
   wood: Wood,
 ) {
-  steps = random_load(seed)
-  for turn, (piece, place) in steps {
-    :pot(pot) = piece else continue
-    so_far = steps[..turn + 1]
+  moves = random_moves(seed)
+  for turn, move in moves {
+    :pot(pot) = move.piece else continue
+    (place, so_far) = (move.place, moves[..turn + 1])
     model = Model(so_far, wood)
     (grade, _) = model.grade_and_price(place, pot)
     expect words(forecast(loaded_by(so_far).layout, wood, place))
@@ -60,9 +60,9 @@ test "the only bay that a refusal calls closed is the first closed one under the
 ) {
   set_time_limit(120s)
   var app = App.new(seed)
-  for (piece, place) in random_load(seed) {
+  for move in random_moves(seed) {
     if app.is_your_turn() {
-      app.pick(app.choices().find(piece) else panic("it isn't in your hand"))
+      app.pick(app.choices().find(move.piece) else panic("it isn't in your hand"))
       first_closed = app.game.round() + 1
       for bay in 0..bays {
         app.cursor = Place { bay, level }
@@ -71,7 +71,7 @@ test "the only bay that a refusal calls closed is the first closed one under the
         (said, label) = (page.frame.text().lines()[panel_line + 2].trim(), app.cursor.label())
         if bay >= first_closed {
           expect said == "{label}: That bay isn't open yet. One more opens each round."
-        } else if piece is :shelf and bay + 1 == first_closed and first_closed < bays {
+        } else if move.piece is :shelf and bay + 1 == first_closed and first_closed < bays {
           letter = "ABCDEFGHI".char_list()[first_closed]
           expect said == "{label}: The shelf would reach into bay {letter}, which isn't open yet."
         } else {
@@ -80,7 +80,7 @@ test "the only bay that a refusal calls closed is the first closed one under the
       }
     }
 
-    app.game.play(Move { piece, place })
+    app.game.play(move)
   }
 }
 
@@ -110,11 +110,11 @@ test "a season's loading shows the wood, its flow and forecast, and each order w
   var season = Season.new(seed)
   season.finish_firing(if wood is :oak { :pine } else { :oak }, [])
   var app = App { ..App.in_season(season), wood }, page = Sheet.new()
-  var steps = List<(Piece, Place)>()
+  var moves = List<Move>()
   while app.is_rivals_turn() {
     move = app.game.legal_moves().last() else panic("the mover is stuck")
     app.game.play(move)
-    steps.push((move.piece, move.place))
+    moves.push(move)
   }
 
   app.pick(0)
@@ -123,7 +123,7 @@ test "a season's loading shows the wood, its flow and forecast, and each order w
   shapes = app.orders.map(order => order.shape.name)
 
   :pot(pot) = app.choices()[0] else panic("your first piece isn't a pot")
-  model = Model(steps + [(:pot(pot), app.cursor)], wood)
+  model = Model(moves + [Move { piece: :pot(pot), place: app.cursor }], wood)
   led = app.orders.map(order => model.leader(order.glaze, order.shape))
   expect floor_of(app)
     == "{wood.name} wood ▲{shapes[0]} $40 {led[0]} ∴{shapes[1]} $40 {led[1]} "
@@ -173,15 +173,15 @@ test "a pot leads if the wood makes it fine, and only the order for its own shap
 
 test "the piece that you hold counts where it fits, and not where it's refused" {
   var app = loading(loaded("mei copper urn A1"), :mixed, [:urn, :jar, :cup], :you)
-  holds: List<(Piece, Str, Str)> = [
-    (your(:copper, :urn), "B1", "You B1 64"),
-    (your(:copper, :urn), "B3", "Mei A1 62"),
-    (your(:celadon, :cup), "B1", "Mei A1 68"),
-    (:shelf, "A3", "Mei A1 67"),
-    (:shelf, "B2", "none"),
+  holds: List<(Move, Str)> = [
+    (put(your(:copper, :urn), "B1"), "You B1 64"),
+    (put(your(:copper, :urn), "B3"), "Mei A1 62"),
+    (put(your(:celadon, :cup), "B1"), "Mei A1 68"),
+    (put(:shelf, "A3"), "Mei A1 67"),
+    (put(:shelf, "B2"), "none"),
   ]
-  for (piece, label, leader) in holds {
-    app.hold(piece, at(label))
+  for (move, leader) in holds {
+    app.hold(move.piece, move.place)
     expect floor_of(app) == "mixed wood ▲urn $20 {leader} ∴jar $20 none ○cup $20 none"
   }
 
@@ -228,9 +228,9 @@ test "the leaders are hidden once the kiln is loaded, and while you hold the pie
   expect app.game.is_over and floor_of(app).count("hidden") == 3
 }
 
-// What the floor should say of the kiln that these steps load, in a season's first firing.
-fn modeled_floor(app: App, steps: [(Piece, Place)], is_finished: Bool) -> Text {
-  model = Model(steps, app.wood)
+// What the floor should say of the kiln that these moves load, in a season's first firing.
+fn modeled_floor(app: App, moves: [Move], is_finished: Bool) -> Text {
+  model = Model(moves, app.wood)
   orders = app.orders.map(order => {
     leader = if is_finished { "hidden" } else { model.leader(order.glaze, order.shape) }
     "{glaze_mark(order.glaze)}{order.shape.name} $20 {leader}"
@@ -246,9 +246,9 @@ test "the leaders are the plain model's on every turn, until they'd tell who fil
   set_time_limit(120s)
   var rng = random.new(seed)
   var app = App { ..App.in_season(Season.new(seed)), stage: :loading, wood }
-  var steps = List<(Piece, Place)>()
+  var moves = List<Move>()
   while rng.choice(app.game.legal_moves()) is some(move) {
-    (before, is_yours) = (modeled_floor(app, steps, false), app.is_your_turn())
+    (before, is_yours) = (modeled_floor(app, moves, false), app.is_your_turn())
     if is_yours {
       refused = places.filter(place => not app.game.legal_moves().has(Move { ..move, place }))
       app.hold(move.piece, rng.choice(refused) else panic("it fits everywhere"))
@@ -259,12 +259,12 @@ test "the leaders are the plain model's on every turn, until they'd tell who fil
     if is_yours { app.hold(move.piece, move.place) }
     while_held = floor_of(app)
     app.game.play(move)
-    steps.push((move.piece, move.place))
-    after = modeled_floor(app, steps, is_finished: app.game.legal_moves().is_empty())
+    moves.push(move)
+    after = modeled_floor(app, moves, is_finished: app.game.legal_moves().is_empty())
     expect while_held == if is_yours { after } else { before }
   }
 
-  expect floor_of(app) == modeled_floor(app, steps, is_finished: true)
+  expect floor_of(app) == modeled_floor(app, moves, is_finished: true)
 }
 
 test "coming back shows the same leaders, whatever you hold and wherever" {

@@ -1,7 +1,7 @@
-// A slow, plain firing, written from NOTES.md. It starts from a list of placements, and shares no
+// A slow, plain firing, written from NOTES.md. It starts from a list of moves, and shares no
 // function, table or number with the code that it checks.
 import ./flame { Element, Wood }
-import ./kiln { Piece }
+import ./game { Move }
 import ./layout { Place }
 import ./pots { Glaze, Grade, Pot, Shape }
 
@@ -13,11 +13,11 @@ pub type Model {
   shelved: Set<(Int, Int)> = Set(),
 }
 
-pub fn Model.new(steps: [(Piece, Place)], wood: Wood) -> Model {
+pub fn Model.new(moves: [Move], wood: Wood) -> Model {
   var model = Model { wood }
-  for (piece, place) in steps {
-    (bay, level): (Int, Int) = (place.bay, place.level)
-    match piece {
+  for move in moves {
+    (bay, level): (Int, Int) = (move.place.bay, move.place.level)
+    match move.piece {
       :shelf => model.shelved.extend([(bay, level), (bay + 1, level)])
       :pot(pot) => {
         model.filled[(bay, level)] = (pot, level)

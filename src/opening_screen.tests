@@ -1,7 +1,7 @@
 import ./firing { causes, credit, fire, outcomes }
 import ./flame { Wood }
-import ./helpers { at, full_loads, loaded, loaded_by, random_load, urn }
-import ./kiln { Piece }
+import ./game { Move }
+import ./helpers { at, full_kilns, loaded, loaded_by, put, random_moves, urn }
 import ./layout { places }
 import ./model { Model }
 import ./pots { Glaze, Pot, Shape }
@@ -14,8 +14,8 @@ fn words(lines: [List<Run>]) -> List<Text> {
 // Returns these lines as one, with single spaces.
 fn run_together(lines: [List<Run>]) -> Text { words(lines).join(" ").words().list().join(" ") }
 
-fn story_of(steps: Str, label: Str) -> List<Text> {
-  layout = loaded(steps).layout
+fn story_of(load: Str, label: Str) -> List<Text> {
+  layout = loaded(load).layout
   outcome = fire(layout, :mixed).outcome(layout, at(label)) else panic("there's no pot on {label}")
   words(story(outcome, credit(layout, :mixed, outcome)))
 }
@@ -43,9 +43,9 @@ test "celadon with a bigger pot in front that doesn't shield it isn't told that 
 }
 
 test "a result says just what the plain model gives the pot" (seed: Int, wood: Wood) {
-  for steps in full_loads(seed) {
-    model = Model(steps, wood)
-    for outcome in outcomes(loaded_by(steps).layout, wood) {
+  for moves in full_kilns(seed) {
+    model = Model(moves, wood)
+    for outcome in outcomes(loaded_by(moves).layout, wood) {
       (_, got) = words(story(outcome, Credit {}))[1].cut_text(" It got ")
       expect got == "{model.got(outcome.place, outcome.pot)}."
     }
@@ -146,15 +146,16 @@ test "a pot that's within 1 of its amount alone names nobody" {
 }
 
 // Loads a new kiln with the same shelves, this pot and its company, and returns the pot's amount.
-fn amount_with(steps: [(Piece, Place)], wood: Wood, place: Place, company: [Place]) -> Int {
-  kept = steps.filter(((piece, put)) => piece is :shelf or put == place or company.has(put))
+fn amount_with(moves: [Move], wood: Wood, place: Place, company: [Place]) -> Int {
+  kept =
+    moves.filter(move => move.piece is :shelf or move.place == place or company.has(move.place))
   layout = loaded_by(kept).layout
   (fire(layout, wood).outcome(layout, place) else panic("it's gone")).amount
 }
 
 // A slow model of what a result should say before its single causes, without the pots' titles.
-fn joint_credit(steps: [(Piece, Place)], wood: Wood, outcome: Outcome, singly: [Cause]) -> Text {
-  alone = amount_with(steps, wood, outcome.place, [])
+fn joint_credit(moves: [Move], wood: Wood, outcome: Outcome, singly: [Cause]) -> Text {
+  alone = amount_with(moves, wood, outcome.place, [])
   change = outcome.amount - alone
   if -1 <= change <= 1 {
     return if singly.is_empty() {
@@ -167,10 +168,11 @@ fn joint_credit(steps: [(Piece, Place)], wood: Wood, outcome: Outcome, singly: [
   if singly.any(cause => (cause.change < 0) == (change < 0)) { return "" }
 
   var named = List<(Int, Place)>()
-  for (piece, place) in steps {
-    if piece is :shelf or place == outcome.place { continue }
+  for move in moves {
+    place = move.place
+    if move.piece is :shelf or place == outcome.place { continue }
     if singly.any(cause => cause.place == place) { continue }
-    paired = amount_with(steps, wood, outcome.place, [place])
+    paired = amount_with(moves, wood, outcome.place, [place])
     strength = if change < 0 { alone - paired } else { paired - alone }
     if strength >= 2 { named.push((strength, place)) }
   }
@@ -187,18 +189,18 @@ fn joint_credit(steps: [(Piece, Place)], wood: Wood, outcome: Outcome, singly: [
 
 test "a result with no single cause says what the other pots did together" (seed: Int, wood: Wood) {
   set_time_limit(120s)
-  whole = random_load(seed)
+  whole = random_moves(seed)
 
   // The last pieces stand nearest the fire, so leaving them out gives quite different kilns.
   for count in 3..=whole.size by 3 {
-    steps = whole[..count]
-    layout = loaded_by(steps).layout
+    moves = whole[..count]
+    layout = loaded_by(moves).layout
     sold = outcomes(layout, wood)
     for outcome in sold {
       if not causes(layout, wood, outcome).is_empty() { continue }
       var said = run_together(story(outcome, credit(layout, wood, outcome))[2..])
       for other in sold { said = said.replace("{other.pot.title()} ", "") }
-      expect said == joint_credit(steps, wood, outcome, [])
+      expect said == joint_credit(moves, wood, outcome, [])
     }
   }
 }
@@ -215,8 +217,8 @@ test "a result tells of a change the way the other pots moved it, and lists no p
   wood: Wood,
 ) {
   set_time_limit(120s)
-  for steps in full_loads(seed) {
-    (door, model) = (door_after(steps, wood, levels), Model(steps, wood))
+  for moves in full_kilns(seed) {
+    (door, model) = (door_after(moves, wood, levels), Model(moves, wood))
     for (place, pot) in model.pots() {
       var page = Sheet.new()
       draw(edit page, door, place)
@@ -234,8 +236,8 @@ test "a result puts each single cause under the right heading, with its figure" 
   seed: Int,
   wood: Wood,
 ) {
-  steps = random_load(seed)
-  door = door_after(steps, wood, levels)
+  moves = random_moves(seed)
+  door = door_after(moves, wood, levels)
   sold = door.revealed()
   for place in places {
     some((outcome, given)) = door.inspect(place) else continue
@@ -253,7 +255,7 @@ test "a result puts each single cause under the right heading, with its figure" 
 
     if not sheltering.is_empty() { sheltering = "Sheltered by:{sheltering}" }
     if not turning.is_empty() { turning = "Flame turned by:{turning}" }
-    parts = [joint_credit(steps, wood, outcome, given.singly), sheltering, turning]
+    parts = [joint_credit(moves, wood, outcome, given.singly), sheltering, turning]
     expect credit_on(page, sold) == parts.filter(part => not part.is_empty()).join(" ")
     expect page.frame.text().contains("{outcome.grade.name}, ${outcome.price()}")
   }
@@ -333,8 +335,8 @@ test "both lists lose their titles at once, only when those wouldn't fit, and no
 
 test "a pot behind the bricks gives nothing away" {
   // The hidden jar spoils the urn, whose neck is in view.
-  screens = ["shelf G3, urn G3", "shelf G3, urn G3, jar H3"].map(steps => {
-    layout = loaded(steps).layout
+  screens = ["shelf G3, urn G3", "shelf G3, urn G3, jar H3"].map(load => {
+    layout = loaded(load).layout
     var page = Sheet.new(), door = Opening.new(layout, :mixed, [])
     for _ in 0..2 { door.take_down_row() }
     draw(edit page, door, at("G3"))
@@ -344,20 +346,15 @@ test "a pot behind the bricks gives nothing away" {
   expect screens[0] == screens[1]
 }
 
-fn door_after(
-  steps: [(Piece, Place)],
-  wood: Wood,
-  rows_down: Size,
-  orders: [Order] = [],
-) -> Opening {
-  var door = Opening.new(loaded_by(steps).layout, wood, orders)
+fn door_after(moves: [Move], wood: Wood, rows_down: Size, orders: [Order] = []) -> Opening {
+  var door = Opening.new(loaded_by(moves).layout, wood, orders)
   for _ in 0..rows_down { door.take_down_row() }
   door
 }
 
 test "an urn's neck above the bricks isn't captioned as no pots" {
   var page = Sheet.new()
-  draw(edit page, door_after([(:shelf, at("G3")), (:pot(urn), at("G3"))], :mixed, 2), at("G3"))
+  draw(edit page, door_after([put(:shelf, "G3"), put(:pot(urn), "G3")], :mixed, 2), at("G3"))
   expect page.frame.text().contains("B▲")
   expect page.frame.text().lines()[panel_line + 2].trim() == "No pot is in full view yet."
 }
@@ -369,8 +366,8 @@ test "the pots that the screen isn't given are wholly behind the bricks" (
   rows_down: RowsDown,
   wood: Wood,
 ) {
-  for steps in full_loads(seed) {
-    pictures = [loaded_by(steps).layout, door_after(steps, wood, rows_down).in_sight()].map(
+  for moves in full_kilns(seed) {
+    pictures = [loaded_by(moves).layout, door_after(moves, wood, rows_down).in_sight()].map(
       layout => {
         var page = Sheet.new()
         picture.draw_load(edit page, layout)
@@ -406,15 +403,17 @@ test "the screen is the same whatever the covered pots come out as" (
   wood: Wood,
 ) {
   set_time_limit(120s)
-  for steps in full_loads(seed) {
+  for moves in full_kilns(seed) {
     // Another glaze gives a pot another color and price, and changes nothing for the other pots.
-    reglazed = steps.map(((piece, place)) => match piece {
-      :pot(pot) if place.level < levels - rows_down =>
-        (Piece.pot(Pot { ..pot, glaze: Glaze.all[(Int(pot.glaze) + 1) % 3] }), place)
-      else => (piece, place)
+    reglazed = moves.map(move => match move.piece {
+      :pot(pot) if move.place.level < levels - rows_down => Move {
+        ..move,
+        piece: :pot(Pot { ..pot, glaze: Glaze.all[(Int(pot.glaze) + 1) % 3] }),
+      }
+      else => move
     })
 
-    expect unmarked_screen(door_after(steps, wood, rows_down, every_order()), cursor)
+    expect unmarked_screen(door_after(moves, wood, rows_down, every_order()), cursor)
       == unmarked_screen(door_after(reglazed, wood, rows_down, every_order()), cursor)
   }
 }
@@ -443,8 +442,8 @@ test "just the plain model's pots are said to fill orders, each with its pay" (
   wood: Wood,
 ) {
   set_time_limit(120s)
-  steps = random_load(seed)
-  (door, model) = (door_after(steps, wood, levels, every_order()), Model(steps, wood))
+  moves = random_moves(seed)
+  (door, model) = (door_after(moves, wood, levels, every_order()), Model(moves, wood))
   for (place, pot) in model.pots() {
     var page = Sheet.new()
     draw(edit page, door, place)

@@ -1,11 +1,11 @@
 import ./firing { outcomes }
 import ./flame { Wood }
-import ./helpers { full_loads, loaded, loaded_by }
+import ./helpers { full_kilns, loaded, loaded_by }
 import ./model { Model }
 
-fn sale_of(steps: Str, wood: Wood, wanted: [(Glaze, Shape)]) -> Sale {
+fn sale_of(load: Str, wood: Wood, wanted: [(Glaze, Shape)]) -> Sale {
   Sale(
-    outcomes(loaded(steps).layout, wood),
+    outcomes(loaded(load).layout, wood),
     wanted.map(((glaze, shape)) => Order { glaze, shape, pay: 20 }),
   )
 }
@@ -50,8 +50,8 @@ test "a tie goes to the pot nearer the back before the lower, however the pots a
 }
 
 test "any order in a full kiln pays the owner of the plain model's pot" (seed: Int, wood: Wood) {
-  for steps in full_loads(seed) {
-    (sold, model) = (outcomes(loaded_by(steps).layout, wood), Model(steps, wood))
+  for moves in full_kilns(seed) {
+    (sold, model) = (outcomes(loaded_by(moves).layout, wood), Model(moves, wood))
     for glaze in Glaze.all {
       for shape in Shape.all {
         sale = Sale(sold, [Order { glaze, shape, pay: 40 }])

@@ -1,6 +1,6 @@
 import ./flame { Wood, follow }
+import ./game { Move }
 import ./helpers { loaded, loaded_by }
-import ./kiln { Piece }
 
 // Returns the lowest three levels of the first four bays.
 fn corner(sheet: Sheet) -> Text {
@@ -28,7 +28,7 @@ test "pots stand on the floor and on shelves, and shelves on posts" {
 }
 
 test "any load can be drawn, with each pot's mark in view" (
-  attempts: List<(Piece, Place)>,
+  attempts: List<Move>,
   element: Element,
   wood: Wood,
 ) {

@@ -4,7 +4,7 @@ import colors { ColorSupport }
 import sha256
 import ./firing { outcomes }
 import ./game { Move, game_with }
-import ./helpers { at, loaded, plain_lines, random_load, whole_season }
+import ./helpers { at, loaded, plain_lines, put, random_moves, whole_season }
 import ./kiln { Piece }
 import ./layout { Place, levels, places }
 import ./model { Model }
@@ -178,13 +178,13 @@ test "the arrows go through every pot's result" {
 fn your(glaze: Glaze, shape: Shape) -> Piece { :pot(Pot { owner: :you, shape, glaze }) }
 
 // Plays these moves against apprentices, takes the door down, and returns the lines of one result.
-fn result_after(seed: Int, moves: [(Piece, Str)], inspected: Str) -> List<Text> {
+fn result_after(seed: Int, moves: [Move], inspected: Str) -> List<Text> {
   var player = Player { app: App.new(seed), session: ui.Session.new((80, 24)) }
   _ = player.press("\r")
-  for (piece, label) in moves {
+  for move in moves {
     _ = player.wait_for_rivals()
-    player.app.pick(player.app.choices().find(piece) else panic("it isn't in your hand"))
-    player.app.cursor = at(label)
+    player.app.pick(player.app.choices().find(move.piece) else panic("it isn't in your hand"))
+    player.app.cursor = move.place
     _ = player.press("\r")
   }
 
@@ -196,16 +196,16 @@ fn result_after(seed: Int, moves: [(Piece, Str)], inspected: Str) -> List<Text> 
 }
 
 test "a jar behind six pots is told that they sheltered it together" {
-  moves: List<(Piece, Str)> = [
-    (your(:ash, :urn), "B1"),
-    (your(:copper, :urn), "A3"),
-    (your(:copper, :jar), "A5"),
-    (:shelf, "D3"),
-    (your(:ash, :cup), "D3"),
-    (:shelf, "F3"),
-    (your(:celadon, :jar), "F3"),
-    (:shelf, "F5"),
-    (your(:celadon, :cup), "G5"),
+  moves: List<Move> = [
+    put(your(:ash, :urn), "B1"),
+    put(your(:copper, :urn), "A3"),
+    put(your(:copper, :jar), "A5"),
+    put(:shelf, "D3"),
+    put(your(:ash, :cup), "D3"),
+    put(:shelf, "F3"),
+    put(your(:celadon, :jar), "F3"),
+    put(:shelf, "F5"),
+    put(your(:celadon, :cup), "G5"),
   ]
   expect result_after(133, moves, "A1") == [
     "A1, Mei's jar: sky after rain, prize, $40",
@@ -216,16 +216,16 @@ test "a jar behind six pots is told that they sheltered it together" {
 }
 
 test "a jar that won by shelter is told so, above the pots that turned flame toward it" {
-  moves: List<(Piece, Str)> = [
-    (:shelf, "A2"),
-    (your(:ash, :urn), "B3"),
-    (your(:ash, :jar), "C3"),
-    (your(:copper, :urn), "E1"),
-    (your(:copper, :cup), "D4"),
-    (:shelf, "F3"),
-    (:shelf, "F2"),
-    (your(:celadon, :jar), "F5"),
-    (your(:celadon, :cup), "I3"),
+  moves: List<Move> = [
+    put(:shelf, "A2"),
+    put(your(:ash, :urn), "B3"),
+    put(your(:ash, :jar), "C3"),
+    put(your(:copper, :urn), "E1"),
+    put(your(:copper, :cup), "D4"),
+    put(:shelf, "F3"),
+    put(:shelf, "F2"),
+    put(your(:celadon, :jar), "F5"),
+    put(your(:celadon, :cup), "I3"),
   ]
   expect result_after(222, moves, "B1") == [
     "B1, Mei's jar: sky after rain, prize, $40",
@@ -273,10 +273,10 @@ test "no keys at any time break a screen" (seed: Int, choices: Choices) {
 }
 
 // Returns a player at the end of the loading, in the game that this seed deals.
-fn player_after(seed: Int, steps: [(Piece, Place)], wood: Wood) -> Player {
+fn player_after(seed: Int, moves: [Move], wood: Wood) -> Player {
   var app = App { ..App.new(seed), wood, is_showing_rules: false }
-  for (piece, place) in steps {
-    app.game.play(Move { piece, place }) catch reason { panic("a move was refused: {reason}") }
+  for move in moves {
+    app.game.play(move) catch reason { panic("a move was refused: {reason}") }
   }
 
   Player { app, session: ui.Session.new((80, 24)) }
@@ -287,16 +287,16 @@ fn Player.look(edit self, keys: Str) -> List<List<Run>> { @render(keys).runs() }
 
 // The same game, except that a potter's two pots of one shape trade places if both are hidden. The
 // flame is the same, so only the colors and prices behind the bricks can differ.
-fn with_hidden_swapped(steps: [(Piece, Place)], rows_down: Int) -> List<(Piece, Place)> {
-  var swapped = copy steps
-  for one, (piece, place) in steps {
-    for other, (twin, twins_place) in steps {
-      (:pot(pot), :pot(twins_pot)) = (piece, twin) else continue
-      top = max(place.level, twins_place.level) + pot.shape.height
+fn with_hidden_swapped(moves: [Move], rows_down: Int) -> List<Move> {
+  var swapped = copy moves
+  for one, move in moves {
+    for other, twin in moves {
+      (:pot(pot), :pot(twins_pot)) = (move.piece, twin.piece) else continue
+      top = max(move.place.level, twin.place.level) + pot.shape.height
       if one != other
           and Pot { ..twins_pot, glaze: pot.glaze } == pot
           and top <= levels - rows_down {
-        swapped[one] = (twin, place)
+        swapped[one].piece = twin.piece
       }
     }
   }
@@ -315,7 +315,7 @@ test "nothing happens while the terminal is too small, except that q quits" (
   set_time_limit(120s)
 
   // This starts on the rules, on anyone's turn, at the fire, at any row or at the ledger.
-  var player = player_after(seed, if is_loaded { random_load(seed) } else { [] }, wood)
+  var player = player_after(seed, if is_loaded { random_moves(seed) } else { [] }, wood)
   player.app.is_showing_rules = enters == 9
   before = player.look("\r".repeat(enters % 9))
   events = player.session.active_events().filter(event => event is not :key(:char('q'), _))
@@ -345,9 +345,9 @@ test "no key shows anything of the results behind the bricks" (
   wood: Wood,
 ) {
   set_time_limit(120s)
-  steps = random_load(seed)
-  var one = player_after(seed, steps, wood)
-  var other = player_after(seed, with_hidden_swapped(steps, rows_down), wood)
+  moves = random_moves(seed)
+  var one = player_after(seed, moves, wood)
+  var other = player_after(seed, with_hidden_swapped(moves, rows_down), wood)
 
   // The pots' glazes are in plain view until the fire has cooled.
   _ = one.press("\r")
@@ -360,9 +360,9 @@ test "no key shows anything of the results behind the bricks" (
 test "swapping the hidden pots often changes their prices, so that a leak would show" {
   rows_down = each(0..levels)
   changes = List.filled_by(20, seed => {
-    steps = random_load(seed)
-    prices = [copy steps, with_hidden_swapped(steps, rows_down)].map(load => {
-      outcomes(player_after(seed, load, :mixed).app.game.kiln.layout, :mixed)
+    moves = random_moves(seed)
+    prices = [copy moves, with_hidden_swapped(moves, rows_down)].map(played => {
+      outcomes(player_after(seed, played, :mixed).app.game.kiln.layout, :mixed)
         .map(outcome => outcome.price())
     })
 
@@ -377,12 +377,12 @@ test "each row tells of a pot in full view, or says only that there's none yet" 
   wood: Wood,
 ) {
   set_time_limit(120s)
-  steps = random_load(seed)
-  var player = player_after(seed, steps, wood)
+  moves = random_moves(seed)
+  var player = player_after(seed, moves, wood)
   _ = player.press("\r\r")
   for rows_down in 1..=levels {
     panel = player.press("\r").lines()[picture.panel_line..sheet.rows - 1].join("").trim()
-    in_full_view = Model(steps, wood).pots().filter(((foot, _)) => foot.level + rows_down >= levels)
+    in_full_view = Model(moves, wood).pots().filter(((foot, _)) => foot.level + rows_down >= levels)
     if in_full_view.is_empty() {
       expect panel == "No pot is in full view yet."
     } else {
@@ -396,10 +396,10 @@ test "each potter's column in the ledger has their pots' prices, and adds them u
   wood: Wood,
 ) {
   set_time_limit(120s)
-  steps = random_load(seed)
-  var player = player_after(seed, steps, wood)
+  moves = random_moves(seed)
+  var player = player_after(seed, moves, wood)
   lines = player.press("\r".repeat(8)).lines().map(line => line.pad_end(80).char_list())
-  model = Model(steps, wood)
+  model = Model(moves, wood)
   for seat, potter in Potter.all {
     column =
       lines[4..20].flat_map(line => copy line[2 + 26 * seat..][..26]).map(char => "{char}").join("")
@@ -452,13 +452,13 @@ test "you see a rival's wood and can't change it, and nobody loads before Enter"
 
 fn model_of(app: App) -> Model {
   layout = app.game.kiln.layout
-  var steps = List<(Piece, Place)>()
+  var moves = List<Move>()
   for place in places {
-    if layout.shelves[place.bay][place.level] { steps.push((:shelf, place)) }
-    if layout.pot_at(place) is some(pot) { steps.push((:pot(pot), place)) }
+    if layout.shelves[place.bay][place.level] { moves.push(Move { piece: :shelf, place }) }
+    if layout.pot_at(place) is some(pot) { moves.push(Move { piece: :pot(pot), place }) }
   }
 
-  Model(steps, app.wood)
+  Model(moves, app.wood)
 }
 
 test "a season's money and pay are the plain model's, however often you go back to the kiln" (
@@ -680,11 +680,11 @@ test "any kiln can be read with any wood, from a held piece to the takings" (
 ) {
   set_time_limit(120s)
   palette = [ColorSupport.ansi16, :ansi256, :true_color][seed.floor_mod(3)]
-  steps = random_load(seed)
-  var loading = player_after(seed, steps[..seed.floor_mod(steps.size)], wood)
+  moves = random_moves(seed)
+  var loading = player_after(seed, moves[..seed.floor_mod(moves.size)], wood)
   loading.app.cursor = cursor
   for keys in ["f", "f", " "] { loading.expect_legible(keys, palette) }
 
-  var loaded_up = player_after(seed, steps, wood)
+  var loaded_up = player_after(seed, moves, wood)
   loaded_up.expect_legible_firing(palette)
 }
