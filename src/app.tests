@@ -1,10 +1,10 @@
 import json
-import ./helpers { at, random_moves, take_step, whole_season }
+import ./helpers { at, hold, random_moves, save_of, take_step, whole_season }
 import ./pots { Pot }
 
-fn App.save(self) -> Saved { @saved() else panic("it isn't a season") }
-
-fn App.after_coming_back(self) -> App { App.resume(json.decode_saved<Saved>(json.encode(@save()))) }
+fn App.after_coming_back(self) -> App {
+  App.resume(json.decode_saved<Saved>(json.encode(save_of(self))))
+}
 
 fn expect_same(one: App, other: App) {
   expect one.season == other.season and one.game == other.game and one.stage == other.stage
@@ -57,7 +57,7 @@ test "leaving at the takings pays nothing twice" {
 
 test "a step of another kind than the one that's due is refused, and so is any after the last" {
   set_time_limit(120s)
-  good = whole_season(8).save()
+  good = save_of(whole_season(8))
   spare_wood = whole_season(8).wood
   for done in 0..=good.steps.size {
     due = good.steps.get(done)
@@ -77,14 +77,14 @@ fn refused_step(good: Saved, done: Size, step: Step) -> Int? {
 }
 
 test "a wood can't burn twice, but a rival may have picked any other" {
-  good = whole_season(8).save()
+  good = save_of(whole_season(8))
   done = 1 + (good.steps.find(:next_firing) else panic("no firing was finished"))
   step = Step.wood(each(Wood.all))
   expect refused_step(good, done, step) == if step == good.steps[0] { done + 1 } else { none }
 }
 
 test "a pot is refused if it stands on nothing, is in a closed bay or isn't the mover's" {
-  good = whole_season(8).save()
+  good = save_of(whole_season(8))
   dealt = Season.new(8).deal()
   :pot(pot) = dealt.hand(dealt.first)[0] else panic("the first piece isn't a pot")
   owner = each(Potter.all)
@@ -97,10 +97,7 @@ test "a pot is refused if it stands on nothing, is in a closed bay or isn't the 
 test "the game that's drawn is the one that Enter would leave" (seed: Int, cursor: Place) {
   var app = App.new(seed)
   for move in random_moves(seed) {
-    if app.is_your_turn() {
-      app.pick(app.choices().find(move.piece) else panic("it isn't in your hand"))
-    }
-
+    if app.is_your_turn() { hold(edit app, move) }
     for held_at in [move.place, cursor] {
       var held = App { ..app, cursor: held_at }
       drawn = held.as_drawn()

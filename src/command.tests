@@ -6,7 +6,7 @@ import json
 import extra/tui
 import server/scenarios { HostProcess, becomes_true, read_file, start_command, write_file }
 import ./app { App }
-import ./helpers { whole_season }
+import ./helpers { question, save_of, whole_season }
 import ./main as program
 import ./saved { Saved }
 import ./xterm { hard_to_see, marks_on }
@@ -37,9 +37,7 @@ fn saved_in(file: Str) -> Saved {
   json.decode_saved<Saved>(read_file(file) else panic("{file} is missing"))
 }
 
-fn good_save() -> Text {
-  json.encode(whole_season(8).saved() else panic("it isn't a season"))
-}
+fn good_save() -> Text { json.encode(save_of(whole_season(8))) }
 
 test "a season is saved as it starts, and goes on after a kill, whatever the seed" with scenarios {
   on_a_machine(() => {
@@ -70,8 +68,6 @@ test "coming back to a finished season shows its last page, and y starts another
     expect saved_in("a").seed != 8 and saved_in("a").steps.is_empty()
   })
 }
-
-const question = "Start a new season in place of the saved one?"
 
 test "n twice at the last takings asks, and only y then starts a new season" with scenarios {
   finished = json.decode_saved<Saved>(good_save())

@@ -1,16 +1,22 @@
-// Short ways to write places, pots and kilns in tests.
+// What the tests share: short ways to write places, pots and kilns, to play, and to read a screen.
 import random
+import extra/tui { Run }
 import ./app { App }
 import ./firing { Outcome, takings }
 import ./game { Game, Move }
 import ./kiln { Kiln, Piece }
 import ./layout { Place, places }
 import ./pots { Glaze, Grade, Pot, Potter, Shape }
+import ./saved { Saved }
 import ./season { Season }
 
 pub const cup = Pot { owner: :you, shape: :cup, glaze: :celadon }
 pub const jar = Pot { owner: :mei, shape: :jar, glaze: :ash }
 pub const urn = Pot { owner: :bruno, shape: :urn, glaze: :copper }
+
+pub const question = "Start a new season in place of the saved one?"
+
+pub fn your(glaze: Glaze, shape: Shape) -> Piece { :pot(Pot { owner: :you, shape, glaze }) }
 
 pub fn at(label: Str) -> Place {
   places.first_where(place => place.label() == label) else panic("there's no place {label}")
@@ -116,9 +122,23 @@ pub fn sell(edit season: Season, sums: [Int], fillers: [Potter?]) {
   season.finish_firing(season.rivals_wood(), sold)
 }
 
+pub fn words(line: [Run]) -> Text { line.map(part => part.text).join("").trim_end() }
+
 // The lines of a screen, with single spaces between their words.
 pub fn plain_lines(screen: Str) -> List<Text> {
   screen.lines().map(line => line.words().list().join(" "))
+}
+
+pub fn first_seed(is_wanted: fn(Int) -> Bool) -> Int {
+  var seed = 0
+  while not is_wanted(seed) { seed += 1 }
+  seed
+}
+
+// Picks this move's piece, and holds it over its place.
+pub fn hold(edit app: App, move: Move) {
+  app.pick(app.choices().find(move.piece) else panic("it isn't in your hand"))
+  app.cursor = move.place
 }
 
 // Takes the next step of a season. You pick the second wood, and take each place that's offered.
@@ -147,3 +167,5 @@ pub fn whole_season(seed: Int) -> App {
   while not app.is_season_over() { take_step(edit app) }
   app
 }
+
+pub fn save_of(app: App) -> Saved { app.saved() else panic("it isn't a season") }

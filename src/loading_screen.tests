@@ -3,12 +3,13 @@ import ./game { Move, game_with }
 import ./kiln { Kiln }
 import ./orders { Order }
 import ./pots { Pot, Shape }
-import ./helpers { at, loaded, loaded_by, plain_lines, put, random_moves, take_step }
+import ./helpers {
+  at, first_seed, hold, loaded, loaded_by, plain_lines, put, random_moves, save_of, take_step,
+  words, your,
+}
 import ./layout { Level, bays, places }
 import ./model { Model }
 import ./season { Season }
-
-fn words(runs: [Run]) -> Text { runs.map(part => part.text).join("").trim() }
 
 fn screen_of(app: App) -> Text {
   var page = Sheet.new()
@@ -62,7 +63,7 @@ test "the only bay that a refusal calls closed is the first closed one under the
   var app = App.new(seed)
   for move in random_moves(seed) {
     if app.is_your_turn() {
-      app.pick(app.choices().find(move.piece) else panic("it isn't in your hand"))
+      hold(edit app, move)
       first_closed = app.game.round() + 1
       for bay in 0..bays {
         app.cursor = Place { bay, level }
@@ -150,13 +151,6 @@ fn loading(kiln: Kiln, wood: Wood, shapes: [Shape], mover: Potter) -> App {
   }
 }
 
-fn App.hold(edit self, piece: Piece, place: Place) {
-  @pick(@choices().find(piece) else panic("it isn't in your hand"))
-  @cursor = place
-}
-
-fn your(glaze: Glaze, shape: Shape) -> Piece { :pot(Pot { owner: :you, shape, glaze }) }
-
 test "nobody leads in an empty kiln" {
   expect floor_of(loading(Kiln.new(), :mixed, [:urn, :jar, :cup], :mei))
     == "mixed wood ▲urn $20 none ∴jar $20 none ○cup $20 none"
@@ -181,11 +175,11 @@ test "the piece that you hold counts where it fits, and not where it's refused" 
     (put(:shelf, "B2"), "none"),
   ]
   for (move, leader) in holds {
-    app.hold(move.piece, move.place)
+    hold(edit app, move)
     expect floor_of(app) == "mixed wood ▲urn $20 {leader} ∴jar $20 none ○cup $20 none"
   }
 
-  app.hold(your(:copper, :urn), at("B1"))
+  hold(edit app, put(your(:copper, :urn), "B1"))
   app.place_piece()
   expect screen_of(app).contains("Mei is choosing")
   expect floor_of(app) == "mixed wood ▲urn $20 You B1 64 ∴jar $20 none ○cup $20 none"
@@ -195,7 +189,7 @@ test "each leader has the figure that grades it, whether the picture shows heat 
   kiln = loaded("mei celadon cup A1, bruno ash urn B1, you celadon cup C1")
   var waiting = loading(kiln, :apple, [:urn, :urn, :cup], each(Potter.mei, :bruno))
   var holding = loading(kiln, :apple, [:urn, :urn, :cup], :you)
-  holding.hold(your(:copper, :urn), at("D1"))
+  hold(edit holding, put(your(:copper, :urn), "D1"))
   for _ in 0..2 {
     expect floor_of(waiting) == "apple wood ▲urn $20 none ∴urn $20 Bruno B1 40 ○cup $20 Mei A1 5"
     expect floor_of(holding) == "apple wood ▲urn $20 none ∴urn $20 Bruno B1 29 ○cup $20 Mei A1 3"
@@ -213,9 +207,7 @@ test "of two pots with the same figure, the one nearer the back leads" {
 
 test "the leaders are hidden once the kiln is loaded, and while you hold the piece that ends it" {
   // Everyone places all nine pieces, so you're last if Mei is first.
-  var seed = 0
-  while Season.new(seed).first != :mei { seed += 1 }
-  var app = App.in_season(Season.new(seed))
+  var app = App.in_season(Season.new(first_seed(seed => Season.new(seed).first is :mei)))
   app.start_loading()
   while not app.as_drawn().is_over {
     expect not floor_of(app).contains("hidden")
@@ -251,12 +243,12 @@ test "the leaders are the plain model's on every turn, until they'd tell who fil
     (before, is_yours) = (modeled_floor(app, moves, false), app.is_your_turn())
     if is_yours {
       refused = places.filter(place => not app.game.legal_moves().has(Move { ..move, place }))
-      app.hold(move.piece, rng.choice(refused) else panic("it fits everywhere"))
+      hold(edit app, Move { ..move, place: rng.choice(refused) else panic("it fits everywhere") })
     }
 
     expect floor_of(app) == before
 
-    if is_yours { app.hold(move.piece, move.place) }
+    if is_yours { hold(edit app, move) }
     while_held = floor_of(app)
     app.game.play(move)
     moves.push(move)
@@ -270,24 +262,24 @@ test "the leaders are the plain model's on every turn, until they'd tell who fil
 test "coming back shows the same leaders, whatever you hold and wherever" {
   // As near as the turns allow to Mei's copper urn alone on A1: Bruno has had to place a shelf.
   order = Order { glaze: :copper, shape: :urn, pay: 20 }
-  var seed = 0
-  while Season.new(seed).first != :mei or not Season.new(seed).orders().has(order) { seed += 1 }
-  var staying = App.in_season(Season.new(seed))
+  found =
+    first_seed(seed => Season.new(seed).first is :mei and Season.new(seed).orders().has(order))
+  var staying = App.in_season(Season.new(found))
   staying.wood = :mixed
   staying.start_loading()
   for move in [
-    Move { piece: :pot(Pot { owner: :mei, shape: :urn, glaze: :copper }), place: at("A1") },
-    Move { piece: :shelf, place: at("A3") },
+    put(:pot(Pot { owner: :mei, shape: :urn, glaze: :copper }), "A1"),
+    put(:shelf, "A3"),
   ] {
     staying.game.play(move)
     staying.steps.push(:piece(move))
   }
 
-  var back = App.resume(staying.saved() else panic("it isn't a season"))
+  var back = App.resume(save_of(staying))
   for piece in staying.choices() {
     for place in places {
-      staying.hold(piece, place)
-      back.hold(piece, place)
+      hold(edit staying, Move { piece, place })
+      hold(edit back, Move { piece, place })
       expect floor_of(back) == floor_of(staying)
     }
   }

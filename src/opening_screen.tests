@@ -1,23 +1,19 @@
 import ./firing { causes, credit, fire, outcomes }
 import ./flame { Wood }
 import ./game { Move }
-import ./helpers { at, full_kilns, loaded, loaded_by, put, random_moves, urn }
+import ./helpers { at, full_kilns, loaded, loaded_by, put, random_moves, urn, words }
 import ./layout { places }
 import ./model { Model }
 import ./pots { Glaze, Pot, Shape }
 import ./sheet { columns, width }
 
-fn words(lines: [List<Run>]) -> List<Text> {
-  lines.map(line => line.map(part => part.text).join("").trim_end())
-}
-
 // Returns these lines as one, with single spaces.
-fn run_together(lines: [List<Run>]) -> Text { words(lines).join(" ").words().list().join(" ") }
+fn run_together(lines: [List<Run>]) -> Text { lines.map(words).join(" ").words().list().join(" ") }
 
 fn story_of(load: Str, label: Str) -> List<Text> {
   layout = loaded(load).layout
   outcome = fire(layout, :mixed).outcome(layout, at(label)) else panic("there's no pot on {label}")
-  words(story(outcome, credit(layout, :mixed, outcome)))
+  story(outcome, credit(layout, :mixed, outcome)).map(words)
 }
 
 test "a result gives the color and price, and names the pots behind them" {
@@ -46,7 +42,7 @@ test "a result says just what the plain model gives the pot" (seed: Int, wood: W
   for moves in full_kilns(seed) {
     model = Model(moves, wood)
     for outcome in outcomes(loaded_by(moves).layout, wood) {
-      (_, got) = words(story(outcome, Credit {}))[1].cut_text(" It got ")
+      (_, got) = words(story(outcome, Credit {})[1]).cut_text(" It got ")
       expect got == "{model.got(outcome.place, outcome.pot)}."
     }
   }
@@ -120,7 +116,7 @@ test "a change that no pot would make as the only other one is given without nam
     "Its copper glaze wanted fierce heat. It got 55 heat.",
     "Other pots together changed it by +2.",
   ]
-  expect words(fitted_lines(Credit { together: Together { change: -2, named: [] } }))
+  expect fitted_lines(Credit { together: Together { change: -2, named: [] } }).map(words)
     == ["Other pots together changed it by -2."]
 }
 
@@ -271,7 +267,7 @@ test "all seventeen other pots can be named at once" {
 
   lines = credit_lines(Credit { singly: found }, false)
   expect lines.size <= lines_for_causes and lines.all(line => width(line) < columns)
-  expect found.all(cause => words(lines).join("").contains(cause.place.label()))
+  expect found.all(cause => lines.map(words).join("").contains(cause.place.label()))
 }
 
 test "pots that are named together lose their titles only when those wouldn't fit" {

@@ -1,6 +1,6 @@
 import file_details
 import system { FakeDisk }
-import ./helpers { take_step, whole_season }
+import ./helpers { save_of, take_step, whole_season }
 
 with Fs, Disk, FileInfo, FileControl = FakeDisk.new()
 
@@ -88,7 +88,7 @@ test "a save replaces the file exactly if it's missing or is what that game last
   run_as_written()  // A disk that fails is tested above.
 
   // Starting near the end takes in a new firing and a new season.
-  whole = whole_season(8).saved() else panic("it isn't a season")
+  whole = save_of(whole_season(8))
   begun = Saved { ..whole, steps: whole.steps[..whole.steps.size - steps_from_the_end % 8] }
   first: List<u8> = concat([json.encode(begun), "\r\n"])
   Fs.files["a"] = first

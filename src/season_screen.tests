@@ -1,4 +1,4 @@
-import ./helpers { plain_lines, sell }
+import ./helpers { first_seed, plain_lines, sell }
 
 fn lines_of(season: Season) -> List<Text> {
   var page = Sheet.new()
@@ -6,11 +6,9 @@ fn lines_of(season: Season) -> List<Text> {
   plain_lines(page.frame.text()).filter(line => not line.is_empty())
 }
 
-// The ticket's season, in which you load first, after this many firings.
+// A season in which you load first, after this many firings.
 fn season_after(finished: Int) -> Season {
-  var seed = 0
-  while Season.new(seed).first is not :you { seed += 1 }
-  var season = Season.new(seed)
+  var season = Season.new(first_seed(seed => Season.new(seed).first is :you))
   if finished >= 1 { sell(edit season, [100, 90, 110], [:you, none, :mei]) }
   if finished >= 2 { sell(edit season, [80, 100, 120], [:mei, none, :mei]) }
   if finished >= 3 { sell(edit season, [110, 100, 90], [:mei, :you, none]) }

@@ -4,8 +4,10 @@ import colors { ColorSupport }
 import sha256
 import ./firing { outcomes }
 import ./game { Move, game_with }
-import ./helpers { at, loaded, plain_lines, put, random_moves, whole_season }
-import ./kiln { Piece }
+import ./helpers {
+  at, first_seed, hold, loaded, plain_lines, put, question, random_moves, save_of, whole_season,
+  your,
+}
 import ./layout { Place, levels, places }
 import ./model { Model }
 import ./orders { Order }
@@ -20,6 +22,8 @@ const right = "\x1b[C"
 const left = "\x1b[D"
 
 type Player { app: App, session: ui.Session }
+
+fn Player.new(take app: App) -> Player { Player { app, session: ui.Session.new((80, 24)) } }
 
 // Sends these keys, and returns what's drawn for a terminal with these colors.
 fn Player.render(edit self, keys: Str, palette: ColorSupport = :true_color) -> tui.Frame {
@@ -42,9 +46,7 @@ fn Player.wait_for_rivals(edit self) -> Text {
 
 // Returns a player whose game is about to begin, and who goes first.
 fn first_player() -> Player {
-  var seed = 0
-  while not App.new(seed).is_your_turn() { seed += 1 }
-  var player = Player { app: App.new(seed), session: ui.Session.new((80, 24)) }
+  var player = Player(App.new(first_seed(seed => App.new(seed).is_your_turn())))
   _ = player.press("\r")
   player
 }
@@ -72,11 +74,10 @@ test "a place that's refused says why, and doesn't use the turn" {
 }
 
 test "a shelf that would reach into a closed bay is refused in that bay's name" {
-  var player = Player { app: App.new(8), session: ui.Session.new((80, 24)) }
+  var player = Player(App.new(8))
   _ = player.press("\r")
   _ = player.wait_for_rivals()
-  player.app.pick(player.app.choices().find(:shelf) else panic("it isn't in your hand"))
-  player.app.cursor = at("A3")
+  hold(edit player.app, put(:shelf, "A3"))
   expect player.press("").contains("A3: The shelf fits.")
 
   before = player.app.game
@@ -175,16 +176,13 @@ test "the arrows go through every pot's result" {
   }
 }
 
-fn your(glaze: Glaze, shape: Shape) -> Piece { :pot(Pot { owner: :you, shape, glaze }) }
-
 // Plays these moves against apprentices, takes the door down, and returns the lines of one result.
 fn result_after(seed: Int, moves: [Move], inspected: Str) -> List<Text> {
-  var player = Player { app: App.new(seed), session: ui.Session.new((80, 24)) }
+  var player = Player(App.new(seed))
   _ = player.press("\r")
   for move in moves {
     _ = player.wait_for_rivals()
-    player.app.pick(player.app.choices().find(move.piece) else panic("it isn't in your hand"))
-    player.app.cursor = move.place
+    hold(edit player.app, move)
     _ = player.press("\r")
   }
 
@@ -257,7 +255,7 @@ type Choices = List<u8> where it.size <= 24
 
 test "no keys at any time break a screen" (seed: Int, choices: Choices) {
   set_time_limit(120s)
-  var player = Player { app: App.new(seed), session: ui.Session.new((80, 24)) }
+  var player = Player(App.new(seed))
 
   // Starting partway through, or at the end, lets a few keys reach every screen.
   for _ in 0..seed.floor_mod(40) {
@@ -279,7 +277,7 @@ fn player_after(seed: Int, moves: [Move], wood: Wood) -> Player {
     app.game.play(move) catch reason { panic("a move was refused: {reason}") }
   }
 
-  Player { app, session: ui.Session.new((80, 24)) }
+  Player(app)
 }
 
 // Sends these keys, and returns the screen with its colors.
@@ -413,15 +411,13 @@ test "each potter's column in the ledger has their pots' prices, and adds them u
 
 // Returns a player at the first season page.
 fn season_player(seed: Int) -> Player {
-  var player = Player { app: App.in_season(Season.new(seed)), session: ui.Session.new((80, 24)) }
+  var player = Player(App.in_season(Season.new(seed)))
   _ = player.press("\r")
   player
 }
 
 fn seed_where_wood_is_picked_by(picker: Potter) -> Int {
-  var seed = 0
-  while Season.new(seed).wood_picker() != picker { seed += 1 }
-  seed
+  first_seed(seed => Season.new(seed).wood_picker() == picker)
 }
 
 test "you pick the wood by the arrows and Enter" {
@@ -506,8 +502,6 @@ test "a season's money and pay are the plain model's, however often you go back 
   expect player.app.skill == :journeyman and player.app.season?.seed != seed
 }
 
-const question = "Start a new season in place of the saved one?"
-
 // The keys that matter here come up most often.
 const any_keys = "nnnnyy\r\r?Ys\t "
 
@@ -516,10 +510,10 @@ test "no keys take a step out of a season, except y while the question is on the
   choices: Choices,
 ) {
   set_time_limit(120s)
-  finished = whole_season(8).saved() else panic("it isn't a season")
+  finished = save_of(whole_season(8))
   steps = finished.steps
   begun = Saved { ..finished, steps: steps[..steps.size - steps_from_the_end % 3] }
-  var player = Player { app: App.resume(begun), session: ui.Session.new((80, 24)) }
+  var player = Player(App.resume(begun))
   var screen = player.press("\r")
   for choice in choices {
     key = "{Char(any_keys[choice % any_keys.size])}"
@@ -531,7 +525,7 @@ test "no keys take a step out of a season, except y while the question is on the
 
 fn asked_player() -> Player {
   app = App { ..whole_season(8), is_showing_rules: false }
-  var player = Player { app, session: ui.Session.new((80, 24)) }
+  var player = Player(app)
   expect player.press("n").contains(question)
   player
 }
@@ -613,7 +607,7 @@ test "the longest orders and leaders show whole, also beside a failed save" {
     has_save_failed: each(false, true),
   }
 
-  var player = Player { app, session: ui.Session.new((80, 24)) }
+  var player = Player(app)
   screen = player.press("")
   expect screen.contains("Not saved") == player.app.has_save_failed
   expect screen.lines()[picture.panel_line - 1].trim()
