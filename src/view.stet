@@ -16,7 +16,7 @@ import ./season_screen
 import ./sheet { Sheet, bad, faint, gold, night, run }
 
 // Long enough to see where each rival's piece lands.
-const rival_pause = 700ms
+pub const rival_pause = 700ms
 const fire_frame = 80ms
 
 // This runs again after every key or timer, so the state changes only inside a handler.
