@@ -1,5 +1,4 @@
-// These tests run the real main on a simulated machine, which has a disk and an xterm of 16 colors.
-import colors { ColorSupport }
+// How the whole program opens a season's file, saves it, and says when it can't.
 import file_details
 import io
 import json
@@ -7,31 +6,8 @@ import extra/tui
 import server/scenarios { HostProcess, becomes_true, read_file, start_command, write_file }
 import ./app { App }
 import ./helpers { question, save_of, whole_season }
-import ./main as program
+import ./machine { on_a_machine, press, screen, start }
 import ./saved { Saved }
-import ./xterm { hard_to_see, marks_on }
-
-fn on_a_machine(scene: fn()) { scenarios.run(program.main, autostart: false, scene) }
-
-fn frame_of(kiln: HostProcess) -> tui.Frame {
-  var pane = tui.Pane.new(80, 24, 0)
-  _ = pane.push(kiln.terminal_output().bytes)
-  pane.frame(0)
-}
-
-fn screen(kiln: HostProcess) -> Text { frame_of(kiln).text() }
-
-// Types the keys, and waits for the screen to show the text.
-fn press(kiln: HostProcess, keys: Str, expected: Str) {
-  kiln.type_text(keys)
-  expect becomes_true(5s, () => screen(kiln).contains(expected))
-}
-
-fn start(arguments: Str) -> HostProcess {
-  kiln = start_command(arguments, has_terminal: true)
-  press(kiln, "", "Your rivals' skill")
-  kiln
-}
 
 fn saved_in(file: Str) -> Saved {
   json.decode_saved<Saved>(read_file(file) else panic("{file} is missing"))
@@ -367,61 +343,5 @@ test "quitting after every step gives the same season as playing through" with s
     expect saved_in("a").skill == :master and read_file("a") == read_file("b")
     press(through, "", "the season")
     press(start("--season b --seed 9"), "\r", screen(through))
-  })
-}
-
-// The lines inside the kiln, without the levels' numbers or any character that can't be read.
-fn readable_flow(kiln: HostProcess) -> List<Text> {
-  var lines = List.filled(14, List.filled(80, Text(" ")))
-  for mark in marks_on(frame_of(kiln)) {
-    if mark.x > 0 and 2 <= mark.y < 16 and mark.char.is_digit() and mark.contrast >= 3.0 {
-      lines[mark.y - 2][mark.x] = "{mark.char}"
-    }
-  }
-
-  lines.map(line => line.join(""))
-}
-
-test "the flow numbers and the closed bays can be seen in 16 colors" with scenarios {
-  on_a_machine(() => {
-    kiln = start("--seed 8")
-    press(kiln, "\r", "A2: The shelf fits.")
-    heat = readable_flow(kiln)
-    expect heat.sum(line => line.words().count()) == 43
-    expect heat[0].words().first() == "72" and heat[0].words().last() == "40"
-    shading = marks_on(frame_of(kiln)).filter(mark => mark.char == '░' and mark.contrast >= 1.5)
-    expect shading.size == 7 * 8 and shading[0].x == 3 + 2 * 8
-
-    press(kiln, "f", "Numbers show ash")
-    ash = readable_flow(kiln)
-    expect ash.sum(line => line.words().count()) == 43
-    expect ash[3].words().get(5) == "36" and ash[0].words().last() == "40"
-  })
-}
-
-test "a whole firing can be read in the colors that the terminal says it has" with scenarios {
-  set_time_limit(120s)
-  run_as_written()  // After a lost key, the firing would rightly stop.
-  terminals: List<(Str, ColorSupport)> = [
-    ("TERM=xterm", :ansi16),
-    ("TERM=xterm-256color", :ansi256),
-    ("COLORTERM=truecolor", :true_color),
-  ]
-  (setting, palette) = each(terminals)
-  scenarios.run(program.main, autostart: false, settings: [setting], () => {
-    kiln = start("--season a --seed 8")
-    var pane = tui.Pane.new(80, 24, 0), seen = 0
-    while not pane.frame(0).text().contains("Takings") {
-      for key in ["f", "f", "\r"] {
-        output = kiln.terminal_output()
-        _ = pane.push(output.bytes[replace(edit seen, output.size)..])
-        expect hard_to_see(pane.frame(0), palette) == []
-        kiln.type_text(key)
-        scenarios.wait(300ms)
-      }
-    }
-
-    expect kiln.terminal_output().contains("38;2;") == (palette is :true_color)
-    expect kiln.terminal_output().contains("38;5;") == (palette is :ansi256)
   })
 }

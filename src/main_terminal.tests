@@ -1,7 +1,8 @@
-// These tests run the real main on a fake terminal. Time is simulated, so waiting takes no time.
+// However main ends, it puts the terminal back. The terminal is a fake, and time is simulated.
 import sockets { FakeSignals }
 import system { FakeEnv, FakeLog, FakeStdin, FakeStdout }
 import unix { FakeTerminal }
+import ./main as program
 
 with Env = FakeEnv.new(),
   Log = FakeLog.new(),
@@ -15,24 +16,24 @@ test "q quits, and the terminal is put back" {
   run_as_written()
   Stdin.after(1s, "\r")
   Stdin.after(2s, "q")
-  expect main() == 0 and Terminal.mode is :normal
+  expect program.main() == 0 and Terminal.mode is :normal
   expect Stdout.out.contains("Round")
 }
 
 test "Ctrl-C isn't a success" {
   run_as_written()
   Stdin.after(1s, "\x03")
-  expect main() == 130
+  expect program.main() == 130
 }
 
 test "the terminal is put back after SIGTERM" {
   run_as_written()  // If the signal were lost, the program would rightly keep running.
   Signals.after(1s, :term)
-  _ = main()
+  _ = program.main()
   expect Terminal.mode is :normal and Signals.exit_signal == :term
 }
 
 test "it says so if there's no terminal" {
   Terminal.attached = false
-  expect main() == 1 and Log.lines.any(line => line.contains("can't use the terminal"))
+  expect program.main() == 1 and Log.lines.any(line => line.contains("can't use the terminal"))
 }
