@@ -3,7 +3,9 @@ import file_details
 import io
 import json
 import extra/tui
-import server/scenarios { HostProcess, becomes_true, read_file, start_command, write_file }
+import server/scenarios {
+  CommandResult, HostProcess, becomes_true, read_file, run_command, start_command, write_file,
+}
 import ./app { App }
 import ./helpers { question, save_of, whole_season }
 import ./machine { on_a_machine, press, screen, start }
@@ -45,17 +47,23 @@ test "coming back to a finished season shows its last page, and y starts another
   })
 }
 
+// Comes back to a season in the file a, and turns to its third firing's takings.
+fn start_at_last_takings() -> HostProcess {
+  finished = save_of(whole_season(8))
+  write_file("a", json.encode(Saved {
+    ..finished,
+    steps: finished.steps[..finished.steps.size - 1],
+  }))
+
+  kiln = start("--season a")
+  press(kiln, "\r\r", "Takings")
+  kiln
+}
+
 test "n twice at the last takings asks, and only y then starts a new season" with scenarios {
-  finished = json.decode_saved<Saved>(good_save())
   (key, code) = each(("q", 0), ("\x03", 130))
   on_a_machine(() => {
-    write_file("a", json.encode(Saved {
-      ..finished,
-      steps: finished.steps[..finished.steps.size - 1],
-    }))
-
-    kiln = start("--season a")
-    press(kiln, "\r\r", "Takings")
+    kiln = start_at_last_takings()
     press(kiln, "nn", question)
     asking = screen(kiln)
     expect read_file("a") == good_save()
@@ -94,6 +102,23 @@ test "a file that can't be used is named, and it and the terminal are untouched"
       expect kiln.wait_for_exit(1s) == 1
       expect kiln.stderr().contains(file) and not kiln.terminal_output().contains("\x1b")
       expect read_file(file) == contents
+    }
+  })
+}
+
+test "a file is refused with the step that breaks the rules, or what it lacks" with scenarios {
+  refusals: List<(Str, Str)> = [
+    (
+      `{"seed":8,"skill":"apprentice","steps":[{"wood":"oak"},"row"]}`,
+      "kiln: a breaks the rules at step 2",
+    ),
+    (`{}`, `kiln: a doesn't hold a season: "seed": is needed`),
+  ]
+  on_a_machine(() => {
+    for (contents, line) in refusals {
+      write_file("a", contents)
+      expect run_command("--season a") == CommandResult { exit_code: 1, stderr: "{line}\n" }
+      expect read_file("a") == contents
     }
   })
 }
@@ -207,6 +232,24 @@ test "a text in FILE's place is kept, and saving goes on once it has gone" with 
     if is_put_back { write_file("a", kept) } else { scenarios.remove_file("a") }
     press(kiln, "\r", "Mei is choosing")
     expect not screen(kiln).contains("Not saved") and saved_in("a").steps.size == steps + 4
+  })
+}
+
+test "a new season that couldn't be saved is saved at the end, once FILE is put back"
+    with scenarios {
+  on_a_machine(() => {
+    kiln = start_at_last_takings()
+    kept = read_file("a") else panic("it wasn't saved")
+    write_file("a", "hello")
+    for (key, page) in [("n", "n new season"[..]), ("n", question), ("y", "Firing 1 of 3")] {
+      press(kiln, key, page)
+      expect screen(kiln).contains("Not saved") and read_file("a") == "hello"
+    }
+
+    write_file("a", kept)
+    quit(kiln)
+    expect last_words(kiln) == ""
+    expect saved_in("a") == Saved { seed: 95840827779800, skill: :apprentice, steps: [] }
   })
 }
 

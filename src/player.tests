@@ -56,12 +56,18 @@ pub fn Player.fire_kiln(edit self) {
 
 // Returns a player whose game is about to begin, and who goes first.
 pub fn first_player() -> Player {
-  var player = Player(App.new(first_seed(seed => App.new(seed).is_your_turn())))
+  single_player(first_seed(seed => App.new(seed).is_your_turn()))
+}
+
+// Returns a player at their first turn of the game that this seed deals.
+pub fn single_player(seed: Int) -> Player {
+  var player = Player(App.new(seed))
   _ = player.press("\r")
+  _ = player.wait_for_rivals()
   player
 }
 
-// Returns a player at the end of the loading, in the game that this seed deals.
+// Returns a player after these moves, in the game that this seed deals.
 pub fn player_after(seed: Int, moves: [Move], wood: Wood) -> Player {
   var app = App { ..App.new(seed), wood, is_showing_rules: false }
   for move in moves {

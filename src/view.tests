@@ -1,6 +1,6 @@
 // What the keys and the timers do in a single game. The view_*.tests files have the rest.
-import ./helpers { at, hold, put, random_moves }
-import ./player { Choices, Player, first_player, left, player_after, right, up }
+import ./helpers { at, hold, plain_lines, put, random_moves }
+import ./player { Choices, Player, first_player, left, player_after, right, single_player, up }
 
 test "Enter places the piece, and the rivals reply one at a time" {
   var player = first_player()
@@ -25,9 +25,7 @@ test "a place that's refused says why, and doesn't use the turn" {
 }
 
 test "a shelf that would reach into a closed bay is refused in that bay's name" {
-  var player = Player(App.new(8))
-  _ = player.press("\r")
-  _ = player.wait_for_rivals()
+  var player = single_player(8)
   hold(edit player.app, put(:shelf, "A3"))
   expect player.press("").contains("A3: The shelf fits.")
 
@@ -57,6 +55,21 @@ test "Tab and the digits pick a piece, and take it to a free place" {
 test "f shows the ash" {
   var player = first_player()
   expect player.press("f").contains("Numbers show ash")
+}
+
+test "a pot turns the numbers to what grades it, and a shelf leaves them so" {
+  var player = single_player(8)
+  for (key, shown) in [("3", "ash"[..]), ("7", "ash"), ("5", "heat"), ("7", "heat")] {
+    expect player.press(key).contains("Numbers show {shown}")
+  }
+}
+
+test "each rival's line gives their last move and their hand" {
+  var player = single_player(8)
+  expect plain_lines(player.press(""))[21..23] == [
+    "Mei put ○jar on B1, holds ○cup ∴urn ∴cup ▲jar ▲urn shelf×3",
+    "Bruno put ○cup on A1, holds ○jar ∴urn ∴cup ▲jar ▲urn shelf×3",
+  ]
 }
 
 test "the fire burns for a few seconds, and then the kiln is cool" {
@@ -91,6 +104,29 @@ test "s on the rules page explains seasons, and the rules always open at their f
   expect player.press("s").contains("S H A R E D")
   expect player.press(each("s\r", "s?")).contains("Your turn")
   expect player.press("?").contains("S H A R E D")
+}
+
+test "Esc closes either page of the rules" {
+  var player = single_player(8)
+  before = player.look("")
+  expect player.look(each("?", "?s")) != before
+  expect player.look("\x1b") == before
+}
+
+// Each cell's character and style, line by line.
+fn cells(screen: [List<Run>]) -> List<List<(Char, Style)>> {
+  screen.map(line => line.flat_map(part => part.text.char_list().map(char => (char, part.style))))
+}
+
+test "a larger terminal has the same page in its middle, and is dark around it" {
+  var player = single_player(8)
+  var expected = List.filled(30, List.filled(100, (Char(' '), Style { background: night.color() })))
+  for y, line in cells(player.look("")) {
+    for x, cell in line { expected[3 + y][10 + x] = cell }
+  }
+
+  player.session.resize((100, 30))
+  expect cells(player.look("")) == expected
 }
 
 test "a terminal that's too small says so" {

@@ -1,13 +1,12 @@
 // What the view shows once the kiln is fired, and that it shows nothing early.
-import ./app { App }
 import ./firing { outcomes }
 import ./flame { Wood }
 import ./game { Move }
-import ./helpers { at, hold, put, random_moves, your }
+import ./helpers { at, hold, put, random_moves, words, your }
 import ./layout { levels }
 import ./model { Model }
 import ./picture { panel_line }
-import ./player { Player, first_player, left, player_after, right }
+import ./player { Player, first_player, left, player_after, right, single_player }
 import ./pots { Pot, Potter }
 import ./sheet { rows }
 
@@ -58,10 +57,30 @@ test "the arrows go through every pot's result" {
   }
 }
 
+test "each row shows its best pot, and the arrows go on from there in both directions" {
+  var player = single_player(8)
+  player.fire_kiln()
+  expect player.press("\r\r").contains("No pot is in full view yet.")
+  for (key, labels) in [("\r"[..], "B4 G3 B2 H1"[..]), (right, "I1 B4 E4 A3"), (left, "E4 B4 I1")] {
+    for label in labels.words() {
+      expect player.press(key).lines()[panel_line].starts_with(" {label}, ")
+    }
+  }
+}
+
+test "the takings name the winner, and the next firing opens at the rules with the same skill" {
+  var player = single_player(8)
+  player.fire_kiln()
+  expect player.press("\r".repeat(7))
+    .contains("Bruno wins the firing with $149, $62 more than you.")
+  chosen = player.look("?\t\rn").flat_map(line => line).filter(part => part.style.reverse)
+  expect player.press("").contains("S H A R E D") and words(chosen) == " journeyman"
+  expect player.press("\r").contains("Round 1") and player.app.game.turns_taken == 0
+}
+
 // Plays these moves against apprentices, takes the door down, and returns the lines of one result.
 fn result_after(seed: Int, moves: [Move], inspected: Str) -> List<Text> {
-  var player = Player(App.new(seed))
-  _ = player.press("\r")
+  var player = single_player(seed)
   for move in moves {
     _ = player.wait_for_rivals()
     hold(edit player.app, move)
