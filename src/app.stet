@@ -15,7 +15,7 @@ import ./season { Season }
 // How many frames the fire is shown for.
 const firing_ticks = 70
 
-pub type Stage = season_page | loading | firing(tick: Size) | opening(Opening) | ledger(Opening)
+pub type Stage = season_page | loading | firing(tick: Size) | opening(Opening) | takings(Opening)
 
 pub data App {
   stage: Stage = :loading,
@@ -262,13 +262,13 @@ pub fn App.inspect_next(edit self, step: Int) {
   @cursor = in_view[(at + step).floor_mod(in_view.size)]
 }
 
-// Once the door is down, switches between the kiln and the ledger.
-pub fn App.flip_ledger(edit self) {
+// Once the door is down, switches between the kiln and the takings.
+pub fn App.flip_takings(edit self) {
   claim @season == old @season and @steps == old @steps
 
   @stage = match @stage {
-    :opening(door) if door.is_done() => :ledger(door)
-    :ledger(door) => :opening(door)
+    :opening(door) if door.is_done() => :takings(door)
+    :takings(door) => :opening(door)
     else => return
   }
 }
@@ -279,7 +279,7 @@ pub fn App.start_again(edit self) { self = App { ..App.new(@rng.below(seeds)), s
 // there's no way back.
 pub fn App.finish_firing(edit self) {
   claim match (old @stage, old @season) {
-    (:ledger(door), some(before)) if door.is_done() => @stage is :season_page
+    (:takings(door), some(before)) if door.is_done() => @stage is :season_page
       and @season is some(after)
       and after.sales.last() is some(sale)
       and after.sales == before.sales + [sale]
@@ -288,7 +288,7 @@ pub fn App.finish_firing(edit self) {
     else => @season == old @season
   }
 
-  :ledger(door) = @stage else return
+  :takings(door) = @stage else return
   sale = door.settled() else return
   var season = copy (@season else return)
 
@@ -349,7 +349,7 @@ fn App.retake(edit self, step: Step) {
       @take_down_row()
     }
     :next_firing => {
-      @flip_ledger()
+      @flip_takings()
       @finish_firing()
     }
   }

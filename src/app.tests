@@ -45,7 +45,7 @@ test "leaving at the takings pays nothing twice" {
   while not (app.stage is :opening(door) and door.is_done()) { take_step(edit app) }
   var leaving = copy app
   for _ in 0..2 {
-    leaving.flip_ledger()
+    leaving.flip_takings()
     leaving = leaving.after_coming_back()
   }
 

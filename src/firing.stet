@@ -1,6 +1,6 @@
 // What a firing does to each pot: its grade, its price, and which other pots are the cause.
 import ./flame { Element, Flow, Wood, follow }
-import ./grid { filler, only_these, without_pot }
+import ./grid { pot_occupying, only_these, without_pot }
 import ./layout { Bay, Layout, Place, bays, every_place_is_listed, levels, places }
 import ./pots { Glaze, Grade, Pot, Potter }
 import ./shares { only_shapes_ahead_matter, streams_into }
@@ -99,7 +99,8 @@ spec fn amount_at(layout: Layout, wood: Wood, pot: Pot, place: Place) -> Int {
 
 // Whether this is celadon, and the very next pot toward the door is bigger and within two bays.
 spec fn is_shielded(layout: Layout, pot: Pot, place: Place) -> Bool {
-  next = filler(layout, place.bay + 1, place.level) else filler(layout, place.bay + 2, place.level)
+  next = pot_occupying(layout, place.bay + 1, place.level)
+    else pot_occupying(layout, place.bay + 2, place.level)
   pot.glaze is :celadon
     and next is some(other)
     and (pot.shape, other.shape) is (:cup, :jar) | (:cup, :urn) | (:jar, :urn)

@@ -147,7 +147,7 @@ test "a full kiln's results name the pots that the plain model does, in its orde
   }
 }
 
-// How each pot in the ticket's first kiln comes out, and then what the cup owes to the others.
+// How a cup, a jar and an urn in a row come out, and then what the cup owes to the other two.
 fn three_pots_with(wood: Wood) -> List<Text> {
   layout = loaded("cup F1, jar G1, urn I1").layout
   sold = outcomes(layout, wood)

@@ -12,7 +12,7 @@ pub spec fn is_solid(layout: Layout, bay: Int, level: Int) -> Bool {
 }
 
 // The pot that fills this place, which may be an urn that stands a level below.
-pub spec fn filler(layout: Layout, bay: Int, level: Int) -> Pot? {
+pub spec fn pot_occupying(layout: Layout, bay: Int, level: Int) -> Pot? {
   if not is_inside(bay, level) { return none }
   if layout.pots[bay][level] is some(pot) { return pot }
   if level > 0 and layout.pots[bay][level - 1] is some(below) and below.shape is :urn {
@@ -23,7 +23,7 @@ pub spec fn filler(layout: Layout, bay: Int, level: Int) -> Pot? {
 }
 
 pub spec fn is_empty(layout: Layout, bay: Int, level: Int) -> Bool {
-  is_inside(bay, level) and filler(layout, bay, level) is none
+  is_inside(bay, level) and pot_occupying(layout, bay, level) is none
 }
 
 // Whether something one or two levels tall is clear of the pots, the shelves and the roof here.

@@ -151,7 +151,7 @@ pub fn take_step(edit app: App) {
     :loading if app.is_your_turn() => app.place_piece()
     :loading if app.is_rivals_turn() => app.play_rival()
     :opening(door) if door.is_done() => {
-      app.flip_ledger()
+      app.flip_takings()
       app.finish_firing()
     }
     else => {

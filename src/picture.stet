@@ -18,7 +18,7 @@ pub const panel_line = floor_line + 1
 
 const brick = rgb(128, 66, 48)
 const mortar = rgb(70, 42, 34)
-pub const shelf_color = rgb(205, 195, 178)
+const shelf_color = rgb(205, 195, 178)
 
 pub table potter_color(potter: Potter) -> Rgb {
   :you   => rgb(245, 232, 200)

@@ -2,7 +2,7 @@
 import extra/tui { Run }
 import ./firing { takings }
 import ./flame { Streams, Wood }
-import ./ledger_screen { verdict }
+import ./takings_screen { verdict }
 import ./picture { glaze_mark, potter_color }
 import ./pots { Glaze, Potter }
 import ./season { Season, firings }

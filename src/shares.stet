@@ -1,12 +1,12 @@
 // Exactly how heat and ash divide, as NOTES.md words it. Only claims use this. It asks what each
 // level receives, where flame.stet sends each stream on, and it has its own copy of every number.
 import ./flame { Element, Wood }
-import ./grid { filler, is_empty, is_solid }
+import ./grid { pot_occupying, is_empty, is_solid }
 import ./layout { Layout, bays, levels }
 
 // What the pot in this place keeps, of the amount that meets it.
 pub spec fn kept_of(layout: Layout, element: Element, bay: Int, level: Int, amount: Int) -> Int {
-  if filler(layout, bay, level) is none { return 0 }
+  if pot_occupying(layout, bay, level) is none { return 0 }
   if element is :heat { amount / 6 } else { amount / 3 }
 }
 
@@ -18,7 +18,7 @@ pub spec fn half_turned(
   level: Int,
   amount: Int,
 ) -> Int {
-  pot = filler(layout, bay, level) else return 0
+  pot = pot_occupying(layout, bay, level) else return 0
   if not has_gap(layout, bay, 0, levels) { return 0 }
   rest = amount - kept_of(layout, element, bay, level, amount)
   match pot.shape {

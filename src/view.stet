@@ -6,7 +6,7 @@ import ./app { App }
 import ./firing { fire }
 import ./flame { Wood }
 import ./layout { Layout, bays }
-import ./ledger_screen
+import ./takings_screen
 import ./legibility { legible }
 import ./loading_screen
 import ./opening_screen
@@ -41,7 +41,7 @@ fn show_game(edit app: App, palette: ColorSupport) {
     :loading => loading_keys(edit app)
     :firing(_) => firing_keys(edit app)
     :opening(_) => opening_keys(edit app)
-    :ledger(_) => ledger_keys(edit app)
+    :takings(_) => takings_keys(edit app)
   }
 
   if ui.is_pressed(:char('?')) { app.flip_rules() }
@@ -69,11 +69,11 @@ fn paint(app: App) -> Sheet {
     :loading => loading_screen.draw(edit page, app)
     :firing(tick) => draw_firing(edit page, app.game.kiln.layout, app.wood, tick)
     :opening(door) => opening_screen.draw(edit page, door, app.cursor)
-    :ledger(door) => {
+    :takings(door) => {
       sale = door.settled() else panic("the takings were shown before the door was down")
-      ledger_screen.draw(edit page, app.game, sale)
+      takings_screen.draw(edit page, app.game, sale)
       if app.season is some(season) {
-        ledger_screen.draw_orders(edit page, sale, season.is_last_firing())
+        takings_screen.draw_orders(edit page, sale, season.is_last_firing())
       }
     }
   }
@@ -134,7 +134,7 @@ fn key_hints(app: App) -> List<Run> {
     :firing(_) => [("Enter", "let it cool")]
     :opening(door) if door.is_done() => [("Enter", "see the takings"), ("←→", "pots")]
     :opening(_) => [("Enter", "take down a row"), ("←→", "pots")]
-    :ledger(_) => [
+    :takings(_) => [
       ("Enter", "back to the kiln"),
       ("n", if app.season is none { "new firing" } else { "season page" }),
     ]
@@ -201,15 +201,15 @@ fn opening_keys(edit app: App) {
   if ui.is_pressed(:right) or ui.is_pressed(:down) { app.inspect_next(1) }
   if ui.is_pressed(:enter) {
     if app.stage is :opening(door) and door.is_done() {
-      app.flip_ledger()
+      app.flip_takings()
     } else {
       app.take_down_row()
     }
   }
 }
 
-fn ledger_keys(edit app: App) {
-  if ui.is_pressed(:enter) { app.flip_ledger() }
+fn takings_keys(edit app: App) {
+  if ui.is_pressed(:enter) { app.flip_takings() }
   if ui.is_pressed(:char('n')) {
     if app.season is none { app.start_again() } else { app.finish_firing() }
   }

@@ -35,7 +35,7 @@ fn Player.expect_legible_firing(edit self, palette: ColorSupport) {
     @expect_legible("", palette)
   }
 
-  while @app.stage is not :ledger(_) { @expect_legible("\r", palette) }
+  while @app.stage is not :takings(_) { @expect_legible("\r", palette) }
 }
 
 test "every page of a season can be read in 16, 256 and full color" {

@@ -132,7 +132,7 @@ test "every screen of a season has room to say that it's not saved" (seed: Int) 
     if player.app.stage is :loading and player.app.is_rivals_turn() {
       player.app.play_rival()
     } else {
-      _ = player.press(if player.app.stage is :ledger(_) { "n" } else { "\r" })
+      _ = player.press(if player.app.stage is :takings(_) { "n" } else { "\r" })
     }
 
     expect_room_for_notice(player.app)

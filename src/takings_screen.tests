@@ -32,7 +32,7 @@ test "a pot that was never placed is listed, and earns nothing" {
   expect page.frame.text().count("$0") == 18 + 3 + 1
 }
 
-fn season_ledger(sale: Sale, is_last_firing: Bool) -> List<Text> {
+fn season_takings(sale: Sale, is_last_firing: Bool) -> List<Text> {
   var rng = random.new(1), page = Sheet.new()
   var game = Game.new(edit rng)
   while game.legal_moves().first() is some(move) { game.play(move) }
@@ -48,21 +48,21 @@ test "orders are given apart from takings, and count toward winning the firing" 
     Order { glaze: :celadon, shape: :cup, pay: 20 },
   ]
   sale = Sale(outcomes(loaded(load).layout, :apple), orders)
-  lines = season_ledger(sale, false)
+  lines = season_takings(sale, false)
   expect lines[1] == "Mei wins the firing with $55, $31 more than you."
   expect lines[2] == "Unfilled, and carried over: copper urn $40"
   expect lines[19] == "Takings $24 Takings $35 Takings $18"
   expect lines[20] == "Orders $0 Orders ○D1 $20 Orders $0"
-  expect season_ledger(sale, true)[2] == "Unfilled, and lapsed: copper urn $40"
+  expect season_takings(sale, true)[2] == "Unfilled, and lapsed: copper urn $40"
 }
 
 test "three of the largest orders fit, whether one potter fills them or nobody does" {
   orders = Glaze.all.map(glaze => Order { glaze, shape: :cup, pay: 60 })
-  expect season_ledger(Sale([], orders), false)[2]
+  expect season_takings(Sale([], orders), false)[2]
     == "Unfilled, and carried over: copper cup $60, ash cup $60, celadon cup $60"
 
   load = "shelf A3, you ash cup A3, cup F1, you copper urn G1, shelf H2, you copper cup I2"
-  lines = season_ledger(Sale(outcomes(loaded(load).layout, :apple), orders), true)
+  lines = season_takings(Sale(outcomes(loaded(load).layout, :apple), orders), true)
   expect lines[2] == "Every order was filled."
   expect lines[20] == "Orders ▲I2 ∴A3 ○F1 $180 Orders $0 Orders $0"
 }

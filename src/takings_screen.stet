@@ -1,4 +1,4 @@
-// The sale at the end: what each potter's pots fetched, and who did best.
+// The takings page: what each potter's pots fetched, and who did best.
 import ./firing { Outcome, takings }
 import ./game { Game }
 import ./orders { Sale }
