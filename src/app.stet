@@ -15,16 +15,22 @@ import ./season { Season }
 // How many frames the fire is shown for.
 const firing_ticks = 70
 
-pub type Stage = season_page | loading | firing(tick: Size) | opening(Opening) | takings(Opening)
+// How far the game has got. Each stage has a page of its own.
+pub type Stage =
+  | season_page
+  // The season's last page, asking whether to start a new season in place of this one.
+  | question
+  | loading
+  | firing(tick: Size)
+  | opening(Opening)
+  | takings(Opening)
+
+pub type RulesPage = game | seasons
 
 pub data App {
   stage: Stage = :loading,
-  // The game waits while the rules cover it.
-  is_showing_rules: Bool = true,
-  // Whether the rules are turned to their second page.
-  is_explaining_seasons: Bool = false,
-  // Whether the last page is asking to start a new season in place of this one.
-  is_asking: Bool = false,
+  // The page of the rules that covers the stage's own, if any. The game waits meanwhile.
+  rules: RulesPage? = :game,
   game: Game,
   // The firings before this one, if it's part of a season.
   season: Season? = none,
@@ -172,8 +178,7 @@ fn next_after(among: [Place], from: Place) -> Place? {
 }
 
 pub fn App.flip_rules(edit self) {
-  @is_showing_rules = not @is_showing_rules
-  @is_explaining_seasons = false
+  @rules = if @rules is none { :game } else { none }
 }
 
 pub fn App.next_skill(edit self) { @skill = Skill.all[(Int(@skill) + 1) % Skill.all.size] }
@@ -297,7 +302,13 @@ pub fn App.finish_firing(edit self) {
   @turn_to(season, @steps + [:next_firing])
 }
 
-pub fn App.ask_for_new_season(edit self) { @is_asking = @is_season_over() }
+pub fn App.ask_for_new_season(edit self) {
+  if @is_season_over() { @stage = :question }
+}
+
+pub fn App.withdraw_question(edit self) {
+  if @stage is :question { @stage = :season_page }
+}
 
 pub fn App.start_new_season(edit self) {
   if @season is some(season) and season.is_over() { @turn_to(season.next(), []) }
@@ -306,7 +317,7 @@ pub fn App.start_new_season(edit self) {
 fn App.turn_to(edit self, season: Season, take steps: List<Step>) {
   self = App {
     ..App.in_season(season),
-    is_showing_rules: false,
+    rules: none,
     skill: @skill,
     steps,
     own_contents: @own_contents,
@@ -329,7 +340,7 @@ pub fn App.resume(saved: Saved) -> App uses nothing {
     if app.steps.size == at { fail IllegalStep { number: at + 1 } }
   }
 
-  App { ..app, is_showing_rules: true, skill: saved.skill }
+  App { ..app, rules: :game, skill: saved.skill }
 }
 
 // Takes a step as the keys would. One that the rules don't allow isn't added to `steps`.

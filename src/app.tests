@@ -20,7 +20,7 @@ fn play_both(seed: Int, skill: Skill) {
     take_step(edit staying)
     take_step(edit leaving)
     leaving = leaving.after_coming_back()
-    expect leaving.is_showing_rules
+    expect leaving.rules == :game
     expect_same(staying, leaving)
   }
 

@@ -69,7 +69,7 @@ pub fn single_player(seed: Int) -> Player {
 
 // Returns a player after these moves, in the game that this seed deals.
 pub fn player_after(seed: Int, moves: [Move], wood: Wood) -> Player {
-  var app = App { ..App.new(seed), wood, is_showing_rules: false }
+  var app = App { ..App.new(seed), wood, rules: none }
   for move in moves {
     app.game.play(move) catch reason { panic("a move was refused: {reason}") }
   }

@@ -92,8 +92,9 @@ fn draw_end(edit sheet: Sheet, season: Season) {
   draw_row(edit sheet, 18, "Money", by_potter(potter => "${season.money(potter)}"))
 }
 
-// This goes below the last page's result.
-pub fn draw_question(edit sheet: Sheet) {
+// The last page, with the question below its result.
+pub fn draw_question(edit sheet: Sheet, season: Season) {
+  draw_end(edit sheet, season)
   sheet.center(20, [run("Start a new season in place of the saved one?", gold)])
 }
 

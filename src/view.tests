@@ -1,4 +1,6 @@
 // What the keys and the timers do in a single game. The view_*.tests files have the rest.
+import extra/tui { Run }
+import ./flame { Wood }
 import ./helpers { at, hold, plain_lines, put, random_moves }
 import ./player { Choices, Player, first_player, left, player_after, right, single_player, up }
 
@@ -159,7 +161,7 @@ test "nothing happens while the terminal is too small, except that q quits" (
 
   // This starts on the rules, on anyone's turn, at the fire, at any row or at the takings.
   var player = player_after(seed, if is_loaded { random_moves(seed) } else { [] }, wood)
-  player.app.is_showing_rules = enters == 9
+  if enters == 9 { player.app.rules = :game }
   before = player.look("\r".repeat(enters % 9))
   events = player.session.active_events().filter(event => event is not :key(:char('q'), _))
   expect not events.is_empty()

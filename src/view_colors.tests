@@ -10,7 +10,7 @@ import ./player { Player, frame_of, player_after, season_player }
 import ./xterm { as_shown, hard_to_see }
 
 test "the loading screens of seed 8 don't change by accident, colors and all" {
-  var app = App { ..App.new(8), is_showing_rules: false }, screens = ""
+  var app = App { ..App.new(8), rules: none }, screens = ""
   loop {
     for part in frame_of(app).runs().flat_map(line => line) { screens += "{part.text}{part.style}" }
 

@@ -107,7 +107,7 @@ test "the longest orders and leaders show whole, also beside a failed save" {
   app = App {
     ..App.in_season(season),
     stage: :loading,
-    is_showing_rules: false,
+    rules: none,
     game: game_with(kiln, :mei),
     wood: :mixed,
     orders: season.orders().map(order => Order { ..order, shape: shapes[Int(order.glaze)] }),
@@ -138,8 +138,8 @@ test "every screen of a season has room to say that it's not saved" (seed: Int) 
     expect_room_for_notice(player.app)
   }
 
-  expect_room_for_notice(App { ..player.app, is_showing_rules: true })
-  expect_room_for_notice(App { ..player.app, is_asking: true })
+  expect_room_for_notice(App { ..player.app, rules: :game })
+  expect_room_for_notice(App { ..player.app, stage: :question })
 }
 
 fn expect_room_for_notice(app: App) {
@@ -170,7 +170,7 @@ test "no keys take a step out of a season, except y while the question is on the
 }
 
 fn asked_player() -> Player {
-  app = App { ..whole_season(8), is_showing_rules: false }
+  app = App { ..whole_season(8), rules: none }
   var player = Player(app)
   expect player.press("n").contains(question)
   player
@@ -178,7 +178,7 @@ fn asked_player() -> Player {
 
 test "any key but y, q and Ctrl-C only withdraws the question, and so does a paste" {
   var player = asked_player()
-  last_page = screen_of(App { ..player.app, is_asking: false })
+  last_page = screen_of(App { ..player.app, stage: :season_page })
   for keys in [
     "n"[..],
     "?",
