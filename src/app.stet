@@ -48,12 +48,6 @@ pub data App {
   last_moves: [Move?; 3] = [none; 3],
   // All that has been done since the season or the single game began.
   steps: List<Step> = [],
-  // The last save that was tried.
-  last_save: Saved? = none,
-  has_save_failed: Bool = false,
-  // What a save may replace: the bytes that this game last read from its file or wrote there.
-  // There's more than one only after a save that failed, but may have reached the file.
-  own_contents: List<List<u8>> = [],
 }
 
 pub fn App.new(seed: Int) -> App {
@@ -315,13 +309,7 @@ pub fn App.start_new_season(edit self) {
 }
 
 fn App.turn_to(edit self, season: Season, take steps: List<Step>) {
-  self = App {
-    ..App.in_season(season),
-    rules: none,
-    skill: @skill,
-    steps,
-    own_contents: @own_contents,
-  }
+  self = App { ..App.in_season(season), rules: none, skill: @skill, steps }
 }
 
 // Returns what's to be saved, which is nothing outside a season.

@@ -4,14 +4,13 @@
 import cli
 import file_changes
 import io
-import json
 import screen_io { ScreenIo }
 import terminal
 import extra/term_ui as ui
-import ./app { App, IllegalStep }
+import ./app { App }
 import ./game { seeds }
-import ./season_file
-import ./view
+import ./season_file { SeasonFile }
+import ./view { Display }
 
 // Nothing is written without first looking at what it would replace.
 claim never uses files except [files.read, io.save_new, file_changes.Snapshot.replace_if_unchanged]
@@ -28,54 +27,37 @@ Options is cli.Cli { seed as "--seed N", season as "--season FILE" }
 // How long the program has to finish after a signal such as SIGTERM.
 const time_to_stop = 5s
 
-// Takes over the terminal, runs the view until it ends, and then puts the terminal back.
-fn run_on_screen(edit app: App, file: Path?) -> ui.Ending {
-  (ending, received) = terminal.full_screen(time_to_stop, screen => with ScreenIo = screen.io() {
-    palette = ScreenIo.palette()
-    ui.run(
-      edit app,
-      ui.Options { uses_mouse: false, uses_alt: false },
-      (edit draft, edit provider) => with ui.View = edit provider {
-        view.show(edit draft, palette)
-        if file is some(path) { season_file.keep(path, edit draft) }
-      },
-    )
-  })
-
-  // If a signal stopped the program, it exits by that signal once main has returned.
-  if received is some(signal) { Signals.exit_with_signal(signal) }
-  ending
-}
+// What's being played, and the file that it's saved in if it's a season.
+type Sitting { app: App, file: SeasonFile? = none }
 
 pub fn main() -> u8 {
   options = cli.read<Options>("kiln") catch e { return cli.report(e) }
   seed = options.seed else Random.below(seeds)
-  path = options.season?.path() else {
-    var single_game = App.new(seed)
-    return play(edit single_game, none)
+  if options.season?.path() is some(path) {
+    play_season(path, seed)
+  } else {
+    play_single_game(seed)
   }
+}
 
-  name = path.display()
-  var (app, file) = (season_file.open(path, seed), season_file.full_path(path)) catch e {
-    return match e {
-      io.Error(failure) => io.report(1, "kiln: can't read or create {name}: {failure.reason}")
-      json.Error(mistake) => io.report(1, "kiln: {name} doesn't hold a season: {mistake}")
-      IllegalStep(step) => io.report(1, "kiln: {name} breaks the rules at step {step.number}")
-    }
-  }
+fn play_single_game(seed: Int) -> u8 {
+  var sitting = Sitting { app: App.new(seed) }
+  play(edit sitting)
+}
 
-  code = play(edit app, file)
-  season_file.close(file, app) catch e {
-    reason: LogLine = if e.reason is :changed { "it was changed during play" } else { "{e.reason}" }
-    return io.report(max(code, 1), "kiln: the latest steps weren't saved in {name}: {reason}")
-  }
+fn play_season(path: Path, seed: Int) -> u8 {
+  (app, opened) = season_file.open(path, seed) catch e { return io.report(1, e.message(path)) }
+  var sitting = Sitting { app, file: opened }
+  code = play(edit sitting)
 
+  edit file = sitting.file else panic("the season lost its file")
+  file.save_if_behind() catch e { return io.report(max(code, 1), e.message(path)) }
   code
 }
 
 // Returns the exit code.
-fn play(edit app: App, file: Path?) -> u8 {
-  ending = run_on_screen(edit app, file) catch e {
+fn play(edit sitting: Sitting) -> u8 {
+  ending = run_on_screen(edit sitting) catch e {
     return io.report(1, "kiln: can't use the terminal: {e}")
   }
 
@@ -83,4 +65,23 @@ fn play(edit app: App, file: Path?) -> u8 {
     :quit => 0
     :interrupted => 130  // as a shell reports Ctrl-C
   }
+}
+
+// Takes over the terminal, runs the view until it ends, and then puts the terminal back.
+fn run_on_screen(edit sitting: Sitting) -> ui.Ending {
+  (ending, received) = terminal.full_screen(time_to_stop, screen => with ScreenIo = screen.io() {
+    palette = ScreenIo.palette()
+    ui.run(
+      edit sitting,
+      ui.Options { uses_mouse: false, uses_alt: false },
+      (edit draft, edit provider) => with ui.View = edit provider {
+        view.show(edit draft.app, Display { palette, is_unsaved: draft.file?.is_behind else false })
+        if edit draft.file is some(file) { file.save_if_changed(draft.app) }
+      },
+    )
+  })
+
+  // If a signal stopped the program, it exits by that signal once main has returned.
+  if received is some(signal) { Signals.exit_with_signal(signal) }
+  ending
 }

@@ -7,21 +7,23 @@ import ./flame { Wood }
 import ./game { Move }
 import ./helpers { first_seed }
 import ./season { Season }
-import ./view { rival_pause, show }
+import ./view { Display, rival_pause, show }
 
 pub const up = "\x1b[A"
 pub const down = "\x1b[B"
 pub const right = "\x1b[C"
 pub const left = "\x1b[D"
 
-pub data Player { app: App, session: ui.Session }
+pub data Player { app: App, session: ui.Session, is_unsaved: Bool = false }
 
 pub fn Player.new(take app: App) -> Player { Player { app, session: ui.Session.new((80, 24)) } }
 
 // Sends these keys, and returns what's drawn for a terminal with these colors.
 pub fn Player.render(edit self, keys: Str, palette: ColorSupport = :true_color) -> tui.Frame {
   @session.send_keys(keys, uses_alt: false)
-  @session.render((edit provider) => with ui.View = edit provider { show(edit @app, palette) })
+  @session.render((edit provider) => with ui.View = edit provider {
+    show(edit @app, Display { palette, is_unsaved: @is_unsaved })
+  })
 }
 
 // Sends these keys, and returns the screen.
@@ -85,8 +87,8 @@ pub fn season_player(seed: Int) -> Player {
 }
 
 // The page in the colors that its screen chose, since :no_color leaves them all alone.
-pub fn frame_of(app: App) -> tui.Frame {
-  var player = Player(app)
+pub fn frame_of(app: App, is_unsaved: Bool = false) -> tui.Frame {
+  var player = Player { ..Player(app), is_unsaved }
   player.render("", :no_color)
 }
 

@@ -4,70 +4,73 @@ import ./helpers { save_of, take_step, whole_season }
 
 with Fs, Disk, FileInfo, FileControl = FakeDisk.new()
 
-test "the file holds each step as soon as it's kept" {
+// What a new run of the program finds in the file.
+fn reopened() -> Saved? { open("a", 9).0.saved() }
+
+test "the file holds each step as soon as it's saved" {
   run_as_written()  // A save that fails is tested below.
-  var app = open("a", 8)
+  var (app, file) = open("a", 8)
   while not app.is_season_over() {
     take_step(edit app)
-    keep("a", edit app)
-    expect open("a", 9).saved() == app.saved() and not app.has_save_failed
+    file.save_if_changed(app)
+    expect reopened() == app.saved() and not file.is_behind
   }
 }
 
 test "a power cut during a save loses one step at most" {
   run_as_written()
-  var app = open("a", 8)
+  var (app, file) = open("a", 8)
   take_step(edit app)
-  keep("a", edit app)
+  file.save_if_changed(app)
   before = app.saved()
 
   take_step(edit app)
   Disk.power_loss_after = each(0..10)
-  keep("a", edit app)
+  file.save_if_changed(app)
   Disk.restart(each(0..10))
-  after = open("a", 9).saved()
-  expect after == app.saved() or (after == before and app.has_save_failed)
+  after = reopened()
+  expect after == app.saved() or (after == before and file.is_behind)
 }
 
 test "whatever fails, the file holds the season so far unless the screen says otherwise" {
-  var app = open("a", 8)
+  var (app, file) = open("a", 8)
   simulate(() => {
     for _ in 0..3 {
       take_step(edit app)
-      keep("a", edit app)
+      file.save_if_changed(app)
       held = json.decode_saved<Saved>(Fs.files.get("a") else panic("the file is gone"))
       expect held.steps == app.steps[..held.steps.size]
-      expect held == app.saved() or app.has_save_failed
+      expect held == app.saved() or file.is_behind
     }
   })
 
   take_step(edit app)
-  keep("a", edit app)
-  expect open("a", 9).saved() == app.saved()
+  file.save_if_changed(app)
+  expect reopened() == app.saved()
 }
 
 test "a save that failed at any point doesn't stop the next" {
   run_as_written()
-  var app = open("a", 8)
+  var (app, file) = open("a", 8)
   take_step(edit app)
   Fs.failing_changes = [each(0..12)]
-  keep("a", edit app)
+  file.save_if_changed(app)
 
   Fs.failing_changes = []
   take_step(edit app)
-  keep("a", edit app)
-  expect open("a", 9).saved() == app.saved() and not app.has_save_failed
+  file.save_if_changed(app)
+  expect reopened() == app.saved() and not file.is_behind
 }
 
 test "a folder or a pipe in the file's place is left there" {
   run_as_written()
-  var app = open("a", 8)
+  var (app, file) = open("a", 8)
   io.remove("a")
   if each(true, false) { io.make_folders("a") } else { file_details.make_pipe("a", 0o600) }
   before = io.stat("a")
   take_step(edit app)
-  keep("a", edit app)
-  expect app.has_save_failed and io.stat("a") == before
+  file.save_if_changed(app)
+  expect file.is_behind and io.stat("a") == before
 }
 
 // Two games share a file, which other programs change too.
@@ -103,17 +106,18 @@ test "a save replaces the file exactly if it's missing or is what that game last
       :delete => io.remove("a")
       :step(is_second) | :skill(is_second) => {
         seat = if is_second { 1 } else { 0 }
-        edit app = games[seat]
+        edit app = games[seat].0
+        edit file = games[seat].1
         if event is :skill(_) { app.next_skill() } else { go_on(edit app) }
-        keep("a", edit app)
+        file.save_if_changed(app)
 
         after = Fs.files.get("a") else panic("the file is gone")
         if before is none or before == own[seat] {
-          expect json.decode_saved<Saved>(after) == app.saved() and not app.has_save_failed
+          expect json.decode_saved<Saved>(after) == app.saved() and not file.is_behind
           own[seat] = after
           copies.push(after)
         } else {
-          expect after == before and app.has_save_failed
+          expect after == before and file.is_behind
         }
       }
     }

@@ -18,8 +18,11 @@ import ./takings_screen
 pub const rival_pause = 700ms
 const fire_frame = 80ms
 
+// What every page is drawn with: the terminal's colors, and whether the latest save failed.
+pub data Display { palette: ColorSupport, is_unsaved: Bool }
+
 // This runs again after every key or timer, so the state changes only inside a handler.
-pub fn show(edit app: App, palette: ColorSupport) {
+pub fn show(edit app: App, display: Display) {
   if ui.is_pressed(:char('q')) { ui.quit() }
 
   // The game waits while it can't be seen.
@@ -27,7 +30,7 @@ pub fn show(edit app: App, palette: ColorSupport) {
     if across < columns or down < rows {
       ui.label("Enlarge to {columns}×{rows}.")
     } else {
-      show_page(edit app, Display { palette, is_unsaved: app.has_save_failed })
+      show_page(edit app, display)
     }
   })
 }
@@ -179,9 +182,6 @@ fn show_takings(edit app: App, door: Opening, display: Display) {
 
 // A key, and what it does.
 type Hint = (Str, Str)
-
-// What every page is drawn with.
-type Display { palette: ColorSupport, is_unsaved: Bool }
 
 // Puts a page in the middle of the terminal, with its hints on its last line. If a save has failed,
 // a notice goes at the end of `notice_line`.

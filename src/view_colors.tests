@@ -42,7 +42,7 @@ test "every page of a season can be read in 16, 256 and full color" {
   set_time_limit(120s)
   palette = each(ColorSupport.ansi16, :ansi256, :true_color)
   var player = season_player(8)
-  player.app.has_save_failed = true
+  player.is_unsaved = true
   for keys in ["?", "s", "\r"] { player.expect_legible(keys, palette) }
   while not player.app.is_season_over() {
     player.expect_legible("\r", palette)

@@ -111,19 +111,16 @@ test "the longest orders and leaders show whole, also beside a failed save" {
     game: game_with(kiln, :mei),
     wood: :mixed,
     orders: season.orders().map(order => Order { ..order, shape: shapes[Int(order.glaze)] }),
-    has_save_failed: each(false, true),
   }
 
-  var player = Player(app)
+  var player = Player { ..Player(app), is_unsaved: each(false, true) }
   screen = player.press("")
-  expect screen.contains("Not saved") == player.app.has_save_failed
+  expect screen.contains("Not saved") == player.is_unsaved
   expect screen.lines()[panel_line - 1].trim()
     == "mixed wood  ▲urn $60 Bruno A1 117  ∴jar $60 Bruno B1 44   ○cup $60 Bruno A3 13"
   expect player.app.orders.map(order => model_of(player.app).leader(order.glaze, order.shape))
     == ["Bruno A1 117", "Bruno B1 44", "Bruno A3 13"]
 }
-
-fn screen_of(app: App) -> Text { frame_of(app).text() }
 
 test "every screen of a season has room to say that it's not saved" (seed: Int) {
   set_time_limit(120s)
@@ -143,9 +140,9 @@ test "every screen of a season has room to say that it's not saved" (seed: Int) 
 }
 
 fn expect_room_for_notice(app: App) {
-  warned = screen_of(App { ..app, has_save_failed: true })
+  warned = frame_of(app, is_unsaved: true).text()
   expect warned.contains(" Not saved")
-  expect plain_lines(warned.replace("Not saved", "")) == plain_lines(screen_of(app))
+  expect plain_lines(warned.replace("Not saved", "")) == plain_lines(frame_of(app).text())
 }
 
 // The keys that matter here come up most often.
@@ -178,7 +175,7 @@ fn asked_player() -> Player {
 
 test "any key but y, q and Ctrl-C only withdraws the question, and so does a paste" {
   var player = asked_player()
-  last_page = screen_of(App { ..player.app, stage: :season_page })
+  last_page = frame_of(App { ..player.app, stage: :season_page }).text()
   for keys in [
     "n"[..],
     "?",
