@@ -1,14 +1,15 @@
 // What's shown while the kiln is being loaded.
 import extra/tui { Run }
 import ./app { App }
-import ./firing { are_outcomes, fire, outcomes, recipe }
+import ./firing { are_outcomes, fire, outcomes }
 import ./flame { Wood, follow }
 import ./kiln { Piece }
 import ./layout { Layout, Place }
 import ./orders { Sale, is_fair }
-import ./picture { glaze_mark, grade_color, left_of, line_under, panel_line, potter_color }
-import ./pots { Glaze, Potter }
+import ./picture { grade_color, left_of, line_under, panel_line, potter_color }
+import ./pots { Potter }
 import ./sheet { Sheet, bad, chalk, columns, faint, gold, good, run }
+import ./wording { glaze_wants, grade_marks, pot_label }
 
 // Each order keeps its column while its leader changes. The widest is "▲urn $60 Bruno A1 105".
 const first_order_column = 13
@@ -111,7 +112,7 @@ fn draw_orders(edit sheet: Sheet, app: App) {
   picture.write_on_floor(edit sheet, 0, " {app.wood.name} wood".pad_end(columns))
   sale = leaders(app)
   for at, order in app.orders {
-    wanted = "{glaze_mark(order.glaze)}{order.shape.name} ${order.pay} "
+    wanted = "{pot_label(order.glaze, order.shape)} ${order.pay} "
     x = first_order_column + at * order_width
     picture.write_on_floor(edit sheet, x, wanted)
 
@@ -155,7 +156,7 @@ fn side_effects(layout: Layout, preview: Layout, wood: Wood) -> List<Run> {
 
 fn piece_name(piece: Piece) -> Text {
   match piece {
-    :pot(pot) => "{glaze_mark(pot.glaze)}{pot.shape.name}"
+    :pot(pot) => pot_label(pot.glaze, pot.shape)
     :shelf => "shelf"
   }
 }
@@ -208,14 +209,5 @@ fn rival_line(app: App, rival: Potter) -> List<Run> {
 fn advice(piece: Piece) -> Text {
   :pot(pot) =
     piece else return "A shelf makes two places, and stops heat rising and ash sinking across it."
-  "{glaze_mark(pot.glaze)} {pot.glaze.name} wants {pot.glaze.wants}: {grade_marks(pot.glaze)}"
-}
-
-pub fn grade_marks(glaze: Glaze) -> Text {
-  marks = recipe(glaze)
-  if glaze is :celadon {
-    "plain ≤{marks.plain} heat; if shielded, fine ≤{marks.fine}, prize ≤{marks.prize}"
-  } else {
-    "plain {marks.plain}+, fine {marks.fine}+, prize {marks.prize}+"
-  }
+  "{glaze_wants(pot.glaze)}: {grade_marks(pot.glaze)}"
 }

@@ -2,7 +2,8 @@ import random
 import ./game { Move, game_with }
 import ./kiln { Kiln }
 import ./orders { Order }
-import ./pots { Pot, Shape }
+import ./picture { glaze_mark }
+import ./pots { Glaze, Pot, Shape }
 import ./helpers {
   at, first_seed, hold, loaded, loaded_by, plain_lines, put, random_moves, save_of, take_step,
   words, your,

@@ -6,7 +6,7 @@ import ./opening { Opening }
 import ./orders { Order }
 import ./picture { fired_colors, grade_color, left_of, line_under, panel_line, potter_color }
 import ./pots { Potter, color_name }
-import ./sheet { Sheet, faint, gold, run }
+import ./sheet { Sheet, columns, faint, gold, run, width }
 
 // The lines between a pot's result and the keys.
 const lines_for_causes = 4
@@ -124,7 +124,7 @@ fn cause_lines(
     title = if has_titles { "{cause.pot.title()} " } else { "" }
     figure = if has_figures { " {signed(cause.change)}" } else { "" }
     name = run(" {title}{cause.place.label()}{figure} ", potter_color(cause.pot.owner))
-    if sheet.width(line) + sheet.width([name]) >= sheet.columns {
+    if width(line) + width([name]) >= columns {
       lines.push(replace(edit line, [run(" ".repeat(names_indent))]))
     }
 

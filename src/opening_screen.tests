@@ -5,7 +5,6 @@ import ./helpers { at, full_kilns, loaded, loaded_by, put, random_moves, urn, wo
 import ./layout { places }
 import ./model { Model }
 import ./pots { Glaze, Pot, Shape }
-import ./sheet { columns, width }
 
 // Returns these lines as one, with single spaces.
 fn run_together(lines: [List<Run>]) -> Text { lines.map(words).join(" ").words().list().join(" ") }

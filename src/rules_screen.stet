@@ -1,10 +1,10 @@
 // The title page, which is also the help.
 import ./firing { shield_range }
-import ./loading_screen { grade_marks }
-import ./picture { fired_colors, glaze_mark }
+import ./picture { fired_colors }
 import ./pots { Glaze, Grade, Shape }
 import ./rivals { Skill }
 import ./sheet { Sheet, chalk, faint, gold, run }
+import ./wording { glaze_wants, grade_marks }
 
 const rules = """
   You, Mei and Bruno load one kiln from the back to the door, taking turns to
@@ -57,7 +57,7 @@ pub fn draw(edit sheet: Sheet, skill: Skill) {
       sheet.line(1 + 3 * column, y + 1, [run("▜▛", foot)])
     }
 
-    sheet.line(14, y, [run("{glaze_mark(glaze)} {glaze.name} wants {glaze.wants}")])
+    sheet.line(14, y, [run(glaze_wants(glaze))])
     sheet.line(16, y + 1, [run(grade_marks(glaze), faint)])
   }
 

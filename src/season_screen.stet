@@ -2,11 +2,11 @@
 import extra/tui { Run }
 import ./firing { takings }
 import ./flame { Streams, Wood }
-import ./takings_screen { verdict }
 import ./picture { glaze_mark, potter_color }
 import ./pots { Glaze, Potter }
 import ./season { Season, firings }
 import ./sheet { Sheet, chalk, columns, faint, gold, run }
+import ./wording { verdict }
 
 const first_column = 15
 const column_width = 21

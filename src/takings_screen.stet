@@ -5,6 +5,7 @@ import ./orders { Sale }
 import ./picture { fired_colors, glaze_mark, grade_color, potter_color }
 import ./pots { Potter, color_name }
 import ./sheet { Sheet, bad, faint, gold, run }
+import ./wording { pot_label, verdict }
 
 const column_width = 26
 const total_line = 19
@@ -28,7 +29,7 @@ pub fn draw(edit sheet: Sheet, game: Game, sale: Sale) {
 
     for piece in game.hand(potter) {
       :pot(pot) = piece else continue
-      sheet.line(x, y, [run("   {glaze_mark(pot.glaze)}{pot.shape.name}".pad_end(20) + " $0")])
+      sheet.line(x, y, [run("   {pot_label(pot.glaze, pot.shape)}".pad_end(20) + " $0")])
       sheet.line(x, y + 1, [run("   found no place", bad)])
       y += 2
     }
@@ -69,22 +70,9 @@ fn draw_sale(edit sheet: Sheet, x: Int, y: Int, outcome: Outcome) {
   (rim, foot) = fired_colors(pot.glaze, outcome.grade)
   sheet.line(x, y, [
     run("▄▄ ", rim),
-    run("{glaze_mark(pot.glaze)}{pot.shape.name} {outcome.place.label()} "),
+    run("{pot_label(pot.glaze, pot.shape)} {outcome.place.label()} "),
     run(outcome.grade.name.pad_end(8), grade_color(outcome.grade)),
     run("${outcome.price()}".pad_start(4)),
   ])
   sheet.line(x, y + 1, [run("▜▛ ", foot), run(color_name(pot.glaze, outcome.grade), faint)])
-}
-
-// Says who won the firing or the season. Potters who tie share the win.
-pub fn verdict(contest: Str, made: fn(Potter) -> Int) -> Text {
-  best = Potter.all.filter(potter => Potter.all.all(other => made(potter) >= made(other)))
-  amount = made(best[0])
-  match best {
-    [:you] => "You win the {contest} with ${amount}!"
-    [rival] =>
-      "{rival.title} wins the {contest} with ${amount}, ${amount - made(:you)} more than you."
-    [one, other] => "{one.title} and {other.title} share the {contest}, with ${amount} each."
-    else => "All three share the {contest}, with ${amount} each."
-  }
 }
