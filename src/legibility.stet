@@ -2,6 +2,7 @@
 // and two that differ may come out alike once each is rounded to one of 16 or 256.
 import colors { ColorSupport, srgb_to_linear }
 import extra/tui { Color, Frame, Run, Style }
+import ./picture { CharKind, kind_of }
 import ./sheet { Rgb, rgb }
 
 const black = rgb(0, 0, 0)
@@ -9,13 +10,13 @@ const white = rgb(255, 255, 255)
 
 // The least contrast that a character may have with its background. Pictures are left alone in full
 // color. With fewer colors they only have to show, which takes more for the posts and the shading.
-table least_contrast(char: Char, palette: ColorSupport) -> F64 {
-  ' '                                   | _                   => 1.0
-  _                                     | :plain or :no_color => 1.0
-  '▀'..='▟' or '‹' or '·' or '▶' or '◀' | :true_color         => 1.0
-  '▌' or '▐' or '░'                     | _                   => 1.5
-  '▀'..='▟' or '‹' or '·' or '▶' or '◀' | _                   => 1.1
-  _                                     | _                   => 3.0
+table least_contrast(kind: CharKind, palette: ColorSupport) -> F64 {
+  :blank                       | _                   => 1.0
+  _                            | :plain or :no_color => 1.0
+  :text                        | _                   => 3.0
+  :picture or :post_or_shading | :true_color         => 1.0
+  :post_or_shading             | _                   => 1.5
+  :picture                     | _                   => 1.1
 }
 
 // Lightens or darkens each character that's too like its background. No background changes.
@@ -24,7 +25,7 @@ pub fn legible(take page: Frame, palette: ColorSupport) -> Frame {
     var x = 0
     for part in line {
       for char in part.text.chars {
-        style = with_contrast(part.style, least_contrast(char, palette), palette)
+        style = with_contrast(part.style, least_contrast(kind_of(char), palette), palette)
         if style != part.style { page.put(x, y, "{char}", style) }
         x += 1
       }

@@ -20,6 +20,17 @@ const brick = rgb(128, 66, 48)
 const mortar = rgb(70, 42, 34)
 const shelf_color = rgb(205, 195, 178)
 
+pub type CharKind = blank | post_or_shading | picture | text
+
+// legibility.stet gives each kind its own contrast. So list here any new character that's drawn as
+// part of a picture, or it will be made as bright as a letter. '▀' to '▟' are the block characters.
+pub table kind_of(char: Char) -> CharKind {
+  ' '                                   => :blank
+  '▌' or '▐' or '░'                     => :post_or_shading
+  '▀'..='▟' or '‹' or '·' or '▶' or '◀' => :picture
+  _                                     => :text
+}
+
 pub table potter_color(potter: Potter) -> Rgb {
   :you   => rgb(245, 232, 200)
   :mei   => rgb(130, 185, 240)
