@@ -114,15 +114,6 @@ pub fn App.proposal(self) -> Move? {
   Move { piece: @choices()[@choice], place: @cursor }
 }
 
-// The game as Enter would leave it, or none if your piece can't go there.
-pub fn App.preview(self) -> Game? {
-  move = try @proposal()
-  if @game.refusal(move) is not none { return none }
-  var game = copy @game
-  game.play(move) catch reason { panic("a legal move was refused: {reason}") }
-  game
-}
-
 // The game that the loading screen draws, which has your piece in place if it fits.
 pub fn App.as_drawn(self) -> Game {
   claim if @proposal() is some(move) and is_legal(@game, move) {
@@ -131,7 +122,12 @@ pub fn App.as_drawn(self) -> Game {
     result == @game
   }
 
-  @preview() else @game
+  var game = copy @game
+  if @proposal() is some(move) and @game.refusal(move) is none {
+    game.play(move) catch reason { panic("a legal move was refused: {reason}") }
+  }
+
+  game
 }
 
 // Where the piece that you're holding may go.

@@ -3,6 +3,7 @@ import extra/tui { Run }
 import ./app { App }
 import ./firing { are_outcomes, fire, outcomes }
 import ./flame { Wood, follow }
+import ./game { Game, Move }
 import ./kiln { Piece }
 import ./layout { Layout, Place }
 import ./orders { Sale, is_fair }
@@ -16,22 +17,13 @@ const first_order_column = 13
 const order_width = 23
 
 pub fn draw(edit sheet: Sheet, app: App) {
+  drawn = app.as_drawn()
   sheet.line(1, 0, heading(app))
-  draw_kiln(edit sheet, app)
-  if app.season is not none { draw_orders(edit sheet, app) }
+  draw_kiln(edit sheet, app, drawn.kiln.layout)
+  if app.season is not none { draw_orders(edit sheet, app, leaders(app, drawn)) }
 
   sheet.line(1, panel_line, your_hand(app))
-  if app.proposal() is some(move) {
-    sheet.line(1, panel_line + 1, [run(advice(move.piece), faint)])
-    if app.game.refusal(move) is some(reason) {
-      sheet.line(1, panel_line + 2, [run("{move.place.label()}: {reason.message()}", bad)])
-    }
-
-    if app.preview()?.kiln.layout is some(preview) {
-      sheet.line(1, panel_line + 2, forecast(preview, app.wood, move.place))
-      sheet.line(1, panel_line + 3, side_effects(app.game.kiln.layout, preview, app.wood))
-    }
-  }
+  if app.proposal() is some(move) { draw_held_piece(edit sheet, app, move, drawn.kiln.layout) }
 
   if not app.choices().is_empty() and not app.game.can_place(:you) {
     fate = if app.game.is_over {
@@ -61,41 +53,44 @@ fn heading(app: App) -> List<Run> {
   ]
 }
 
-// The draft is drawn as it would be with your piece in place.
-fn draw_kiln(edit sheet: Sheet, app: App) {
-  layout = app.game.kiln.layout
-  preview = app.preview()
-  drafted = app.as_drawn().kiln.layout
+// Draws what's loaded so far, in the draft that there would be with your piece in place.
+fn draw_kiln(edit sheet: Sheet, app: App, drawn: Layout) {
   picture.draw_walls(edit sheet, app.game.open_bays())
-  picture.draw_draft(edit sheet, drafted, follow(drafted, app.wood, app.shown), app.shown)
+  picture.draw_draft(edit sheet, drawn, follow(drawn, app.wood, app.shown), app.shown)
   for place in app.free_places() {
     sheet.ink(left_of(place) + 3, line_under(place.level) - 1, "··", good)
   }
 
-  picture.draw_load(edit sheet, layout)
+  picture.draw_load(edit sheet, app.game.kiln.layout)
+}
 
-  move = app.proposal() else return
-  if preview is not none {
-    match move.piece {
-      :pot(pot) => picture.draw_pot(edit sheet, pot, move.place, good, good)
-      :shelf => picture.draw_shelf(edit sheet, layout, move.place, good)
-    }
+// Draws your piece and says what it would do, or says why it can't go there.
+fn draw_held_piece(edit sheet: Sheet, app: App, move: Move, drawn: Layout) {
+  sheet.line(1, panel_line + 1, [run(advice(move.piece), faint)])
+  width = if move.piece is :shelf { 2 } else { 1 }
+  if app.game.refusal(move) is some(reason) {
+    picture.draw_cursor(edit sheet, move.place, width, bad)
+    sheet.line(1, panel_line + 2, [run("{move.place.label()}: {reason.message()}", bad)])
+    return
   }
 
-  picture.draw_cursor(
-    edit sheet,
-    move.place,
-    if move.piece is :shelf { 2 } else { 1 },
-    if preview is none { bad } else { good },
-  )
+  match move.piece {
+    :pot(pot) => picture.draw_pot(edit sheet, pot, move.place, good, good)
+    :shelf => picture.draw_shelf(edit sheet, app.game.kiln.layout, move.place, good)
+  }
+
+  picture.draw_cursor(edit sheet, move.place, width, good)
+  sheet.line(1, panel_line + 2, forecast(drawn, app.wood, move.place))
+  sheet.line(1, panel_line + 3, side_effects(app.game.kiln.layout, drawn, app.wood))
 }
 
 // How the orders would be settled if nothing more were loaded. It's none for a finished kiln, since
 // that would tell who fills them before the door is down.
-fn leaders(app: App) -> Sale? {
-  claim (result is none) == app.as_drawn().is_over
+fn leaders(app: App, drawn: Game) -> Sale? {
+  proved require drawn == app.as_drawn()
+  claim (result is none) == drawn.is_over
   claim if result is some(sale) {
-    are_outcomes(app.as_drawn().kiln.layout, app.wood, 0, sale.sold)
+    are_outcomes(drawn.kiln.layout, app.wood, 0, sale.sold)
       and sale.is_for(app.orders)
       and every settled in sale.settlements { is_fair(sale.sold, settled) }
   }
@@ -103,14 +98,12 @@ fn leaders(app: App) -> Sale? {
   // The kiln that will be fired is never settled here.
   claim if app.game.is_over { result is none }
 
-  drawn = app.as_drawn()
   if drawn.is_over { none } else { Sale(outcomes(drawn.kiln.layout, app.wood), app.orders) }
 }
 
 // Writes the wood on the floor, and then each order with the pot that leads it.
-fn draw_orders(edit sheet: Sheet, app: App) {
+fn draw_orders(edit sheet: Sheet, app: App, sale: Sale?) {
   picture.write_on_floor(edit sheet, 0, " {app.wood.name} wood".pad_end(columns))
-  sale = leaders(app)
   for at, order in app.orders {
     wanted = "{pot_label(order.glaze, order.shape)} ${order.pay} "
     x = first_order_column + at * order_width
@@ -128,9 +121,9 @@ fn draw_orders(edit sheet: Sheet, app: App) {
 }
 
 // How a pot would come out if nothing more were loaded. Its color and price wait for the opening.
-fn forecast(preview: Layout, wood: Wood, place: Place) -> List<Run> {
-  outcome = fire(preview, wood).outcome(preview, place)
-    else return [run("{place.label()}: The shelf fits.")]
+fn forecast(drawn: Layout, wood: Wood, place: Place) -> List<Run> {
+  outcome =
+    fire(drawn, wood).outcome(drawn, place) else return [run("{place.label()}: The shelf fits.")]
   [
     run("{place.label()} as things stand: {outcome.conditions()}: "),
     run(outcome.grade.name, grade_color(outcome.grade)),
@@ -138,11 +131,11 @@ fn forecast(preview: Layout, wood: Wood, place: Place) -> List<Run> {
 }
 
 // Lists the pots that would go up or down a grade, each in its potter's color.
-fn side_effects(layout: Layout, preview: Layout, wood: Wood) -> List<Run> {
-  firing = fire(preview, wood)
+fn side_effects(layout: Layout, drawn: Layout, wood: Wood) -> List<Run> {
+  firing = fire(drawn, wood)
   var helped = List<Run>(), hurt = List<Run>()
   for before in outcomes(layout, wood) {
-    after = firing.outcome(preview, before.place) else panic("placing a piece removed a pot")
+    after = firing.outcome(drawn, before.place) else panic("placing a piece removed a pot")
     name = run(" {before.place.label()}", potter_color(before.pot.owner))
     if after.price() > before.price() { helped.push(name) }
     if after.price() < before.price() { hurt.push(name) }

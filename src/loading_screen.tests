@@ -1,5 +1,5 @@
 import random
-import ./game { Move, game_with }
+import ./game { game_with }
 import ./kiln { Kiln }
 import ./orders { Order }
 import ./picture { glaze_mark }
