@@ -7,6 +7,6 @@ limits src/main.stet
   only src/season_file, test/lost_folder may use files
   // The opening's screen has to get its results from an Opening, which knows what's uncovered.
   only src/opening, src/loading_screen, src/rivals may use src/firing.outcomes, src/firing.Firing.outcome
-  only src/opening may use src/firing.credit
+  only src/opening may use src/causes.credit
   // A firing is paid for in one place.
   only src/app may use src/season.Season.finish_firing

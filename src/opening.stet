@@ -1,6 +1,7 @@
 // A fired kiln whose door is coming down. It keeps the layout and the results to itself, and gives
 // the screen only what has been uncovered.
-import ./firing { Credit, Outcome, are_outcomes, credit, is_outcome, outcomes }
+import ./causes { Credit, credit }
+import ./firing { Outcome, are_outcomes, is_outcome, outcomes }
 import ./flame { Wood }
 import ./layout { Layout, Place, bays, levels }
 import ./orders { Order, Sale }

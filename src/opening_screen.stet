@@ -1,6 +1,7 @@
 // What's shown while the door comes down: the colors and prices so far, and one pot's story.
 import extra/tui { Run }
-import ./firing { Cause, Credit, Outcome, Together, takings }
+import ./causes { Cause, Credit, Together }
+import ./firing { Outcome, takings }
 import ./layout { Place, bays, levels }
 import ./opening { Opening }
 import ./orders { Order }

@@ -1,4 +1,5 @@
-import ./firing { causes, credit, fire, outcomes }
+import ./causes { credit }
+import ./firing { fire, outcomes }
 import ./flame { Wood }
 import ./game { Move }
 import ./helpers { at, full_kilns, loaded, loaded_by, put, random_moves, urn, words }
@@ -192,8 +193,9 @@ test "a result with no single cause says what the other pots did together" (seed
     layout = loaded_by(moves).layout
     sold = outcomes(layout, wood)
     for outcome in sold {
-      if not causes(layout, wood, outcome).is_empty() { continue }
-      var said = run_together(story(outcome, credit(layout, wood, outcome))[2..])
+      given = credit(layout, wood, outcome)
+      if not given.singly.is_empty() { continue }
+      var said = run_together(story(outcome, given)[2..])
       for other in sold { said = said.replace("{other.pot.title()} ", "") }
       expect said == joint_credit(moves, wood, outcome, [])
     }
