@@ -10,8 +10,21 @@ import ./shares { only_shapes_ahead_matter }
 const noticeable = 2
 
 // Another pot's part in a result. `change` is how much more heat or ash came because it was there,
-// so it's negative for a pot that gave shelter.
+// so it's negative for a pot that gave shelter. It's measured in one of the two ways below, by
+// which list the cause is in.
 pub data Cause { place: Place, pot: Pot, change: Int }
+
+type Measure =
+  // The whole kiln is compared with the kiln without that one pot.
+  | singly
+  // A kiln in which that's the only other pot is compared with `alone`, the amount with none.
+  | together(alone: Size)
+
+// The change that came of all the other pots, and those that are named for it.
+pub data Together { change: Int, named: List<Cause> }
+
+// What a result says of the other pots.
+pub data Credit { together: Together? = none, singly: List<Cause> = [] }
 
 // How much more the outcome's pot gets than it would if the pot in this place were left out.
 spec fn change_by(layout: Layout, wood: Wood, outcome: Outcome, other: Place) -> Int {
@@ -26,7 +39,7 @@ spec fn amount_with(layout: Layout, wood: Wood, outcome: Outcome, other: Place) 
 }
 
 // How much more it would get with the pot in this place than it would alone.
-spec fn paired_change(layout: Layout, wood: Wood, outcome: Outcome, other: Place) -> Int {
+spec fn change_as_only_other(layout: Layout, wood: Wood, outcome: Outcome, other: Place) -> Int {
   amount_with(layout, wood, outcome, other) - amount_with(layout, wood, outcome, outcome.place)
 }
 
@@ -40,15 +53,15 @@ spec fn is_single_cause(layout: Layout, wood: Wood, outcome: Outcome, place: Pla
 
 // Whether this pot, as the only other one, would move the amount by 2 or more the way `change`
 // goes.
-spec fn is_joint_cause(
+spec fn is_cause_together(
   layout: Layout,
   wood: Wood,
   outcome: Outcome,
   change: Int,
   place: Place,
 ) -> Bool {
-  paired = paired_change(layout, wood, outcome, place)
-  is_another_pot(layout, outcome, place) and if change < 0 { paired <= -2 } else { paired >= 2 }
+  own = change_as_only_other(layout, wood, outcome, place)
+  is_another_pot(layout, outcome, place) and if change < 0 { own <= -2 } else { own >= 2 }
 }
 
 spec fn names_singly(layout: Layout, wood: Wood, outcome: Outcome, named: [Cause]) -> Bool {
@@ -72,12 +85,12 @@ spec fn names_together(
   named: [Cause],
 ) -> Bool {
   (every cause in named {
-    is_joint_cause(layout, wood, outcome, change, cause.place)
+    is_cause_together(layout, wood, outcome, change, cause.place)
       and not is_single_cause(layout, wood, outcome, cause.place)
       and layout.pots[cause.place.bay][cause.place.level] == cause.pot
   })
     and every place: Place {
-      if is_joint_cause(layout, wood, outcome, change, place)
+      if is_cause_together(layout, wood, outcome, change, place)
           and not is_single_cause(layout, wood, outcome, place) {
         any cause in named { cause.place == place }
       }
@@ -98,7 +111,7 @@ pub proof fn causes_are_nearer_the_fire(
 ) {
   require place.bay <= outcome.place.bay
   claim not is_single_cause(layout, wood, outcome, place)
-  claim not is_joint_cause(layout, wood, outcome, change, place)
+  claim not is_cause_together(layout, wood, outcome, change, place)
 
   here = outcome.place
   element: Element = if outcome.pot.glaze is :ash { :ash } else { :heat }
@@ -111,13 +124,6 @@ pub proof fn causes_are_nearer_the_fire(
     here.bay,
   )
 }
-
-// The change that came of all the other pots. Each cause is measured as the only other pot.
-pub data Together { change: Int, named: List<Cause> }
-
-// What a result says of the other pots. Each that's named singly would be missed if it were the
-// only one left out.
-pub data Credit { together: Together? = none, singly: List<Cause> = [] }
 
 // Whether this tells of a change with this sign, by one pot or by them all.
 spec fn tells_of(given: Credit, sign: Int) -> Bool {
@@ -146,119 +152,105 @@ pub fn credit(layout: Layout, wood: Wood, outcome: Outcome) -> Credit uses nothi
 
   // No pot is listed twice.
   claim every place: Place {
-    jointly = if result.together is some(together) { times_named(together.named, place) } else { 0 }
-    jointly + times_named(result.singly, place) <= 1
+    (if result.together is some(together) { times_named(together.named, place) } else { 0 })
+        + times_named(result.singly, place)
+      <= 1
   }
 
-  singly = causes(layout, wood, outcome)
+  singly = causes(layout, wood, outcome, :singly)
   alone = amount_in(keeping_only(layout, outcome.place, outcome.place), wood, outcome)
   change = outcome.amount - alone
   if change.abs() < noticeable or singly.any(cause => cause.change.sign() == change.sign()) {
     return Credit { singly }
   }
 
-  Credit {
-    together: Together { change, named: joint_causes(layout, wood, outcome, alone, singly) },
-    singly,
-  }
+  named = causes(layout, wood, outcome, :together(alone), except: singly)
+    .filter(cause => cause.change.sign() == change.sign())
+  Credit { together: Together { change, named }, singly }
 }
 
-// Finds the pots that would each move the amount the way that they all did, as the only other pot,
-// and leaves out those that are named singly. The strongest comes first.
-fn joint_causes(
+spec fn measured(
   layout: Layout,
   wood: Wood,
   outcome: Outcome,
-  alone: Size,
-  singly: [Cause],
-) -> List<Cause> {
-  proved require alone == amount_with(layout, wood, outcome, outcome.place)
-    and alone != outcome.amount
-  proved require names_singly(layout, wood, outcome, singly)
-  claim names_together(layout, wood, outcome, outcome.amount - alone, result)
-  claim every place: Place { times_named(result, place) <= 1 }
-
-  proof every_place_is_listed()
-  change = outcome.amount - alone
-  var joint = List<Cause>()
-  for done, place in places {
-    invariant every other: Place {
-      is_named = is_joint_cause(layout, wood, outcome, change, other)
-        and not is_single_cause(layout, wood, outcome, other)
-      times_named(joint, other) == if is_named { places[..done].count_of(other) } else { 0 }
-    }
-
-    if singly.any(single => single.place == place) { continue }
-    cause = paired_cause_at(layout, wood, outcome, alone, place) else continue
-    if cause.change.sign() == change.sign() { joint.push(cause) }
+  measure: Measure,
+  other: Place,
+) -> Int {
+  match measure {
+    :singly => change_by(layout, wood, outcome, other)
+    :together(alone) => amount_with(layout, wood, outcome, other) - alone
   }
-
-  // The sort is stable, so ties stay in the order of `places`.
-  joint.sorted_by(cause => -cause.change.abs())
 }
 
-// Finds the causes by firing the kiln again without each other pot. The strongest comes first.
-fn causes(layout: Layout, wood: Wood, outcome: Outcome) -> List<Cause> uses nothing {
+spec fn is_noticed(
+  layout: Layout,
+  wood: Wood,
+  outcome: Outcome,
+  measure: Measure,
+  other: Place,
+) -> Bool {
+  is_another_pot(layout, outcome, other)
+    and measured(layout, wood, outcome, measure, other).abs() >= 2
+}
+
+// Finds each other pot that makes a noticeable change by this measure. The strongest comes first.
+fn causes(
+  layout: Layout,
+  wood: Wood,
+  outcome: Outcome,
+  measure: Measure,
+  except: [Cause] = [],
+) -> List<Cause> uses nothing {
   proved require is_outcome(layout, wood, outcome)
-  claim names_singly(layout, wood, outcome, result)
-  claim every place: Place { times_named(result, place) <= 1 }
+  claim every cause in result {
+    layout.pots[cause.place.bay][cause.place.level] == cause.pot
+      and cause.change == measured(layout, wood, outcome, measure, cause.place)
+  }
+
+  claim every place: Place {
+    is_named = is_noticed(layout, wood, outcome, measure, place) and times_named(except, place) == 0
+    times_named(result, place) == if is_named { 1 } else { 0 }
+  }
 
   proof every_place_is_listed()
   var found = List<Cause>()
   for done, place in places {
     invariant every other: Place {
-      times_named(found, other)
-        == if is_single_cause(layout, wood, outcome, other) {
-          places[..done].count_of(other)
-        } else {
-          0
-        }
+      is_named =
+        is_noticed(layout, wood, outcome, measure, other) and times_named(except, other) == 0
+      times_named(found, other) == if is_named { places[..done].count_of(other) } else { 0 }
     }
 
-    if cause_at(layout, wood, outcome, place) is some(cause) { found.push(cause) }
+    if except.any(cause => cause.place == place) { continue }
+    if cause_at(layout, wood, outcome, measure, place) is some(cause) { found.push(cause) }
   }
 
+  // The sort is stable, so ties stay in the order of `places`.
   found.sorted_by(cause => -cause.change.abs())
 }
 
-fn cause_at(layout: Layout, wood: Wood, outcome: Outcome, place: Place) -> Cause? {
-  claim if is_outcome(layout, wood, outcome) {
-    match result {
-      none => not is_single_cause(layout, wood, outcome, place)
-      some(cause) => is_single_cause(layout, wood, outcome, place)
-        and cause.place == place
-        and layout.pots[place.bay][place.level] == cause.pot
-        and cause.change == change_by(layout, wood, outcome, place)
-    }
-  }
-
-  if place == outcome.place { return none }
-  pot = try layout.pot_at(place)
-  var without = copy layout
-  without.pots[place.bay][place.level] = none
-  change = outcome.amount - amount_in(without, wood, outcome)
-  if change.abs() >= noticeable { Cause { place, pot, change } } else { none }
-}
-
-// Returns what the pot in this place would do as the only other pot.
-fn paired_cause_at(
+fn cause_at(
   layout: Layout,
   wood: Wood,
   outcome: Outcome,
-  alone: Size,
+  measure: Measure,
   place: Place,
 ) -> Cause? {
-  spec paired = amount_with(layout, wood, outcome, place) - alone
-  claim (result is not none) == (is_another_pot(layout, outcome, place) and paired.abs() >= 2)
+  proved require is_outcome(layout, wood, outcome)
+  claim (result is not none) == is_noticed(layout, wood, outcome, measure, place)
   claim if result is some(cause) {
     cause.place == place
       and layout.pots[place.bay][place.level] == cause.pot
-      and cause.change == paired
+      and cause.change == measured(layout, wood, outcome, measure, place)
   }
 
   if place == outcome.place { return none }
   pot = try layout.pot_at(place)
-  change = amount_in(keeping_only(layout, outcome.place, place), wood, outcome) - alone
+  change = match measure {
+    :singly => outcome.amount - amount_in(leaving_out(layout, place), wood, outcome)
+    :together(alone) => amount_in(keeping_only(layout, outcome.place, place), wood, outcome) - alone
+  }
+
   if change.abs() >= noticeable { Cause { place, pot, change } } else { none }
 }
 
@@ -269,13 +261,14 @@ fn amount_in(layout: Layout, wood: Wood, outcome: Outcome) -> Size {
   exposure(follow(layout, wood, recipe(outcome.pot.glaze).element), outcome.pot, outcome.place)
 }
 
+fn leaving_out(take layout: Layout, place: Place) -> Layout {
+  layout.pots[place.bay][place.level] = none
+  layout
+}
+
 // Returns the same shelves, with only the pots in these two places, which may be the same.
 fn keeping_only(layout: Layout, one: Place, other: Place) -> Layout {
   claim result == only_these(layout, one, other)
-  claim result.shelves == layout.shelves
-  claim every place: Place {
-    result.pot_at(place) == if place == one or place == other { layout.pot_at(place) } else { none }
-  }
 
   var sparse = Layout { shelves: layout.shelves }
   sparse.pots[one.bay][one.level] = layout.pot_at(one)

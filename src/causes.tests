@@ -5,7 +5,7 @@ import ./kiln { Kiln }
 import ./model { Model }
 
 fn named(load: Str, label: Str) -> List<Text> {
-  causes(loaded(load).layout, :mixed, outcome_in(load, label))
+  causes(loaded(load).layout, :mixed, outcome_in(load, label), :singly)
     .map(cause => "{cause.place.label()} {cause.change}")
 }
 
@@ -28,7 +28,7 @@ test "the strongest cause is named first" {
 test "only a pot nearer the fire is ever a cause" (attempts: List<Move>, wood: Wood) {
   layout = loaded_by(attempts).layout
   for outcome in outcomes(layout, wood) {
-    expect causes(layout, wood, outcome).all(cause => cause.place.bay > outcome.place.bay)
+    expect causes(layout, wood, outcome, :singly).all(cause => cause.place.bay > outcome.place.bay)
   }
 }
 
@@ -43,7 +43,7 @@ test "a pot is named exactly when leaving it out of the load makes a difference"
   }
 
   for outcome in outcomes(kiln.layout, wood) {
-    found = causes(kiln.layout, wood, outcome)
+    found = causes(kiln.layout, wood, outcome, :singly)
     for move in moves {
       if move.piece is :shelf or move.place == outcome.place { continue }
       others = outcomes(loaded_by(moves.filter(other => other != move)).layout, wood)
@@ -75,14 +75,14 @@ fn plain_credit(model: Model, place: Place, pot: Pot) -> Credit {
   is_told = missed.any(cause => (cause.change < 0) == (amount < alone))
   if (amount - alone).abs() < 2 or is_told { return Credit { singly: missed } }
   unnamed = others.filter(((foot, _)) => missed.all(cause => cause.place != foot))
-  paired = worth_naming(unnamed.map(((foot, other)) => Cause {
+  as_only_other = worth_naming(unnamed.map(((foot, other)) => Cause {
     place: foot,
     pot: other,
     change: model.keeping([place, foot]).amount(place, pot) - alone,
   }))
 
-  joint = paired.filter(cause => (cause.change < 0) == (amount < alone))
-  Credit { together: Together { change: amount - alone, named: joint }, singly: missed }
+  same_way = as_only_other.filter(cause => (cause.change < 0) == (amount < alone))
+  Credit { together: Together { change: amount - alone, named: same_way }, singly: missed }
 }
 
 test "a full kiln's results name the pots that the plain model does, in its order" (

@@ -150,7 +150,7 @@ fn amount_with(moves: [Move], wood: Wood, place: Place, company: [Place]) -> Int
 }
 
 // A slow model of what a result should say before its single causes, without the pots' titles.
-fn joint_credit(moves: [Move], wood: Wood, outcome: Outcome, singly: [Cause]) -> Text {
+fn said_of_together(moves: [Move], wood: Wood, outcome: Outcome, singly: [Cause]) -> Text {
   alone = amount_with(moves, wood, outcome.place, [])
   change = outcome.amount - alone
   if -1 <= change <= 1 {
@@ -168,8 +168,8 @@ fn joint_credit(moves: [Move], wood: Wood, outcome: Outcome, singly: [Cause]) ->
     place = move.place
     if move.piece is :shelf or place == outcome.place { continue }
     if singly.any(cause => cause.place == place) { continue }
-    paired = amount_with(moves, wood, outcome.place, [place])
-    strength = if change < 0 { alone - paired } else { paired - alone }
+    with_it = amount_with(moves, wood, outcome.place, [place])
+    strength = if change < 0 { alone - with_it } else { with_it - alone }
     if strength >= 2 { named.push((strength, place)) }
   }
 
@@ -197,7 +197,7 @@ test "a result with no single cause says what the other pots did together" (seed
       if not given.singly.is_empty() { continue }
       var said = run_together(story(outcome, given)[2..])
       for other in sold { said = said.replace("{other.pot.title()} ", "") }
-      expect said == joint_credit(moves, wood, outcome, [])
+      expect said == said_of_together(moves, wood, outcome, [])
     }
   }
 }
@@ -252,7 +252,7 @@ test "a result puts each single cause under the right heading, with its figure" 
 
     if not sheltering.is_empty() { sheltering = "Sheltered by:{sheltering}" }
     if not turning.is_empty() { turning = "Flame turned by:{turning}" }
-    parts = [joint_credit(moves, wood, outcome, given.singly), sheltering, turning]
+    parts = [said_of_together(moves, wood, outcome, given.singly), sheltering, turning]
     expect credit_on(page, sold) == parts.filter(part => not part.is_empty()).join(" ")
     expect page.frame.text().contains("{outcome.grade.name}, ${outcome.price()}")
   }
@@ -291,10 +291,10 @@ test "pots that are named together lose their titles only when those wouldn't fi
 }
 
 // A result with both lists, whose titles and figures are as long as any can be.
-fn crowd(joint_count: Size, single_count: Size, change: Int) -> Credit {
-  named = List.filled_by(joint_count, i => Cause { place: places[i], pot: urn, change })
+fn crowd(together_count: Size, single_count: Size, change: Int) -> Credit {
+  named = List.filled_by(together_count, i => Cause { place: places[i], pot: urn, change })
   singly = List.filled_by(single_count, i => Cause {
-    place: places[joint_count + i],
+    place: places[together_count + i],
     pot: urn,
     change: -change,
   })
@@ -303,21 +303,21 @@ fn crowd(joint_count: Size, single_count: Size, change: Int) -> Credit {
 }
 
 test "both lists lose their titles at once, only when those wouldn't fit, and no name is dropped" {
-  joint_count = each(0..17)
-  single_count = each(1..=17 - joint_count)
+  together_count = each(0..17)
+  single_count = each(1..=17 - together_count)
   change = each(-100, 100)
-  lines = fitted_lines(crowd(joint_count, single_count, change))
+  lines = fitted_lines(crowd(together_count, single_count, change))
   expect lines.size <= lines_for_causes and lines.all(line => width(line) < columns)
 
   // Three titles fit on a line, with or without figures, but only two beside the longest heading.
-  joint_lines = max(joint_count + if change > 0 { 1 } else { 0 }, 1).ceil_div(3)
-  title = if joint_lines + single_count.ceil_div(3) <= 4 { "Bruno's urn " } else { "" }
-  names = places[..joint_count + single_count].map(place => title + place.label())
-  first = match (change < 0, joint_count == 0) {
+  together_rows = max(together_count + if change > 0 { 1 } else { 0 }, 1).ceil_div(3)
+  title = if together_rows + single_count.ceil_div(3) <= 4 { "Bruno's urn " } else { "" }
+  names = places[..together_count + single_count].map(place => title + place.label())
+  first = match (change < 0, together_count == 0) {
     (true, true) => "Other pots together changed it by -100."
     (false, true) => "Other pots together changed it by +100."
-    (true, false) => "Sheltered together (-100) by: {names[..joint_count].join(" ")}"
-    (false, false) => "Flame turned together (+100) by: {names[..joint_count].join(" ")}"
+    (true, false) => "Sheltered together (-100) by: {names[..together_count].join(" ")}"
+    (false, false) => "Flame turned together (+100) by: {names[..together_count].join(" ")}"
   }
 
   (heading, figure) = if change < 0 {
@@ -326,7 +326,7 @@ test "both lists lose their titles at once, only when those wouldn't fit, and no
     ("Sheltered by:", "-100")
   }
 
-  singles = names[joint_count..].map(name => "{name} {figure}").join(" ")
+  singles = names[together_count..].map(name => "{name} {figure}").join(" ")
   expect run_together(lines) == "{first} {heading} {singles}"
 }
 
