@@ -21,13 +21,12 @@ None.
 
 ## Other rules
 **Loading**
-- The kiln is 9 bays long and 5 levels high. Two bays are open in the first round, and one more opens each round. Gaps further back stay open for as long as they can be reached. The seed decides who goes first.
-- Everyone gets three shelves and the same six pots: two of each glaze and two of each shape. An urn is two levels tall, and never has celadon.
+- Two bays are open in the first round. Gaps further back stay open for as long as they can be reached. The seed decides who goes first.
+- A potter's six pots are two of each glaze and two of each shape. An urn never has celadon.
 - A shelf is two bays long. Each end needs the floor or a shelf one or two levels below. Posts take no room.
 - A shelf whose back end is in an open bay, and its front end in a closed one, is refused in the closed bay's name, whatever else is wrong with the place: "B3: The shelf would reach into bay C, which isn't open yet."
 - A piece is carried through gaps, sideways or up and down, and never through a shelf. An urn needs a passage two levels high. A shelf goes wherever a cup could, even down a shaft one bay wide, and both its ends have to be within reach.
-- Nobody may pass. A potter with nowhere to put a piece is skipped, and a pot that's never placed earns nothing.
-- While loading, you see the grade that your held pot would get as things stand, and which pots it would move up or down a grade. Rivals' hands are open.
+- Nobody may pass, and a pot that's never placed earns nothing.
 - Even the last pot has a forecast, which is then its final grade. Rule 7 allows that, although a player can work out the price from it.
 - Mei plays for her own takings and orders, and Bruno also likes to spoil other people's. Their skill can be changed at any time, and carries over to the next firing and the next season.
 

@@ -1,32 +1,77 @@
 # Places in the Shared Kiln
 
-A placement game for the terminal. You and two computer potters, Mei and Bruno, load one wood-fired kiln from the back to the door, a pot or a shelf at a time. Copper wants fierce heat, ash glaze wants drifting ash, and celadon wants shelter behind a bigger pot. Every pot turns flame toward some pots and away from others. Then the door comes down a row at a time, and whoever's pots fetch the most wins.
+This is a placement game for the terminal. You and two computer potters, Mei and Bruno, load one wood-fired kiln from the back to the door, a pot or a shelf at a time. Copper wants fierce heat, ash glaze wants drifting ash, and celadon wants shelter behind a bigger pot. Every pot turns flame toward some pots and away from others. Then the door comes down a row at a time, and whoever's pots fetch the most wins. Potters who tie share the win.
+
+## A first game
+In a terminal of at least 80 by 24, run:
 
     stet build
-    tmp/main                 # a new deal
-    tmp/main --seed 8        # the same deal every time
-    tmp/main --season FILE   # three firings, saved in FILE
+    tmp/main --seed 8
 
-It needs a terminal of at least 80 by 24, and waits while the terminal is smaller. The first page gives the rules and the prices.
+`--seed 8` gives the same deal every time, and without it you get a new one. The first page gives the rules and the prices. Press Enter, and wait until the top line says "Your turn". Press Enter again to put a shelf on A2, and wait for Mei and Bruno to reply. You now see this:
+
+     Round 2   Your turn              Numbers show heat flowing from the door ‹‹‹
+          A       B       C    ░░░░░░░░░░░░░░░░░░░░░░░░░░░░░░░░░░░░░░░░░░░░░░░░
+     ‹‹   73      68      64      60      56      52      48      44      40
+    5 ▕
+      ▕
+     ‹‹   67      62      56      55      54      53      52      51      50
+    4 ▕
+      ▕
+     ‹‹  113     117      60      60      60      60      60      60      60
+    3 ▕
+      ▕
+     ‹‹  ▄██▄            ▀██▀     68      69      70      70      70      70
+    2 ▕ ▜█B○█▛ ▶ ▜Y○▛ ◀ ▗████▖
+      ▕▛▀▀▀▀▀▀▀▀▀▀▀▀▀▀▜ ██M▲██
+     ‹‹▌         ▄██▄ ▐ ▜████▛    47      51      55      60      65      70
+    1 ▕▌ ▜B○▛   ▜█M○█▛▐  ▜██▛
+       ▔▔▔▔▔▔▔▔▔▔▔▔▔▔▔▔▔▔▔▔▔▔▔▔▔▔▔▔▔▔▔▔▔▔▔▔▔▔▔▔▔▔▔▔▔▔▔▔▔▔▔▔▔▔▔▔▔▔▔▔▔▔▔▔▔▔▔▔▔▔▔▔
+     You    1 ○cup   2 ○jar   3 ∴urn   4 ∴cup   5 ▲jar   6 ▲urn   7 shelf×2
+     ○ celadon wants shelter: plain ≤40 heat; if shielded, fine ≤20, prize ≤8
+     B2 as things stand: 14 heat, shielded by C1: fine
+     Would hurt A2
+     Mei    put ▲urn on C1,  holds ○cup ∴urn ∴cup ▲jar shelf×3
+     Bruno  put ○jar on A2,  holds ∴urn ∴cup ▲jar ▲urn shelf×3
+      Tab piece  ←↑↓→ move  Space jump  Enter place  f heat/ash  ? rules  q quit
+
+- **The kiln** is seen from the side. Its nine bays run from A, at the back, to I, by the door, and its five levels go up from the floor. So B2 is the second level of bay B. The shaded bays aren't open yet, and one more opens each round.
+- **The numbers** are the heat that flows into each gap, from the fire on the right. They show ash when you press f or pick an ash pot.
+- **A pot** bears its potter's initial and its glaze's mark: ▲ is copper, ∴ is ash and ○ is celadon. So `M▲` on C1 is Mei's copper urn, which is two levels tall. A jar stands on B1, and a cup on A1. Your shelf, on its two posts, is the floor of A2 and B2.
+- **The piece that you hold** is between ▶ and ◀. Here it's your celadon cup, on B2. Any other place where it fits is marked `··`.
+- **Below the kiln** is your hand. Then come what the glaze wants, the grade that the pot would get as things stand, and which pots it would move up or down a grade. If the piece can't go there, you're told why. The rivals' last moves and hands follow, and the bottom line gives the keys.
+
+Now press Enter on each of your eight remaining turns, until the kiln is loaded. Enter then lights the fire, which burns for a few seconds. When the kiln has cooled, press Enter five times to take down the door. The last result is:
+
+     H1, Bruno's urn: oxblood red, prize, $50
+     Its copper glaze wanted fierce heat. It got 100 heat.
+     Flame turned by: Mei's jar I1 +25
+
+One more Enter shows the takings, which say:
+
+    Bruno wins the firing with $149, $62 more than you.
+
+You can do better by choosing your places. The fire is at the door, so whatever is loaded later stands between your pot and the flame. Place celadon early, and watch which urns your rivals still hold. NOTES.md has the finer rules.
+
+## Keys
+| Key | What it does |
+|-|-|
+| Tab, or 1 to 7 | Picks a piece. On the rules page, Tab changes your rivals' skill. |
+| Arrows | Move the piece, or choose the wood. After the firing, they go through the pots' results. |
+| Space | Jumps to the next place where the piece fits. |
+| Enter | Places the piece. It also starts the loading from a season page, lights the fire or cuts it short, takes down a row, and turns to the takings and back. |
+| f | Switches the numbers between heat and ash. |
+| n | Starts a new firing, from the takings. In a season it goes to the season page. On the last page it asks whether to start a new season in place of the saved one. |
+| y | Answers yes to that. q and Ctrl-C still quit, and any other key, even a capital Y, only withdraws the question. |
+| ? | Shows the rules, where s explains seasons. Esc, Enter or ? closes them. |
+| q | Quits without asking. |
+
+The game waits while the rules are showing, or the terminal is smaller than 80 by 24.
 
 In 16, 256 and full color, each letter and figure has a contrast of at least 3 to 1 with its background, as WCAG measures it, and the shading and the posts show. That's judged by xterm's standard colors on black, so a terminal with other colors may give less. `NO_COLOR=1` turns the colors off.
 
-| Key | What it does |
-|-|-|
-| Tab, or 1 to 7 | Picks a piece. On the rules page, Tab changes your rivals' skill |
-| Arrows | Move the piece, or choose the wood. After the firing, they go through the pots' results |
-| Space | Jumps to the next place where the piece fits |
-| Enter | Starts the loading from a season page, and places the piece. Later it lights the fire, takes down a row and shows the takings |
-| f | Shows heat or ash |
-| n | Starts a new firing, from the takings. In a season it goes to the season page. On the last page it asks whether to start a new season in place of the saved one |
-| y | Answers yes to that. q and Ctrl-C still quit, and any other key only withdraws the question |
-| s | Explains seasons, on the rules page |
-| ? and q | Show the rules, and quit |
-
-A tip: the fire is at the door, so whatever is loaded later stands between your pot and the flame. Place celadon early, and watch which urns your rivals still hold.
-
 ## Seasons
-`--season FILE` plays three firings, each with a fresh deal. The seed decides who loads first, and each later firing starts with the next potter round. Your money is your takings plus your orders. The most money wins the season, and ties share it. A season page comes before each firing, and another after the last.
+`tmp/main --season FILE` plays three firings, each with a fresh deal. The seed decides who loads first, and each later firing starts with the next potter round. Your money is your takings plus your orders. The most money wins the season, and ties share it. A season page comes before each firing, and another after the last.
 
 **Wood.** On that page the poorest potter picks the wood, and ties go to the latest in that firing's turn order. No wood burns twice in a season, and a single game always burns mixed. This is what enters at the door, from level 1 up:
 
@@ -43,7 +88,7 @@ A tip: the fire is at the door, so whatever is loaded later stands between your 
 
     mixed wood  ▲urn $20 Mei A1 62     ∴jar $40 none          ○cup $20 You C1 6
 
-▲ is copper, ∴ is ash and ○ is celadon. So the order for a copper urn pays $20, and Mei's pot on A1 would fill it, with 62 heat, if nothing more were loaded. The figure is ash for an ash glaze, and heat for the others. "none" means that no pot would fill it. A piece that you hold counts where it fits, as in the flow numbers, so the pot in your hand can lead. Later pieces can change any leader, by beating it or by changing the flame that reaches it.
+So the order for a copper urn pays $20, and Mei's pot on A1 would fill it, with 62 heat, if nothing more were loaded. The figure is ash for an ash glaze, and heat for the others. "none" means that no pot would fill it. A piece that you hold counts where it fits, as in the flow numbers, so the pot in your hand can lead. Later pieces can change any leader, by beating it or by changing the flame that reaches it.
 
 Who really fills an order isn't told until the last row is down. So all three say "hidden" once the kiln is loaded, and while you hold a piece where it would end the loading.
 
@@ -61,53 +106,29 @@ A pot's amount is its heat, or its ash for an ash glaze. Other pots are named in
 
 If both apply, the "together" line comes first. If neither does, the result says that no other pot sheltered it or turned flame toward it.
 
-The limit is that one small cause that goes the right way may stand for a larger joint one, which is then left out. And credit can't be shared exactly, so the figures needn't add up to the whole change.
+The limit is that one small cause that goes the right way may stand for a larger change that the pots made together, which is then left out. And credit can't be shared exactly, so the figures needn't add up to the whole change.
 
 ## What's proved
-The proofs are about the answers that the rules give. That each key asks for the right one, that the screens draw it, and that the program never panics or hangs are only tested.
+The compiler proves these of the answers that the rules give, for every input.
 
-**Loading**
-- Every pot stands on the floor or a shelf, and every shelf has something to stand its posts on. No pot overlaps another pot, a shelf or the roof, and no shelves overlap.
-- A move is accepted exactly when the piece is in the mover's hand, its bays are open, it has room and support, and there's a way to carry it in from the door. If a place is refused, the reason is true, and a bay that it calls closed is closed.
-- A turn takes the piece that was played out of the mover's hand, and puts it in the place that was chosen. Nothing else in the kiln or in any hand changes, and a refused move changes nothing.
-- The kiln starts empty, and everyone starts with the same six pots and three shelves. Which six they are is only tested.
-- Turns go round in order, and only a potter with no move is skipped. After a turn, loading ends exactly when every bay is open and nobody has a move.
-- A rival's choice is a legal move. Rivals never play from your hand, or you from theirs.
-
-**Firing**
-- The heat and ash on every level of every bay are exactly what the wood's figures above and the shares in NOTES.md give. None is made or lost: all that enters a bay is kept by its pots or goes on.
-- What enters a bay depends only on the wood, the shelves, and the shapes of the pots nearer the door. A firing is given nothing but the layout and the wood, and can't use the clock or luck.
-- Each pot gets exactly one result. Its amount is what that layout gives it, and it's shielded exactly when the rules say so. Its grade comes from its glaze and those two alone. Where each grade begins, and what it fetches, are only tested.
-- More heat never lowers a copper pot's price or raises a celadon pot's, and more ash never lowers an ash pot's.
-
-**Results**
-- The pots found singly, or together, are exactly those that "Which pots a result names" describes, with exactly those figures. Each is nearer the fire than the pot that it affected, and none is listed twice.
-- When the other pots changed a pot's amount by 2 or more, a change in that direction is found, singly or together.
-- The kiln that's opened is the one that was loaded, with its wood and its orders. While the door comes down, the screen is given one true result for each pot whose foot is uncovered, and no other result. The only pots that it's given to draw are those that show above the bricks.
-
-**Seasons**
-- An order goes to the best fine or prize pot of its glaze and shape, with ties broken as above. It's unfilled only if there's no such pot.
-- The screen is told who filled the orders once the last row is down, and no sooner.
-- An order's leader is the pot that would fill it if nothing more were loaded, and the figure is that pot's own. The piece that you hold counts exactly when you may put it there, just as Enter would place it.
-- The leaders are hidden only when the kiln is loaded, or the piece that you hold would end the loading, and they're always hidden then.
-- A potter's money is the price of each of their pots and the pay of each order that they filled, over the finished firings. Leaving the takings for the season page adds exactly one firing, with the pots that were opened, and going between the kiln and the takings adds none.
-- Each firing has one order for each glaze. Its pay is $20 for this firing and each earlier one, less what that glaze's orders have already paid. A firing's pay all goes to the potters whose pots filled its orders, or is left unfilled, and what lapses is exactly what was never paid.
-- A season finishes three firings at most, and no two of them with the same wood. That's checked each time a firing is finished. A rival's pick is an unused wood.
-- Each firing's deal starts with the next potter round. The potter who's named to pick the wood is the poorest, and ties go to the latest in the turn order. That you can't change a rival's pick is only tested.
-- Writing a season's seed, skill and steps as JSON loses nothing of them. Reading FILE back into the same game is only tested.
-- Opening a season never overwrites a file. A later save goes ahead only if it has just found FILE missing, or holding bytes that the game keeps as its own. That those are the ones that it last read or wrote is only tested.
-
-The claims read the kiln through src/grid.stet, and the flame through src/shares.stet. The game calls neither, so keep them apart from the code that they judge.
+- **Placing.** Every pot and shelf is supported, and none overlaps another or the roof. A move is accepted exactly when the piece is in the mover's hand, its bays are open, it has room and support, and it can be carried in from the door. The reason for a refusal is true.
+- **Turns.** The kiln starts empty, and everyone has the same six pots and three shelves. A move takes that piece from the mover's hand to that place, and no other piece moves. A refused move changes nothing. Turns go round in order, only a potter with no move is skipped, and after a turn the loading ends exactly when every bay is open and nobody has a move. Rivals choose legal moves, and never play from your hand, or you from theirs.
+- **Flame.** The heat and ash in every place are exactly what the wood's figures above and the shares in NOTES.md give, and none is made or lost. What enters a bay depends only on the wood, the shelves and the shapes of the pots nearer the door.
+- **Grades.** Each pot gets one result, with the amount that the layout gives it, and it's shielded exactly when the rules say so. Its grade comes from its glaze and those two alone. More heat never lowers a copper pot's price or raises a celadon pot's, and more ash never lowers an ash pot's.
+- **Causes.** The pots and figures that are found are exactly those in "Which pots a result names". Each is nearer the fire than the pot that it affected, and none is listed twice. If the other pots changed an amount by 2 or more, a change in that direction is found.
+- **The door.** The kiln that's opened is the one that was loaded, with its wood and orders. The screen is given just the results of the pots whose feet are uncovered, and just the pots that show above the bricks. It's told who filled the orders once the last row is down, and no sooner.
+- **Orders.** An order goes to the best fine or prize pot of its glaze and shape, if there is one, with ties broken as above. Its leader is the pot that would fill it now, with that pot's own figure. Your held piece counts exactly when Enter would place it, and the leaders are hidden exactly when the kiln is loaded or that piece would end the loading.
+- **Money.** A potter's money is their pots' prices and their orders' pay, over the finished firings. Leaving the takings for the season page adds exactly the firing that was opened, and going between the kiln and the takings adds none. Each firing adds $20 to one order for each glaze, and every dollar is paid to the potter who filled it, carried over or lapsed.
+- **Seasons.** Each firing's deal starts with the next potter round. The potter who's named to pick the wood is the poorest, with ties broken as above, and a rival picks an unused one. That there are three firings at most, and no wood burns twice, is checked each time a firing is finished.
+- **Saving.** Writing the seed, the skill and the steps as JSON loses nothing. Opening a season never overwrites a file. A later save goes ahead only if it has just found FILE missing, or holding bytes that the game keeps as its own.
 
 ## What's only tested
-- The shapes and glazes in the deal, that the first potter has a move, and that a game ends.
-- The grades, prices and takings, which pot is given as a shield, and that causes are listed strongest first. Whole games are compared with a plain model, in src/model.tests.
-- That the opening's screen gives nothing away. Kilns that differ only in the covered pots' glazes have to look the same, colors and all. The build also stops that screen from asking the firing for results, by the limits in package.stet.
-- The wording of results and refusals, the ledger, the other screens and the keys, including which piece you're holding.
-- That every letter and figure can be read, and that the pictures show. Each page of a season is sent to a terminal of 16, 256 and full color, and every character is measured there.
-- That leaving and coming back changes nothing. Whole seasons are played twice, once straight through and once with a save and a return after every step.
-- That a damaged or illegal file is refused, that each step is saved, what a kill, a power cut or a failed save does, and that quitting saves the latest steps or says that it couldn't.
-- That each firing is played with the season's deal for it, and that each order is for a shape in that deal.
-- That the wood and the orders on the screens are the ones that are burned and paid, and who wins the season.
-- How the leaders are written, and that they fit. The floor is compared with the plain model on every turn of whole games.
-- How well the rivals play, for prices and for orders.
+- Tests alone check that each key does the right thing, that the screens draw and word the rules' answers rightly and can be read, and that the program never panics or hangs.
+- They check which six pots are dealt, that the first potter has a move, and that a game ends.
+- They check where each grade begins, the prices, which pot is given as a shield, the order of the causes, and who wins. Whole games are compared with a slow, plain model.
+- They check that the opening's screen gives nothing away. Kilns that differ only in the covered pots' glazes have to look the same, colors and all.
+- They check that each firing is played with the season's deal, wood and orders, that each order is for a shape in that deal, and that you can't change a rival's wood.
+- They check that each step is saved, that coming back changes nothing, and that a damaged or illegal file is refused. They also check that the bytes that the game keeps as its own are those that it last read or wrote, and what a kill, a power cut, a failed save or quitting does.
+- They check how well the rivals play.
+
+`stet prove` runs the proofs, and `stet test --scripts` runs the tests, one of which plays the first game above.
