@@ -152,9 +152,8 @@ pub fn credit(layout: Layout, wood: Wood, outcome: Outcome) -> Credit uses nothi
 
   // No pot is listed twice.
   claim every place: Place {
-    (if result.together is some(together) { times_named(together.named, place) } else { 0 })
-        + times_named(result.singly, place)
-      <= 1
+    as_together = if result.together is some(told) { times_named(told.named, place) } else { 0 }
+    as_together + times_named(result.singly, place) <= 1
   }
 
   singly = causes(layout, wood, outcome, :singly)
